@@ -1,0 +1,16 @@
+# Notes
+
+## Open questions about the spec
+- **Must a `label` record in `log` be for the recipe that `compute` would have chosen?** R12 calls a body damage if it couldn't have been written at that point, but its conditions for a `label` don't mention R8's order. We check just those conditions, so a correct label for any ready recipe is accepted.
+- **What if `log` has records, but ends before Q?** No crash leaves that. R11 says to skip them, but the next record, Q+1, would then follow a gap and damage the log. So opening skips them and empties the log.
+
+## Rules that must always hold
+1. A label that's shown as current is never out of date: it's what the stored ingredients and recipes give today.
+2. A change that was answered is never lost, and one that wasn't is wholly there or wholly absent, whatever crashes.
+3. A label's numbers are right, and none is past its cap.
+4. No recipe contains itself, or a part that doesn't exist.
+5. `users` lists exactly the recipes that a change would reach, and `compute` gets to every stale one.
+6. A refused operation changes nothing.
+7. A damaged folder is reported, and is never used or altered.
+
+## Other rules
