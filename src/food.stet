@@ -1,0 +1,26 @@
+// The values that the index stores. Their types hold the spec's limits, so a number or a name is
+// checked once, where it comes in.
+
+pub const max_energy = 3_700_000
+pub const max_mass = 100_000
+pub const max_parts = 200
+
+const name_bytes = ascii_set("abcdefghijklmnopqrstuvwxyz0123456789-")
+
+pub type Name = Text where 1 <= it.size <= 64 and it.skip(0, name_bytes) == it.size
+
+// Joules per 100 g.
+pub type Energy = Int where 0 <= it <= max_energy
+
+// Milligrams per 100 g.
+pub type Mass = Int where 0 <= it <= max_mass
+
+pub type Grams = Int where 1 <= it <= 1_000_000
+
+// What a recipe weighs after cooking, in grams.
+pub type Yield = Int where 1 <= it <= 1_000_000_000
+
+pub data Values { energy: Energy, fat: Mass, sugars: Mass, salt: Mass }
+
+// The result of computing a recipe.
+pub type Label = values(Values) | impossible
