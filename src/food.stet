@@ -24,3 +24,17 @@ pub data Values { energy: Energy, fat: Mass, sugars: Mass, salt: Mass }
 
 // The result of computing a recipe.
 pub type Label = values(Values) | impossible
+
+pub data Part { name: Name, grams: Grams }
+
+// The parts are in name order, so two recipes are equal whatever order their parts were given in.
+pub data Recipe { yield: Yield, parts: List<Part> }
+  where 1 <= parts.size <= max_parts and is_in_name_order(parts)
+
+pub fn is_in_name_order(parts: [Part]) -> Bool {
+  every at in 1..parts.size { parts[at - 1].name < parts[at].name }
+}
+
+pub spec fn Recipe.has_part(self, name: Text) -> Bool {
+  any part in @parts { part.name == name }
+}

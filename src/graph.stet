@@ -1,0 +1,147 @@
+// The recipes, with an index from each name to the recipes that have it as a part.
+import ./chains { Recipes, closed_has_all, link_extends, links, reaches }
+import ./food { Recipe }
+
+pub type Graph { pub readonly recipes: Map<Text, Recipe> = Map(), users: Users = Map() }
+  claim every outer: Text {
+    every inner: Text {
+      lists(@users, outer, inner) == links(SpecMap.of(@recipes), outer, inner)
+    }
+  }
+
+type Users = Map<Text, Set<Text>>
+
+spec fn lists(users: Users, outer: Text, inner: Text) -> Bool {
+  users.get(inner) is some(outers) and outers.has(outer)
+}
+
+const nobody: Set<Text> = Set()
+
+pub fn Graph.new() -> Graph {
+  claim result.recipes.is_empty()
+
+  Graph {}
+}
+
+pub spec fn Graph.view(self) -> Recipes { SpecMap.of(@recipes) }
+
+// Returns the recipes that have `name` as a direct part.
+pub fn Graph.direct_users(self, name: Text) -> read Set<Text> {
+  claim every outer: Text { result.has(outer) == links(@view(), outer, name) }
+
+  @users.get(name) else nobody
+}
+
+// Returns the recipes that contain `name`, directly or through other recipes (R1).
+pub fn Graph.affected(self, name: Text) -> List<Text> {
+  // P1.
+  claim every outer: Text { result.has(outer) == reaches(@view(), outer, name) }
+  claim every j in 0..result.size {
+    every i in 0..j { result[i] < result[j] }
+  }
+
+  var names = @affected_set(name).into_list()
+  names.sort()
+  names
+}
+
+// This keeps its own list of work, so deep nesting needs no deep call stack.
+pub fn Graph.affected_set(self, name: Text) -> Set<Text> {
+  claim every outer: Text { result.has(outer) == reaches(@view(), outer, name) }
+
+  var found = Set<Text>(), unvisited: List<Text> = [name]
+  while unvisited.pop() is some(inner) {
+    invariant every outer in found { reaches(@view(), outer, name) }
+    invariant every next in unvisited { next == name or found.has(next) }
+    invariant every outer: Text {
+      every part: Text {
+        if links(@view(), outer, part) and (part == name or found.has(part)) {
+          found.has(outer) or unvisited.has(part)
+        }
+      }
+    }
+
+    spec found_before = found
+    spec unvisited_before = unvisited
+    users = @direct_users(inner)
+    for user in users {
+      invariant every outer in found { reaches(@view(), outer, name) }
+      invariant every next in unvisited { next == name or found.has(next) }
+      invariant every outer in found_before { found.has(outer) }
+      invariant every next in unvisited_before { unvisited.has(next) }
+      invariant every outer in found { found_before.has(outer) or unvisited.has(outer) }
+      invariant every outer in users { _rest.has(outer) or found.has(outer) }
+
+      proof link_extends(@view(), user, inner, name)
+      if found.add(user) { unvisited.push(user) }
+    }
+  }
+
+  proof closed_has_all(@view(), name, found)
+  found
+}
+
+// Adds a recipe, or replaces the one that has this name.
+pub fn Graph.put(edit self, name: Text, take recipe: Recipe) {
+  claim @recipes.get(name) == old recipe
+  claim every other: Text {
+    other == name or @recipes.get(other) == (old @recipes).get(other)
+  }
+
+  if @recipes.get(name) is some(replaced) { unlist(edit @users, name, replaced) }
+  list(edit @users, name, recipe)
+  @recipes[name] = recipe
+}
+
+pub fn Graph.remove(edit self, name: Text) {
+  claim not @recipes.has(name)
+  claim every other: Text {
+    other == name or @recipes.get(other) == (old @recipes).get(other)
+  }
+
+  if @recipes.swap_remove(name) is some(removed) { unlist(edit @users, name, removed) }
+}
+
+fn list(edit users: Users, name: Text, recipe: Recipe) {
+  claim every outer: Text {
+    every inner: Text {
+      lists(users, outer, inner)
+        == (lists(old users, outer, inner) or (outer == name and recipe.has_part(inner)))
+    }
+  }
+
+  for at, part in recipe.parts {
+    invariant every outer: Text {
+      every inner: Text {
+        lists(users, outer, inner)
+          == (lists(old users, outer, inner)
+            or (outer == name and any done in recipe.parts[..at] { done.name == inner }))
+      }
+    }
+
+    users.get_or_insert(part.name, Set()).add(name)
+  }
+}
+
+fn unlist(edit users: Users, name: Text, recipe: Recipe) {
+  claim every outer: Text {
+    every inner: Text {
+      lists(users, outer, inner)
+        == (lists(old users, outer, inner) and not (outer == name and recipe.has_part(inner)))
+    }
+  }
+
+  for at, part in recipe.parts {
+    invariant every outer: Text {
+      every inner: Text {
+        lists(users, outer, inner)
+          == (lists(old users, outer, inner)
+            and not (outer == name and any done in recipe.parts[..at] { done.name == inner }))
+      }
+    }
+
+    edit outers = users.get(part.name) else panic("each part of a recipe lists it as a user")
+    outers.swap_remove(name)
+    if outers.is_empty() { _ = users.swap_remove(part.name) }
+  }
+}

@@ -1,0 +1,26 @@
+import ./samples { recipe_of }
+
+fn bakery() -> Graph {
+  var graph = Graph.new()
+  graph.put("mix", recipe_of(["egg", "flour"]))
+  graph.put("glaze", recipe_of(["egg"]))
+  graph.put("cake", recipe_of(["glaze", "mix"]))
+  graph
+}
+
+test "a recipe that's reached in two ways is listed once, in name order" {
+  graph = bakery()
+  expect graph.affected("egg") == ["cake", "glaze", "mix"]
+  expect graph.affected("flour") == ["cake", "mix"]
+  expect graph.affected("cake") == []
+}
+
+test "a recipe that's replaced or removed no longer uses its old parts" {
+  var graph = bakery()
+  graph.put("mix", recipe_of(["egg", "rye"]))
+  expect graph.affected("flour") == []
+  expect graph.affected("rye") == ["cake", "mix"]
+
+  graph.remove("cake")
+  expect graph.affected("egg") == ["glaze", "mix"]
+}
