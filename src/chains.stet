@@ -92,3 +92,117 @@ proof fn closed_has_chain(
     }
   }
 }
+
+pub spec fn is_acyclic(recipes: Recipes) -> Bool {
+  every name: Text { not reaches(recipes, name, name) }
+}
+
+// `after` is `before` with other parts for `name`, or with no recipe of that name.
+pub spec fn differs_only_at(before: Recipes, after: Recipes, name: Text) -> Bool {
+  every other: Text { other == name or after.get(other) == before.get(other) }
+}
+
+// Whether `outer` is `name` or one of its affected recipes.
+pub spec fn is_above(recipes: Recipes, outer: Text, name: Text) -> Bool {
+  outer == name or reaches(recipes, outer, name)
+}
+
+// None of the parts that `name` has afterward was above it before.
+pub spec fn adds_no_way_back(before: Recipes, after: Recipes, name: Text) -> Bool {
+  every inner: Text {
+    if links(after, name, inner) { not is_above(before, inner, name) }
+  }
+}
+
+// Changing one recipe makes a cycle exactly when one of its new parts is above it.
+pub proof fn cycle_needs_way_back(before: Recipes, after: Recipes, name: Text) {
+  require is_acyclic(before), differs_only_at(before, after, name)
+  claim is_acyclic(after) == adds_no_way_back(before, after, name)
+
+  if adds_no_way_back(before, after, name) {
+    prove every outer: Text { not reaches(after, outer, outer) } by {
+      prove every length: Length { not has_chain(after, outer, outer, length.links) } by {
+        if has_chain(after, outer, outer, length.links) {
+          chain_is_old(before, after, name, outer, outer, length.links)
+        }
+      }
+    }
+  } else {
+    prove every inner: Text {
+      if links(after, name, inner) and is_above(before, inner, name) { reaches(after, name, name) }
+    } by {
+      prove every length: Length {
+        if has_chain(before, inner, name, length.links) { is_above(after, inner, name) }
+      } by {
+        chain_survives(before, after, name, inner, length.links)
+      }
+
+      link_extends(after, name, inner, name)
+    }
+  }
+}
+
+// A chain to `name` doesn't need the parts of `name`, as it can stop when it first gets there.
+proof fn chain_survives(before: Recipes, after: Recipes, name: Text, outer: Text, count: Int) {
+  require differs_only_at(before, after, name), has_chain(before, outer, name, count)
+  claim is_above(after, outer, name)
+  decreases max(count, 0)
+
+  if outer == name { return }
+  if count == 1 {
+    link_extends(after, outer, name, name)
+  } else if before.get(outer) is some(recipe) {
+    prove every part in recipe.parts {
+      if has_chain(before, part.name, name, count - 1) { reaches(after, outer, name) }
+    } by {
+      chain_survives(before, after, name, part.name, count - 1)
+      link_extends(after, outer, part.name, name)
+    }
+  }
+}
+
+// Each new link leads out of the recipes that are above `name`, and no link leads back in. So a
+// chain that starts outside of them, or ends inside, has only old links.
+proof fn chain_is_old(
+  before: Recipes,
+  after: Recipes,
+  name: Text,
+  outer: Text,
+  inner: Text,
+  count: Int,
+) {
+  require differs_only_at(before, after, name), adds_no_way_back(before, after, name)
+  require has_chain(after, outer, inner, count)
+  require not is_above(before, outer, name) or is_above(before, inner, name)
+  claim reaches(before, outer, inner)
+  claim is_above(before, outer, name) == is_above(before, inner, name)
+  decreases max(count, 0)
+
+  recipe = after.get(outer) else return
+  prove every part in recipe.parts {
+    if (count == 1 and part.name == inner) or has_chain(after, part.name, inner, count - 1) {
+      reaches(before, outer, inner)
+        and is_above(before, outer, name) == is_above(before, inner, name)
+    }
+  } by {
+    prove links(after, outer, part.name)
+    if outer != name and is_above(before, part.name, name) {
+      link_extends(before, outer, part.name, name)
+    }
+
+    if count > 1 {
+      chain_is_old(before, after, name, part.name, inner, count - 1)
+    }
+
+    link_extends(before, outer, part.name, inner)
+  }
+}
+
+pub proof fn empty_is_acyclic(recipes: Recipes) {
+  require recipes.is_empty()
+  claim is_acyclic(recipes)
+
+  prove every name: Text {
+    every length: Length { not has_chain(recipes, name, name, length.links) }
+  }
+}

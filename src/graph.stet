@@ -1,8 +1,11 @@
 // The recipes, with an index from each name to the recipes that have it as a part.
-import ./chains { Recipes, closed_has_all, link_extends, links, reaches }
+import ./chains { Recipes, is_acyclic, links, reaches }
 import ./food { Recipe }
 
-pub type Graph { pub readonly recipes: Map<Text, Recipe> = Map(), users: Users = Map() }
+pub type Graph { pub readonly recipes: Map<Text, Recipe>, users: Users }
+  // No recipe contains itself.
+  claim is_acyclic(SpecMap.of(@recipes))
+
   claim every outer: Text {
     every inner: Text {
       lists(@users, outer, inner) == links(SpecMap.of(@recipes), outer, inner)
@@ -20,7 +23,9 @@ const nobody: Set<Text> = Set()
 pub fn Graph.new() -> Graph {
   claim result.recipes.is_empty()
 
-  Graph {}
+  recipes = Map<Text, Recipe>()
+  proof chains.empty_is_acyclic(SpecMap.of(recipes))
+  Graph { recipes, users: Map() }
 }
 
 pub spec fn Graph.view(self) -> Recipes { SpecMap.of(@recipes) }
@@ -72,17 +77,28 @@ pub fn Graph.affected_set(self, name: Text) -> Set<Text> {
       invariant every outer in found { found_before.has(outer) or unvisited.has(outer) }
       invariant every outer in users { _rest.has(outer) or found.has(outer) }
 
-      proof link_extends(@view(), user, inner, name)
+      proof chains.link_extends(@view(), user, inner, name)
       if found.add(user) { unvisited.push(user) }
     }
   }
 
-  proof closed_has_all(@view(), name, found)
+  proof chains.closed_has_all(@view(), name, found)
   found
+}
+
+// The cycle check: returns whether `name` may have the parts of `recipe`.
+pub fn Graph.allows(self, name: Text, recipe: Recipe) -> Bool {
+  // P3.
+  claim result == is_acyclic(@view().with_entry(name, recipe))
+
+  proof chains.cycle_needs_way_back(@view(), @view().with_entry(name, recipe), name)
+  affected = @affected_set(name)
+  recipe.parts.all(part => part.name != name and not affected.has(part.name))
 }
 
 // Adds a recipe, or replaces the one that has this name.
 pub fn Graph.put(edit self, name: Text, take recipe: Recipe) {
+  proved require is_acyclic(@view().with_entry(name, recipe))
   claim @recipes.get(name) == old recipe
   claim every other: Text {
     other == name or @recipes.get(other) == (old @recipes).get(other)
@@ -100,6 +116,7 @@ pub fn Graph.remove(edit self, name: Text) {
   }
 
   if @recipes.swap_remove(name) is some(removed) { unlist(edit @users, name, removed) }
+  proof chains.cycle_needs_way_back(SpecMap.of(old @recipes), SpecMap.of(@recipes), name)
 }
 
 fn list(edit users: Users, name: Text, recipe: Recipe) {
