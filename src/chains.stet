@@ -206,3 +206,57 @@ pub proof fn empty_is_acyclic(recipes: Recipes) {
     every length: Length { not has_chain(recipes, name, name, length.links) }
   }
 }
+
+pub proof fn reaches_is_transitive(recipes: Recipes, outer: Text, middle: Text, inner: Text) {
+  require reaches(recipes, outer, middle), reaches(recipes, middle, inner)
+  claim reaches(recipes, outer, inner)
+
+  prove every length: Length {
+    if has_chain(recipes, outer, middle, length.links) { reaches(recipes, outer, inner) }
+  } by {
+    chain_extends(recipes, outer, middle, inner, length.links)
+  }
+}
+
+proof fn chain_extends(recipes: Recipes, outer: Text, middle: Text, inner: Text, count: Int) {
+  require has_chain(recipes, outer, middle, count), reaches(recipes, middle, inner)
+  claim reaches(recipes, outer, inner)
+  decreases max(count, 0)
+
+  if count == 1 {
+    link_extends(recipes, outer, middle, inner)
+  } else if recipes.get(outer) is some(recipe) {
+    prove every part in recipe.parts {
+      if has_chain(recipes, part.name, middle, count - 1) { reaches(recipes, outer, inner) }
+    } by {
+      chain_extends(recipes, part.name, middle, inner, count - 1)
+      link_extends(recipes, outer, part.name, inner)
+    }
+  }
+}
+
+// One of `names` that reaches none of the others.
+pub spec fn innermost(recipes: Recipes, names: [Text]) -> Text {
+  require names.size > 0
+
+  if names.size == 1 { return names[0] }
+  candidate = innermost(recipes, names[1..])
+  if reaches(recipes, candidate, names[0]) { names[0] } else { candidate }
+}
+
+pub proof fn innermost_reaches_none(recipes: Recipes, names: [Text]) {
+  require is_acyclic(recipes), names.size > 0
+  claim names.has(innermost(recipes, names))
+  claim every name in names { not reaches(recipes, innermost(recipes, names), name) }
+
+  if names.size == 1 { return }
+  innermost_reaches_none(recipes, names[1..])
+  candidate = innermost(recipes, names[1..])
+  if reaches(recipes, candidate, names[0]) {
+    prove every name in names[1..] {
+      if reaches(recipes, names[0], name) { reaches(recipes, candidate, name) }
+    } by {
+      reaches_is_transitive(recipes, candidate, names[0], name)
+    }
+  }
+}

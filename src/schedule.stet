@@ -1,0 +1,179 @@
+// The stale recipes, and the order in which they're computed (R8).
+import sorted
+import ./chains { Recipes, links }
+import ./food { Part, Recipe, is_in_name_order }
+import ./graph { Graph }
+
+// `stale` gives the number of each stale recipe's parts that are stale too. Those with none are
+// also in `ready`, so finding the next one needs no search.
+pub type Schedule { pub readonly stale: Map<Text, Int>, ready: sorted.SortedMap<Text, ()> }
+  claim @ready.is_valid()
+  claim every name: Text { @ready.has(name) == (@stale.get(name) == 0) }
+
+pub fn Schedule.new() -> Schedule {
+  claim result.stale.is_empty()
+
+  Schedule { stale: Map(), ready: sorted.SortedMap.new() }
+}
+
+// Each stale name is one of these recipes, and has the right count.
+pub spec fn Schedule.fits(self, recipes: Recipes) -> Bool {
+  every name: Text {
+    if @stale.get(name) is some(count) {
+      recipes.get(name) is some(recipe) and count == stale_count(recipe.parts, @stale)
+    }
+  }
+}
+
+pub spec fn stale_count(parts: [Part], stale: Map<Text, Int>) -> Int {
+  parts.count(part => stale.has(part.name))
+}
+
+// `name` is stale, and has no stale part.
+pub spec fn Schedule.is_ready(self, recipes: Recipes, name: Text) -> Bool {
+  @stale.has(name) and every inner: Text {
+    if links(recipes, name, inner) { not @stale.has(inner) }
+  }
+}
+
+// Returns the recipe to compute next. Only the claims read `graph`, as the counts stand in for it.
+pub fn Schedule.next(self, graph: Graph) -> Text? {
+  proved require @fits(graph.view())
+
+  // P4.
+  claim (result is none) == every name: Text { not @is_ready(graph.view(), name) }
+  claim if result is some(least) {
+    @is_ready(graph.view(), least) and every name: Text {
+      if @is_ready(graph.view(), name) { least <= name }
+    }
+  }
+
+  // No stale recipe is left waiting for ever.
+  claim (result is none) == @stale.is_empty()
+
+  prove every name: Text { @ready.has(name) == @is_ready(graph.view(), name) } by {
+    ready_has_no_count(self, graph.view(), name)
+  }
+
+  proof if not @stale.is_empty() { some_stale_is_ready(self, graph.view()) }
+  least = (try @ready.first()).key
+  prove @is_ready(graph.view(), least)
+  least
+}
+
+// Makes one recipe stale, if it isn't already.
+pub fn Schedule.add(edit self, graph: Graph, name: Text) {
+  proved require @fits(graph.view()), graph.recipes.has(name)
+  claim @fits(graph.view())
+  claim every other: Text {
+    @stale.has(other) == (other == name or (old @stale).has(other))
+  }
+
+  if @stale.has(name) { return }
+  count = graph.recipes[name].parts.count(part => @stale.has(part.name))
+  @set_count(name, count)
+  @adjust_counts(graph.direct_users(name), 1)
+
+  prove every _, recipe in graph.recipes {
+    stale_count(recipe.parts, @stale)
+      == stale_count(recipe.parts, old @stale) + Int(recipe.has_part(name))
+  } by {
+    one_more_stale(recipe, old @stale, @stale, name)
+  }
+}
+
+// Makes one recipe not stale, if it is.
+pub fn Schedule.remove(edit self, graph: Graph, name: Text) {
+  proved require @fits(graph.view())
+  claim @fits(graph.view())
+  claim every other: Text {
+    @stale.has(other) == (other != name and (old @stale).has(other))
+  }
+
+  if @stale.swap_remove(name) is none { return }
+  _ = @ready.remove(name)
+  @adjust_counts(graph.direct_users(name), -1)
+
+  prove every _, recipe in graph.recipes {
+    stale_count(recipe.parts, old @stale)
+      == stale_count(recipe.parts, @stale) + Int(recipe.has_part(name))
+  } by {
+    one_more_stale(recipe, @stale, old @stale, name)
+  }
+}
+
+// Adds `step` to the count of each of `users` that's stale.
+fn Schedule.adjust_counts(edit self, users: Set<Text>, step: Int) {
+  claim every name: Text { @stale.has(name) == (old @stale).has(name) }
+  claim every name: Text {
+    if (old @stale).get(name) is some(count) {
+      @stale.get(name) is some(now) and now == count + if users.has(name) { step } else { 0 }
+    }
+  }
+
+  for user in users {
+    invariant every name: Text { @stale.has(name) == (old @stale).has(name) }
+    invariant every name: Text {
+      if (old @stale).get(name) is some(count) {
+        @stale.get(name) is some(now)
+          and now == count + if users.has(name) and not _rest.has(name) { step } else { 0 }
+      }
+    }
+
+    if @stale.get(user) is some(count) { @set_count(user, count + step) }
+  }
+}
+
+fn Schedule.set_count(edit self, name: Text, count: Int) {
+  claim @stale.get(name) == count
+  claim every other: Text {
+    other == name or @stale.get(other) == (old @stale).get(other)
+  }
+
+  was_ready = @stale.put(name, count) == 0
+  if count == 0 { _ = @ready.put(name, ()) } else if was_ready { _ = @ready.remove(name) }
+}
+
+proof fn ready_has_no_count(schedule: Schedule, recipes: Recipes, name: Text) {
+  require schedule.fits(recipes)
+  claim (schedule.stale.get(name) == 0) == schedule.is_ready(recipes, name)
+
+  if recipes.get(name) is some(recipe) {
+    prove every part in recipe.parts { links(recipes, name, part.name) }
+  }
+}
+
+// No recipe has a part twice, so one more stale name adds at most 1 to its count.
+proof fn one_more_stale(recipe: Recipe, before: Map<Text, Int>, after: Map<Text, Int>, name: Text) {
+  require not before.has(name)
+  require every other: Text { after.has(other) == (other == name or before.has(other)) }
+  claim stale_count(recipe.parts, after)
+    == stale_count(recipe.parts, before) + Int(recipe.has_part(name))
+
+  parts = recipe.parts
+  prove every j in 0..parts.size {
+    every i in 0..j { parts[i].name < parts[j].name }
+  }
+
+  prove every size in 0..=parts.size {
+    stale_count(parts[..size], after)
+      == stale_count(parts[..size], before) + Int(any part in parts[..size] { part.name == name })
+  }
+}
+
+proof fn some_stale_is_ready(schedule: Schedule, recipes: Recipes) {
+  require chains.is_acyclic(recipes), not schedule.stale.is_empty()
+  claim any name: Text { schedule.is_ready(recipes, name) }
+
+  names = SpecMap.of(schedule.stale).keys()
+  chains.innermost_reaches_none(recipes, names)
+  name = chains.innermost(recipes, names)
+  prove every inner: Text {
+    if links(recipes, name, inner) { not schedule.stale.has(inner) }
+  } by {
+    chains.link_extends(recipes, name, inner, inner)
+    prove if schedule.stale.has(inner) { names.has(inner) }
+  }
+
+  prove schedule.is_ready(recipes, name)
+}
