@@ -47,47 +47,47 @@ pub proof fn link_extends(recipes: Recipes, outer: Text, middle: Text, inner: Te
   }
 }
 
-// Every recipe that has `start` or one of `names` as a part is itself one of `names`.
-pub spec fn is_closed(recipes: Recipes, start: Text, names: Set<Text>) -> Bool {
+// Every recipe that has `start` or a member as a part is itself a member.
+pub spec fn is_closed(recipes: Recipes, start: Text, is_member: fn(Text) -> Bool) -> Bool {
   every outer: Text {
     every inner: Text {
-      if links(recipes, outer, inner) and (inner == start or names.has(inner)) { names.has(outer) }
+      if links(recipes, outer, inner) and (inner == start or is_member(inner)) { is_member(outer) }
     }
   }
 }
 
-// So no chain to `start` begins outside of `names`.
-pub proof fn closed_has_all(recipes: Recipes, start: Text, names: Set<Text>) {
-  require is_closed(recipes, start, names)
+// So every chain to `start` begins at a member.
+pub proof fn closed_has_all(recipes: Recipes, start: Text, is_member: fn(Text) -> Bool) {
+  require is_closed(recipes, start, is_member)
   claim every outer: Text {
-    if reaches(recipes, outer, start) { names.has(outer) }
+    if reaches(recipes, outer, start) { is_member(outer) }
   }
 
   prove every outer: Text {
     every length: Length {
-      if has_chain(recipes, outer, start, length.links) { names.has(outer) }
+      if has_chain(recipes, outer, start, length.links) { is_member(outer) }
     }
   } by {
-    closed_has_chain(recipes, start, names, outer, length.links)
+    closed_has_chain(recipes, start, is_member, outer, length.links)
   }
 }
 
 proof fn closed_has_chain(
   recipes: Recipes,
   start: Text,
-  names: Set<Text>,
+  is_member: fn(Text) -> Bool,
   outer: Text,
   count: Int,
 ) {
-  require is_closed(recipes, start, names), has_chain(recipes, outer, start, count)
-  claim names.has(outer)
+  require is_closed(recipes, start, is_member), has_chain(recipes, outer, start, count)
+  claim is_member(outer)
   decreases max(count, 0)
 
   if count > 1 and recipes.get(outer) is some(recipe) {
     prove every part in recipe.parts {
-      if has_chain(recipes, part.name, start, count - 1) { names.has(outer) }
+      if has_chain(recipes, part.name, start, count - 1) { is_member(outer) }
     } by {
-      closed_has_chain(recipes, start, names, part.name, count - 1)
+      closed_has_chain(recipes, start, is_member, part.name, count - 1)
       prove links(recipes, outer, part.name)
     }
   }

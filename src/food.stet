@@ -38,3 +38,6 @@ pub fn is_in_name_order(parts: [Part]) -> Bool {
 pub spec fn Recipe.has_part(self, name: Text) -> Bool {
   any part in @parts { part.name == name }
 }
+
+// Why an operation was refused, in the order that R5 checks them.
+pub type Refusal = malformed | repeat | kind | cycle | missing | used

@@ -82,7 +82,7 @@ pub fn Graph.affected_set(self, name: Text) -> Set<Text> {
     }
   }
 
-  proof chains.closed_has_all(@view(), name, found)
+  proof chains.closed_has_all(@view(), name, outer => found.has(outer))
   found
 }
 

@@ -1,6 +1,6 @@
 // The stale recipes, and the order in which they're computed (R8).
 import sorted
-import ./chains { Recipes, links }
+import ./chains { Recipes, links, reaches }
 import ./food { Part, Recipe, is_in_name_order }
 import ./graph { Graph }
 
@@ -33,6 +33,17 @@ pub spec fn stale_count(parts: [Part], stale: Map<Text, Int>) -> Int {
 pub spec fn Schedule.is_ready(self, recipes: Recipes, name: Text) -> Bool {
   @stale.has(name) and every inner: Text {
     if links(recipes, name, inner) { not @stale.has(inner) }
+  }
+}
+
+// The users of each stale recipe are stale too, unless it's one of `unvisited`.
+pub spec fn Schedule.has_spread(self, recipes: Recipes, unvisited: [Text]) -> Bool {
+  every outer: Text {
+    every inner: Text {
+      if links(recipes, outer, inner) and @stale.has(inner) {
+        @stale.has(outer) or unvisited.has(inner)
+      }
+    }
   }
 }
 
@@ -80,6 +91,63 @@ pub fn Schedule.add(edit self, graph: Graph, name: Text) {
   } by {
     one_more_stale(recipe, old @stale, @stale, name)
   }
+}
+
+// Makes the affected recipes of `name` stale. It stops at those that already are, as all that's
+// above them is too, so replaying many changes to one name takes little longer than one.
+pub fn Schedule.add_affected(edit self, graph: Graph, name: Text) {
+  proved require @fits(graph.view()), @has_spread(graph.view(), [name])
+  claim @fits(graph.view()) and @has_spread(graph.view(), [])
+  claim every other: Text {
+    @stale.has(other) == ((old @stale).has(other) or reaches(graph.view(), other, name))
+  }
+
+  var unvisited: List<Text> = [name]
+  while unvisited.pop() is some(inner) {
+    invariant @fits(graph.view()) and @has_spread(graph.view(), unvisited)
+    invariant every other: Text {
+      if (old @stale).has(other) { @stale.has(other) }
+    }
+
+    invariant every other: Text {
+      if @stale.has(other) {
+        (old @stale).has(other) or reaches(graph.view(), other, name)
+      }
+    }
+
+    invariant every next in unvisited { chains.is_above(graph.view(), next, name) }
+    invariant unvisited.has(name) or every outer: Text {
+      if links(graph.view(), outer, name) { @stale.has(outer) }
+    }
+
+    spec stale_before = @stale
+    spec unvisited_before = unvisited
+    users = graph.direct_users(inner)
+    for user in users {
+      invariant @fits(graph.view())
+      invariant every other: Text {
+        if stale_before.has(other) { @stale.has(other) }
+      }
+
+      invariant every other: Text {
+        if @stale.has(other) {
+          stale_before.has(other) or (unvisited.has(other) and reaches(graph.view(), other, name))
+        }
+      }
+
+      invariant every next in unvisited { chains.is_above(graph.view(), next, name) }
+      invariant every next in unvisited_before { unvisited.has(next) }
+      invariant every outer in users { _rest.has(outer) or @stale.has(outer) }
+
+      proof chains.link_extends(graph.view(), user, inner, name)
+      if not @stale.has(user) {
+        @add(graph, user)
+        unvisited.push(user)
+      }
+    }
+  }
+
+  proof chains.closed_has_all(graph.view(), name, outer => @stale.has(outer))
 }
 
 // Makes one recipe not stale, if it is.

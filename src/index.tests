@@ -1,0 +1,45 @@
+import ./samples { recipe_of }
+
+const egg = Values { energy: 600_000, fat: 10_000, sugars: 0, salt: 300 }
+
+fn bakery() -> Index {
+  var index = Index.new()
+  expect index.set_ingredient("egg", egg)
+  expect index.set_recipe("mix", recipe_of(["egg"]))
+  expect index.set_recipe("cake", recipe_of(["mix"]))
+  index
+}
+
+test "a new recipe is stale until it's removed" {
+  var index = bakery()
+  expect index.pending() == ["cake", "mix"]
+  index.remove("cake")
+  expect index.pending() == ["mix"]
+}
+
+test "storing the same thing again isn't a change" {
+  var index = bakery()
+  expect not index.set_ingredient("egg", egg)
+  expect not index.set_recipe("mix", recipe_of(["egg"]))
+  expect index.set_recipe("mix", Recipe { ..recipe_of(["egg"]), yield: 2 })
+}
+
+test "the first of R5's errors is the one that's given" {
+  var index = bakery()
+  expect index.set_ingredient("mix", egg) fails :kind
+  expect index.set_recipe("egg", recipe_of(["absent", "cake"])) fails :kind
+  expect index.set_recipe("mix", recipe_of(["absent", "cake"])) fails :cycle
+  expect index.set_recipe("new", recipe_of(["new"])) fails :cycle
+  expect index.set_recipe("mix", recipe_of(["absent", "egg"])) fails :missing
+  expect index.remove("absent") fails :missing
+  expect index.remove("egg") fails :used
+}
+
+test "a name that was removed can come back as the other kind" {
+  var index = bakery()
+  index.remove("cake")
+  expect index.set_ingredient("cake", egg)
+  expect index.set_recipe("mix", recipe_of(["cake"]))
+  index.remove("egg")
+  expect index.set_recipe("egg", recipe_of(["mix"]))
+}
