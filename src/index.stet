@@ -1,14 +1,16 @@
 // All that a folder stores, in memory, with the rules for changing it. It uses no files, and both
 // a caller's changes and those that are replayed go through it.
-import ./chains { links, reaches }
-import ./food { Name, Recipe, Refusal, Values }
+import ./chains { Recipes, links, reaches }
+import ./food { Label, Name, Recipe, Refusal, Values }
 import ./graph { Graph }
+import ./nutrition { Portion }
 import ./schedule { Schedule }
 
 pub type Index {
   pub readonly ingredients: Map<Text, Values>,
   pub readonly graph: Graph,
   schedule: Schedule,
+  labels: Map<Text, Label>,  // the last one computed, even if the recipe has gone stale since
 }
   claim @schedule.fits(@graph.view())
 
@@ -25,16 +27,104 @@ pub type Index {
     }
   }
 
+  // Any other recipe's label is the one that its parts give now.
+  claim every name: Text {
+    if not @schedule.stale.has(name) { is_up_to_date(@graph.view(), @ingredients, @labels, name) }
+  }
+
+pub type Status = computed(Label) | stale
+
+spec fn is_up_to_date(
+  recipes: Recipes,
+  ingredients: Map<Text, Values>,
+  labels: Map<Text, Label>,
+  name: Text,
+) -> Bool {
+  recipe = recipes.get(name) else return true
+  labels.get(name) is some(label)
+    and nutrition.is_label_of(label, recipe.yield, portions_of(recipe, ingredients, labels))
+}
+
+spec fn portions_of(
+  recipe: Recipe,
+  ingredients: Map<Text, Values>,
+  labels: Map<Text, Label>,
+) -> [Portion] {
+  recipe.parts.map(part => Portion {
+    grams: part.grams,
+    label: label_of(ingredients, labels, part.name) else :impossible,
+  })
+}
+
+spec fn label_of(ingredients: Map<Text, Values>, labels: Map<Text, Label>, name: Text) -> Label? {
+  if ingredients.get(name) is some(values) { :values(values) } else { labels.get(name) }
+}
+
+spec fn stores_the_same_except(before: Index, after: Index, name: Text) -> Bool {
+  chains.differs_only_at(before.graph.view(), after.graph.view(), name) and every other: Text {
+    other == name or after.ingredients.get(other) == before.ingredients.get(other)
+  }
+}
+
 pub fn Index.new() -> Index {
-  Index { ingredients: Map(), graph: Graph.new(), schedule: Schedule.new() }
+  Index { ingredients: Map(), graph: Graph.new(), schedule: Schedule.new(), labels: Map() }
 }
 
 pub fn Index.has(self, name: Text) -> Bool { @ingredients.has(name) or @graph.recipes.has(name) }
 
 pub fn Index.is_stale(self, name: Text) -> Bool { @schedule.stale.has(name) }
 
+pub fn Index.stale_count(self) -> Size { @schedule.stale.size }
+
 // Returns the stale recipes, in name order.
 pub fn Index.pending(self) -> List<Text> { @schedule.stale.keys().sorted() }
+
+// Returns none if there's no such name.
+pub fn Index.status(self, name: Text) -> Status? {
+  // R9.
+  claim (result is none) == not @has(name)
+  claim (result is some(:stale)) == @is_stale(name)
+  claim if @ingredients.get(name) is some(values) { result == :computed(:values(values)) }
+
+  if @is_stale(name) { return :stale }
+  if @ingredients.get(name) is some(values) { return :computed(:values(values)) }
+  if not @graph.recipes.has(name) { return none }
+  :computed(@labels[name])
+}
+
+// Returns the recipe that R8 computes next, or none if nothing is stale.
+pub fn Index.next(self) -> Text? { @schedule.next(@graph) }
+
+// Computes a recipe, and makes it not stale. Returns none, and changes nothing, unless it's stale
+// and has no stale part.
+pub fn Index.compute(edit self, name: Text) -> Label? {
+  claim (result is not none) == (old @schedule).is_ready(@graph.view(), name)
+  claim if result is some(label) {
+    @status(name) == :computed(label)
+      and every other: Text { other == name or @status(other) == (old self).status(other) }
+  } else {
+    identical(self, old self)
+  }
+
+  if not @schedule.has_ready(@graph, name) { return none }
+  recipe = @graph.recipes[name]
+  label = nutrition.label(recipe.yield, @portions(recipe))
+  @labels[name] = label
+  prove portions_of(recipe, @ingredients, @labels) == portions_of(recipe, @ingredients, old @labels)
+  @schedule.remove(@graph, name)
+  proof others_stay_up_to_date(old self, @graph.view(), @ingredients, @labels, name)
+  label
+}
+
+fn Index.portions(self, recipe: Recipe) -> List<Portion> {
+  proved require every part in recipe.parts { @has(part.name) and not @is_stale(part.name) }
+  claim result == portions_of(recipe, @ingredients, @labels)
+
+  recipe.parts.map(part => match @status(part.name) {
+    some(:computed(label)) => Portion { grams: part.grams, label }
+    else => panic("each part of a ready recipe has a label")
+  })
+}
 
 // Returns false if it was already stored with these values.
 pub fn Index.set_ingredient(edit self, name: Name, values: Values) -> Bool fails Refusal {
@@ -42,6 +132,8 @@ pub fn Index.set_ingredient(edit self, name: Name, values: Values) -> Bool fails
   claim if succeeds {
     @ingredients.get(name) == values and result == ((old @ingredients).get(name) != values)
   }
+
+  claim stores_the_same_except(old self, self, name)
 
   // R2, R3 and R5.
   claim if succeeds and result {
@@ -57,6 +149,7 @@ pub fn Index.set_ingredient(edit self, name: Name, values: Values) -> Bool fails
 
   @ingredients[name] = values
   @schedule.add_affected(@graph, name)
+  proof others_stay_up_to_date(old self, @graph.view(), @ingredients, @labels, name)
   true
 }
 
@@ -69,6 +162,8 @@ pub fn Index.set_recipe(edit self, name: Name, recipe: Recipe) -> Bool fails Ref
   claim if succeeds {
     @graph.recipes.get(name) == recipe and result == ((old @graph).recipes.get(name) != recipe)
   }
+
+  claim stores_the_same_except(old self, self, name)
 
   // R2, R3 and R5.
   claim if succeeds and result {
@@ -90,6 +185,7 @@ pub fn Index.set_recipe(edit self, name: Name, recipe: Recipe) -> Bool fails Ref
   @graph.put(name, recipe)
   @schedule.add(@graph, name)
   @schedule.add_affected(@graph, name)
+  proof others_stay_up_to_date(old self, @graph.view(), @ingredients, @labels, name)
   true
 }
 
@@ -97,11 +193,47 @@ pub fn Index.remove(edit self, name: Name) fails Refusal {
   claim succeeds
     == ((old self).has(name) and every outer: Text { not links((old @graph).view(), outer, name) })
   claim if succeeds { not @has(name) } else { identical(self, old self) }
+  claim stores_the_same_except(old self, self, name)
 
   if not @has(name) { fail :missing }
   if not @graph.direct_users(name).is_empty() { fail :used }
 
   _ = @ingredients.swap_remove(name)
+  _ = @labels.swap_remove(name)
   @schedule.remove(@graph, name)
   @graph.remove(name)
+  proof others_stay_up_to_date(old self, @graph.view(), @ingredients, @labels, name)
+}
+
+// A change to one name leaves a current label right, unless that name is one of its parts.
+proof fn others_stay_up_to_date(
+  before: Index,
+  recipes: Recipes,
+  ingredients: Map<Text, Values>,
+  labels: Map<Text, Label>,
+  name: Text,
+) {
+  require chains.differs_only_at(before.graph.view(), recipes, name)
+  require every other: Text {
+    other == name
+      or (ingredients.get(other) == before.ingredients.get(other)
+        and labels.get(other) == before.labels.get(other))
+  }
+
+  claim every other: Text {
+    if other != name and not before.is_stale(other) and not links(recipes, other, name) {
+      is_up_to_date(recipes, ingredients, labels, other)
+    }
+  }
+
+  prove every other: Text {
+    if other != name and not before.is_stale(other) and not links(recipes, other, name) {
+      is_up_to_date(recipes, ingredients, labels, other)
+    }
+  } by {
+    if recipes.get(other) is some(recipe) {
+      prove portions_of(recipe, ingredients, labels)
+        == portions_of(recipe, before.ingredients, before.labels)
+    }
+  }
 }

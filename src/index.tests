@@ -43,3 +43,26 @@ test "a name that was removed can come back as the other kind" {
   index.remove("egg")
   expect index.set_recipe("egg", recipe_of(["mix"]))
 }
+
+test "a recipe is computed after its parts, and only while it's stale" {
+  var index = bakery()
+  expect index.compute("cake") is none
+  expect index.next() == "mix"
+  expect index.compute("mix") == :values(egg)
+  expect index.compute("mix") is none
+  expect index.compute("egg") is none
+  expect index.compute("cake") == :values(egg)
+  expect index.next() is none
+}
+
+test "a change hides the labels above it, and no others" {
+  var index = bakery()
+  expect index.set_ingredient("salt", egg)
+  expect index.set_recipe("brine", recipe_of(["salt"]))
+  while index.next() is some(name) { _ = index.compute(name) }
+
+  expect index.set_ingredient("egg", Values { ..egg, fat: 20_000 })
+  expect index.status("mix") == :stale and index.status("cake") == :stale
+  expect index.status("brine") == :computed(:values(egg))
+  expect index.status("absent") is none
+}

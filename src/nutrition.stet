@@ -40,17 +40,22 @@ pub spec fn is_possible(yield: Yield, portions: [Portion]) -> Bool {
     and rounded(yield, portions, :salt) <= 100_000
 }
 
+pub spec fn is_label_of(label: Label, yield: Yield, portions: [Portion]) -> Bool {
+  opaque
+
+  match label {
+    :values(values) => is_possible(yield, portions) and every nutrient: Nutrient {
+      amount(values, nutrient) == rounded(yield, portions, nutrient)
+    }
+    :impossible => not is_possible(yield, portions)
+  }
+}
+
 pub fn label(yield: Yield, portions: [Portion]) -> Label {
   require portions.size <= max_parts
 
   // P2.
-  claim (result is :values(_)) == is_possible(yield, portions)
-  claim if result is :values(values) {
-    every nutrient: Nutrient {
-      amount(values, nutrient) == rounded(yield, portions, nutrient)
-    }
-  }
-
+  claim is_label_of(result, yield, portions)
   claim never panics
 
   var energy = 0, fat = 0, sugars = 0, salt = 0

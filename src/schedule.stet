@@ -72,6 +72,14 @@ pub fn Schedule.next(self, graph: Graph) -> Text? {
   least
 }
 
+pub fn Schedule.has_ready(self, graph: Graph, name: Text) -> Bool {
+  proved require @fits(graph.view())
+  claim result == @is_ready(graph.view(), name)
+
+  proof ready_has_no_count(self, graph.view(), name)
+  @stale.get(name) == 0
+}
+
 // Makes one recipe stale, if it isn't already.
 pub fn Schedule.add(edit self, graph: Graph, name: Text) {
   proved require @fits(graph.view()), graph.recipes.has(name)
