@@ -31,6 +31,14 @@ pub data Part { name: Name, grams: Grams }
 pub data Recipe { yield: Yield, parts: List<Part> }
   where 1 <= parts.size <= max_parts and is_in_name_order(parts)
 
+// Takes the parts in any order.
+pub fn Recipe.new(yield: Yield, take parts: List<Part>) -> Recipe fails Refusal {
+  if not (1 <= parts.size <= max_parts) { fail :malformed }
+  parts.sort_by(part => part.name[..])
+  if not is_in_name_order(parts) { fail :repeat }
+  Recipe { yield, parts }
+}
+
 pub fn is_in_name_order(parts: [Part]) -> Bool {
   every at in 1..parts.size { parts[at - 1].name < parts[at].name }
 }

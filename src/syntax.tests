@@ -1,0 +1,93 @@
+fn recipe_line(parts: Size, name_size: Size = 3) -> Text {
+  var line = "recipe {"r".repeat(name_size)} 1000000000"
+  for number in 0..parts { line.add(" {number.zero_pad(name_size)}=1000000") }
+  line
+}
+
+test "each limit is allowed" {
+  line = each(
+    "ingredient a-0 3700000 100000 100000 100000",
+    "ingredient - 0 0 0 0",
+    "recipe a 1 b=1",
+    "remove label",
+    recipe_line(200, 64),
+  )
+  expect parse_operation(line) is :change(change) and change.text() == line
+  expect parse_operation("compute 0") == :compute(0)
+  expect parse_operation("compute 1000000") == :compute(1_000_000)
+}
+
+test "anything past a limit is malformed" {
+  line = each(
+    "ingredient a 3700001 0 0 0",
+    "ingredient a 0 100001 0 0",
+    "ingredient a 0 0 100001 0",
+    "ingredient a 0 0 0 100001",
+    "ingredient a 18446744073709551617 0 0 0",
+    "recipe a 0 b=1",
+    "recipe a 1000000001 b=1",
+    "recipe a 1 b=0",
+    "recipe a 1 b=1000001",
+    "compute 1000001",
+    recipe_line(0),
+    recipe_line(201),
+    recipe_line(1, 65),
+  )
+  expect parse_operation(line) fails :malformed
+}
+
+test "a bad field, space or count of fields is malformed" {
+  line = each(
+    " ",
+    " pending",
+    "pending ",
+    "pending\r",
+    "Pending",
+    "halt now",
+    "label",
+    "label ",
+    "label  a",
+    "label a b",
+    "label A",
+    "label é",
+    "label a_b",
+    "label\ta",
+    "compute 01",
+    "compute +1",
+    "compute -0",
+    "compute 1_0",
+    "compute ",
+    "ingredient a 0 0 0",
+    "ingredient a 0 0 0 0 0",
+    "recipe a 1 b",
+    "recipe a 1 b=",
+    "recipe a 1 =1",
+    "recipe a 1 b=1=1",
+    "recipe a 1 b=1 ",
+  )
+  expect parse_operation(line) fails :malformed
+  expect parse_operation([0xff]) fails :malformed
+}
+
+test "a part that's named twice is a repeat, unless the line is malformed too" {
+  expect parse_operation("recipe a 1 b=1 c=1 b=2") fails :repeat
+  expect parse_operation("recipe a 1 b=1 b=1 c=0") fails :malformed
+  expect parse_operation("recipe A 1 b=1 b=1") fails :malformed
+  expect parse_operation("{recipe_line(200)} 000=1") fails :malformed
+}
+
+test "parts are sorted by the bytes of their names alone" {
+  expect parse_operation("recipe r 1 aa=1 a0=2 a=3 a-=4") is :change(change)
+    and change.text() == "recipe r 1 a=3 a-=4 a0=2 aa=1"
+}
+
+test "a body is only read in the form that's written" {
+  expect parse_body("label a impossible") == :label("a", :impossible)
+  expect parse_body(each("recipe r 1 b=1 a=1", "label a", "label a 0 0 0 100001", "pending", ""))
+    is none
+}
+
+test "a label's body reads back" (label: Label) {
+  body = Body.label("a", label)
+  expect parse_body(body.text()) == body
+}
