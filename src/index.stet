@@ -5,6 +5,7 @@ import ./food { Label, Name, Recipe, Refusal, Values }
 import ./graph { Graph }
 import ./nutrition { Portion }
 import ./schedule { Schedule }
+import ./syntax { Body }
 
 pub type Index {
   pub readonly ingredients: Map<Text, Values>,
@@ -203,6 +204,22 @@ pub fn Index.remove(edit self, name: Name) fails Refusal {
   @schedule.remove(@graph, name)
   @graph.remove(name)
   proof others_stay_up_to_date(old self, @graph.view(), @ingredients, @labels, name)
+}
+
+// Applies a record from a file. Returns false if it couldn't have been written at this point (R12),
+// and then the index is of no further use.
+pub fn Index.replay(edit self, body: Body) -> Bool {
+  match body {
+    :change(:ingredient(name, values)) => @set_ingredient(name, values)
+    :change(:recipe(name, recipe)) => @set_recipe(name, recipe)
+    :change(:remove(name)) => {
+      @remove(name)
+      true
+    }
+    :label(name, label) => @compute(name) == label
+  } catch _ {
+    false
+  }
 }
 
 // A change to one name leaves a current label right, unless that name is one of its parts.

@@ -1,0 +1,67 @@
+// The file `log`: replaying it, and adding to it.
+import io
+import system { Disk }
+import ./index { Index }
+import ./records { Failure }
+import ./syntax { Body }
+
+// `last_seq` is the SEQ of the latest record, even if a checkpoint has since removed it.
+pub unique type Journal { file: io.File, size: Size, pub readonly last_seq: Int }
+
+// Replays the records after `base_seq` into `index`. It changes no file unless they're all sound.
+pub fn Journal.open(folder: Path, base_seq: Int, edit index: Index) -> Journal fails Failure {
+  (size, last_seq) = replay("{folder}/log", base_seq, edit index)
+  file = open_and_cut("{folder}/log", size) catch e { fail :storage(e) }
+  Journal { file, size, last_seq }
+}
+
+// Returns how many bytes of the file to keep, and the last SEQ.
+fn replay(path: Path, base_seq: Int, edit index: Index) -> (Size, Int) fails Failure {
+  var reader = records.Reader.open(path, :log) else return (0, base_seq)
+  var previous: Int? = none
+  while reader.next() is some(record) {
+    is_in_sequence = if previous is some(seq) {
+      record.seq - 1 == seq
+    } else {
+      record.seq - 1 <= base_seq
+    }
+
+    body = syntax.parse_body(record.body) else fail reader.damage()
+    if not is_in_sequence { fail reader.damage() }
+    if record.seq > base_seq and not index.replay(body) { fail reader.damage() }
+    previous = record.seq
+  }
+
+  // If the records stop short of the base, the next one couldn't follow them (see NOTES.md).
+  if previous is some(seq) and seq >= base_seq { (reader.whole_size, seq) } else { (0, base_seq) }
+}
+
+fn open_and_cut(path: Path, size: Size) -> io.File {
+  // This flushes the folder, in case a run was killed just after it renamed `base`.
+  file = io.open_to_write(path)
+  if file.size() > size { file.resize(size) }
+
+  // A run that was killed may not have flushed its last record, and answers now depend on it.
+  file.sync()
+  file
+}
+
+// After a failure, the Journal mustn't be used again.
+pub fn Journal.append(edit self, body: Body) fails io.Error {
+  // R4: a record is flushed before it counts as written.
+  claim if succeeds { io.File.write_at returned _ and io.File.sync returned _ }
+  claim before io.File.sync(_) { io.File.write_at returned _ }
+
+  seq = @last_seq.checked_add(1) else fail @file.error(:too_large)
+  line = records.line(seq, body.text())
+  @file.write_at(@size, line)
+  @file.sync() catch e {
+    // The record would still read back, though it may not be on the disk, and the next run would
+    // build on it. If it can't be cut off either, the first failure is still the one to report.
+    _ = Disk.truncate_and_reopen(@file.handle, @size)
+    fail e
+  }
+
+  @size += line.size
+  @last_seq = seq
+}

@@ -1,0 +1,68 @@
+// The lines `CRC SEQ BODY` that both files are made of, and the ways that using a file can fail.
+import crc
+import io
+import streams
+import system
+import ./syntax
+
+pub type FileName = base | log
+
+pub type Failure =
+  | folder(io.Error)  // It can't be created or read.
+  | damaged(FileName, line_number: Size)
+  | storage(io.Error)  // A write, flush, rename or truncation failed.
+
+pub data Record { seq: Int, body: Text }
+
+pub fn line(seq: Int, body: Str) -> Text {
+  covered = "{seq} {body}"
+  "{checksum(covered)} {covered}\n"
+}
+
+fn checksum(covered: Str) -> Text { crc.crc32(0, covered).hex(8) }
+
+// The line comes without its LF.
+fn parse(bytes: [u8]) -> Record? {
+  (stated, some(covered)) = (try bytes.utf8()).cut(' ') else return none
+  if stated != checksum(covered) { return none }
+  (digits, some(body)) = covered.cut(' ') else return none
+  seq = syntax.parse_number(digits) catch _ { return none }
+  if seq == 0 { none } else { Record { seq, body } }
+}
+
+// Reads a file's records in order. `whole_size` is where the last one read ends, and `is_torn` says
+// whether it has met bytes after the last LF.
+pub unique type Reader {
+  name: FileName,
+  file: io.File,
+  lines: streams.LineReader,
+  pub readonly whole_size: Size = 0,
+  pub readonly is_torn: Bool = false,
+}
+
+// Returns none if the file is absent.
+pub fn Reader.open(path: Path, name: FileName) -> Reader? fails Failure {
+  file = io.open(path) catch e {
+    if e.reason is :missing { return none }
+    fail :folder(e)
+  }
+
+  Reader { name, file, lines: streams.LineReader.new(system.no_limit) }
+}
+
+pub fn Reader.next(edit self) -> Record? fails Failure {
+  has_line = @file.next_line(edit @lines) catch e { fail :folder(e) }
+  if not has_line { return none }
+
+  // `line()` would drop a CR too, which is damage here.
+  bytes = @lines.line_with_ending().strip_suffix("\n") else {
+    @is_torn = true
+    return none
+  }
+
+  @whole_size = @lines.at
+  parse(bytes) else fail @damage()
+}
+
+// The failure that blames the line that was read last.
+pub fn Reader.damage(self) -> Failure { :damaged(@name, @lines.number) }
