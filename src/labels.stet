@@ -1,0 +1,109 @@
+// The library: a folder of ingredients, recipes and their labels.
+//
+// A call that's refused fails with a `Refusal`, and changes nothing. One that fails with a
+// `Failure` may or may not have been stored, so every later call fails too, until the folder is
+// opened again.
+import file_details
+import io
+import ./food { Name, Recipe, Refusal, Values }
+import ./index { Index, Status }
+import ./journal { Journal }
+import ./records { Failure }
+import ./syntax { Body, Change, Count }
+
+// A change is made in `index` and then written. If that fails, `index` is ahead of the files, and
+// `failure` keeps anyone from seeing it.
+pub unique type Store { index: Index, journal: Journal, failure: io.Error? = none }
+
+// `changed` has the number of recipes that the change covers, even if they were already stale (R2).
+pub type Outcome = changed(Int) | unchanged
+
+pub data Progress { computed: Size, left: Size }
+
+// Creates the folder if it's absent, but not its parents.
+pub fn open(folder: Path) -> Store fails Failure {
+  make_folder(folder) catch e { fail Failure.folder(e) }
+  var index = Index.new()
+  journal = Journal.open(folder, 0, edit index)
+  Store { index, journal }
+}
+
+fn make_folder(folder: Path) {
+  file_details.make_folder(folder, 0o777) catch io.Error { reason: :exists, .. } {
+    _ = io.list_names(folder)  // This fails unless it's a folder that can be read.
+    io.sync_parent(folder)     // The run that made it may have been killed before it did this.
+  }
+}
+
+// Every change was flushed when it was made, so there's nothing left to write.
+pub fn Store.close(take self) {}
+
+pub fn Store.set_ingredient(edit self, name: Name, values: Values) -> Outcome
+    fails Refusal | Failure {
+  @fail_if_broken()
+  if not @index.set_ingredient(name, values) { return :unchanged }
+  @append(:change(:ingredient(name, values)))
+  :changed(@index.graph.affected_set(name).size)
+}
+
+pub fn Store.set_recipe(edit self, name: Name, recipe: Recipe) -> Outcome fails Refusal | Failure {
+  @fail_if_broken()
+  if not @index.set_recipe(name, recipe) { return :unchanged }
+  @append(:change(:recipe(name, recipe)))
+  :changed(1 + @index.graph.affected_set(name).size)
+}
+
+pub fn Store.remove(edit self, name: Name) fails Refusal | Failure {
+  @fail_if_broken()
+  @index.remove(name)
+  @append(:change(:remove(name)))
+}
+
+// Computes up to `count` stale recipes, and flushes each label before it starts on the next (R8).
+pub fn Store.compute(edit self, count: Count) -> Progress fails Failure {
+  @fail_if_broken()
+  var computed = 0
+  while computed < count and @index.next() is some(name) {
+    label = @index.compute(name) else panic("the next recipe is ready")
+    @append(:label(name, label))
+    computed += 1
+  }
+
+  Progress { computed, left: @index.stale_count() }
+}
+
+pub fn Store.label(self, name: Name) -> Status fails Refusal | Failure {
+  @fail_if_broken()
+  @index.status(name) else fail Refusal.missing
+}
+
+// Returns the stale recipes, in name order.
+pub fn Store.pending(self) -> List<Text> fails Failure {
+  @fail_if_broken()
+  @index.pending()
+}
+
+// Returns the recipes that contain `name`, directly or not, in name order.
+pub fn Store.users(self, name: Name) -> List<Text> fails Refusal | Failure {
+  @fail_if_broken()
+  if not @index.has(name) { fail Refusal.missing }
+  @index.graph.affected(name)
+}
+
+// Returns the change that would store `name` as it is now.
+pub fn Store.show(self, name: Name) -> Change fails Refusal | Failure {
+  @fail_if_broken()
+  if @index.ingredients.get(name) is some(values) { return :ingredient(name, values) }
+  :recipe(name, @index.graph.recipes.get(name) else fail Refusal.missing)
+}
+
+fn Store.append(edit self, body: Body) fails Failure {
+  @journal.append(body) catch e {
+    @failure = e
+    fail :storage(e)
+  }
+}
+
+fn Store.fail_if_broken(self) fails Failure {
+  if @failure is some(e) { fail :storage(e) }
+}

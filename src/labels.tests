@@ -1,0 +1,56 @@
+import system { FakeDisk }
+import ./samples { file_of, recipe_of }
+
+with Fs, Disk, FileInfo, FileControl = FakeDisk.new()
+
+const egg = Values { energy: 1, fat: 2, sugars: 3, salt: 4 }
+
+fn bakery() -> Store {
+  var store = open("d")
+  expect store.set_ingredient("egg", egg) == :changed(0)
+  expect store.set_recipe("mix", recipe_of(["egg"])) == :changed(1)
+  expect store.set_recipe("cake", recipe_of(["mix"])) == :changed(1)
+  store
+}
+
+test "each change and each label is one record, and nothing else is written" {
+  var store = bakery()
+  expect store.set_ingredient("egg", egg) == :unchanged
+  expect store.remove("egg") fails Refusal.used
+  expect store.compute(1) == Progress { computed: 1, left: 1 }
+  expect store.set_ingredient("egg", Values { ..egg, salt: 5 }) == :changed(2)
+  store.remove("cake")
+  expect io.read_text("d/log") == file_of(1, [
+    "ingredient egg 1 2 3 4",
+    "recipe mix 1 egg=1",
+    "recipe cake 1 mix=1",
+    "label mix 1 2 3 4",
+    "ingredient egg 1 2 3 5",
+    "remove cake",
+  ])
+}
+
+test "after a failed write, every call fails until the folder is opened again" {
+  var store = bakery()
+  Fs.failing_syncs = 1
+  expect store.compute(1) fails :storage(_)
+
+  expect store.set_ingredient("egg", egg) fails Failure.storage(_)
+  expect store.set_recipe("mix", recipe_of(["egg"])) fails Failure.storage(_)
+  expect store.remove("cake") fails Failure.storage(_)
+  expect store.compute(0) fails :storage(_)
+  expect store.label("mix") fails Failure.storage(_)
+  expect store.pending() fails :storage(_)
+  expect store.users("mix") fails Failure.storage(_)
+  expect store.show("mix") fails Failure.storage(_)
+  store.close()
+
+  expect open("d").pending() == ["cake", "mix"]
+}
+
+test "a path that's a file, has no parent or can't be read isn't a folder" {
+  Fs.files["file"] = []
+  Fs.files["odd/log/inside"] = []
+  expect open(each("file", "file/d", "absent/d", "odd")) fails :folder(_)
+  expect not io.exists("absent")
+}
