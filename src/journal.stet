@@ -65,3 +65,12 @@ pub fn Journal.append(edit self, body: Body) fails io.Error {
   @size += line.size
   @last_seq = seq
 }
+
+// Empties the file, once `base` has all of its records.
+pub fn Journal.clear(edit self) fails io.Error {
+  claim @last_seq == old @last_seq
+
+  @file.resize(0)
+  @file.sync()
+  @size = 0
+}

@@ -5,6 +5,7 @@
 // opened again.
 import file_details
 import io
+import ./base
 import ./food { Name, Recipe, Refusal, Values }
 import ./index { Index, Status }
 import ./journal { Journal }
@@ -13,7 +14,7 @@ import ./syntax { Body, Change, Count }
 
 // A change is made in `index` and then written. If that fails, `index` is ahead of the files, and
 // `failure` keeps anyone from seeing it.
-pub unique type Store { index: Index, journal: Journal, failure: io.Error? = none }
+pub unique type Store { folder: Path, index: Index, journal: Journal, failure: io.Error? = none }
 
 // `changed` has the number of recipes that the change covers, even if they were already stale (R2).
 pub type Outcome = changed(Int) | unchanged
@@ -23,9 +24,10 @@ pub data Progress { computed: Size, left: Size }
 // Creates the folder if it's absent, but not its parents.
 pub fn open(folder: Path) -> Store fails Failure {
   make_folder(folder) catch e { fail Failure.folder(e) }
-  var index = Index.new()
-  journal = Journal.open(folder, 0, edit index)
-  Store { index, journal }
+  base.remove_draft(folder)
+  var (index, base_seq) = base.load(folder)
+  journal = Journal.open(folder, base_seq, edit index)
+  Store { folder, index, journal }
 }
 
 fn make_folder(folder: Path) {
@@ -97,11 +99,23 @@ pub fn Store.show(self, name: Name) -> Change fails Refusal | Failure {
   :recipe(name, @index.graph.recipes.get(name) else fail Refusal.missing)
 }
 
+// Moves the log's records into `base`, so that the folder opens sooner and takes less room (R10).
+pub fn Store.checkpoint(edit self) fails Failure {
+  // The log is never emptied until the new base is safe.
+  claim before Journal.clear(_) { base.save returned _ }
+
+  @fail_if_broken()
+  base.save(@folder, @index, @journal.last_seq) catch e { fail @break_down(e) }
+  @journal.clear() catch e { fail @break_down(e) }
+}
+
 fn Store.append(edit self, body: Body) fails Failure {
-  @journal.append(body) catch e {
-    @failure = e
-    fail :storage(e)
-  }
+  @journal.append(body) catch e { fail @break_down(e) }
+}
+
+fn Store.break_down(edit self, cause: io.Error) -> Failure {
+  @failure = cause
+  :storage(cause)
 }
 
 fn Store.fail_if_broken(self) fails Failure {

@@ -43,6 +43,7 @@ test "after a failed write, every call fails until the folder is opened again" {
   expect store.pending() fails :storage(_)
   expect store.users("mix") fails Failure.storage(_)
   expect store.show("mix") fails Failure.storage(_)
+  expect store.checkpoint() fails :storage(_)
   store.close()
 
   expect open("d").pending() == ["cake", "mix"]
@@ -53,4 +54,21 @@ test "a path that's a file, has no parent or can't be read isn't a folder" {
   Fs.files["odd/log/inside"] = []
   expect open(each("file", "file/d", "absent/d", "odd")) fails :folder(_)
   expect not io.exists("absent")
+}
+
+test "a checkpoint empties the log, and SEQ carries on" {
+  var store = bakery()
+  store.checkpoint()
+  store.checkpoint()
+  expect io.list_names("d") == ["base", "log"] and io.read_text("d/log") == ""
+  store.remove("cake")
+  expect io.read_text("d/log") == file_of(4, ["remove cake"])
+}
+
+test "opening removes base.new, and a damaged base leaves the log alone" {
+  Fs.files["d/base.new"] = copy "half".bytes
+  Fs.files["d/base"] = copy "bad\n".bytes
+  Fs.files["d/log"] = copy "torn".bytes
+  expect open("d") fails :damaged(:base, 1)
+  expect io.list_names("d") == ["base", "log"] and io.read_text("d/log") == "torn"
 }

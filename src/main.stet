@@ -63,7 +63,10 @@ fn answer(edit store: Store, operation: Operation) -> Text? fails Refusal | Fail
     :pending => listing("pending", store.pending())
     :users(name) => listing("users", store.users(name))
     :show(name) => store.show(name).text()
-    :checkpoint => fail Refusal.malformed  // There's no `base` yet.
+    :checkpoint => {
+      store.checkpoint()
+      "checkpointed"
+    }
     :halt => none
   }
 }

@@ -30,7 +30,7 @@ test "example: a label is stale until it's computed" with scenarios {
   })
 }
 
-test "example: a halt in the middle of recomputing" with scenarios {
+test "example: a halt in the middle of recomputing, and then a checkpoint" with scenarios {
   with_tool(() => {
     expect_answers([
       ("ingredient egg 600000 10000 0 300", "changed 0"),
@@ -43,6 +43,24 @@ test "example: a halt in the middle of recomputing" with scenarios {
       ("label cake", "stale cake"),
       ("halt", ""),
       ("label cake", ""),
+    ])
+
+    expect_answers([
+      ("label cake", "stale cake"),
+      ("pending", "pending cake"),
+      ("users egg", "users cake mix"),
+      ("compute 1", "computed 1 left 0"),
+      ("label cake", "current cake 300000 10000 0 150"),
+      ("checkpoint", "checkpointed"),
+    ])
+
+    expect_answers([
+      ("label cake", "current cake 300000 10000 0 150"),
+      ("label mix", "current mix 600000 20000 0 300"),
+      ("ingredient egg 600000 20000 0 300", "unchanged"),
+      ("remove mix", "error used"),
+      ("remove cake", "removed"),
+      ("label cake", "error missing"),
     ])
   })
 }

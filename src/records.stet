@@ -64,5 +64,10 @@ pub fn Reader.next(edit self) -> Record? fails Failure {
   parse(bytes) else fail @damage()
 }
 
-// The failure that blames the line that was read last.
-pub fn Reader.damage(self) -> Failure { :damaged(@name, @lines.number) }
+pub fn Reader.rewind(edit self) {
+  @lines = streams.LineReader.new(system.no_limit)
+  (@whole_size, @is_torn) = (0, false)
+}
+
+// The failure that blames the line that was read last, or the first line of an empty file.
+pub fn Reader.damage(self) -> Failure { :damaged(@name, max(@lines.number, 1)) }

@@ -178,6 +178,35 @@ pub fn Schedule.remove(edit self, graph: Graph, name: Text) {
   }
 }
 
+// Returns the recipes in the order of `base`, which is R8's order when they're all stale.
+pub fn parts_first(graph: Graph) -> List<Text> {
+  // A checkpoint leaves no recipe out.
+  claim every name: Text { result.has(name) == graph.recipes.has(name) }
+
+  var schedule = Schedule.new()
+  for name, _ in graph.recipes {
+    invariant schedule.fits(graph.view())
+    invariant every other: Text {
+      schedule.stale.has(other) == (graph.recipes.has(other) and not _rest.has(other))
+    }
+
+    schedule.add(graph, name)
+  }
+
+  var order = List<Text>()
+  while schedule.next(graph) is some(name) {
+    invariant schedule.fits(graph.view())
+    invariant every other: Text {
+      graph.recipes.has(other) == (schedule.stale.has(other) or order.has(other))
+    }
+
+    schedule.remove(graph, name)
+    order.push(name)
+  }
+
+  order
+}
+
 // Adds `step` to the count of each of `users` that's stale.
 fn Schedule.adjust_counts(edit self, users: Set<Text>, step: Int) {
   claim every name: Text { @stale.has(name) == (old @stale).has(name) }

@@ -1,0 +1,61 @@
+import system { FakeDisk }
+import ./samples { file_of }
+
+with Fs, Disk, FileInfo, FileControl = FakeDisk.new()
+
+// `cake` has to wait for `mix`, and then comes before `tart`. `glaze` is stale.
+const bodies: List<Text> = [
+  "base 12",
+  "ingredient egg 1 2 3 4",
+  "ingredient oil 0 100000 0 0",
+  "recipe glaze 1 egg=1",
+  "recipe mix 1 egg=1",
+  "recipe cake 1 mix=1 oil=2",
+  "recipe tart 1 egg=2",
+  "label mix 1 2 3 4",
+  "label cake impossible",
+  "label tart 2 4 6 8",
+  "end",
+]
+
+fn file_with(lines: [Text]) -> Text { file_of(1, lines.map(line => line[..])) }
+
+fn load_from(contents: [u8]) -> (Index, Int) {
+  Fs.files["d/base"] = copy contents
+  load("d")
+}
+
+test "a base is saved just as it was loaded" {
+  contents = each(file_with(bodies), file_of(1, ["base 0", "end"]))
+  (index, last_seq) = load_from(contents)
+  io.remove("d/base")
+  save("d", index, last_seq)
+  expect io.read_text("d/base") == contents
+}
+
+test "any two lines that change places are damage" {
+  var lines = copy bodies
+  later = each(1..11)
+  lines.swap(each(0..later), later)
+  expect load_from(file_with(lines)) fails :damaged(:base, _)
+}
+
+test "a base that's cut short anywhere is damage" {
+  contents = file_with(bodies)
+  for size in 0..contents.size { expect load_from(contents[..size]) fails :damaged(:base, _) }
+}
+
+test "anything after the end, or a wrong SEQ, is damage" {
+  expect load_from(file_with(bodies) + each("x", "\n", file_of(12, ["end"]))) fails :damaged(
+    :base,
+    12,
+  )
+  expect load_from(file_of(2, ["base 0", "end"])) fails :damaged(:base, 1)
+  expect load_from(file_of(1, ["base 00", "end"])) fails :damaged(:base, 1)
+}
+
+test "a body that only a log could have is damage" {
+  var lines = copy bodies
+  lines.insert(10, each("remove tart", "ingredient oil 0 0 0 0", "label glaze 1 2 3 4"))
+  expect load_from(file_with(lines)) fails :damaged(:base, _)
+}
