@@ -1,7 +1,9 @@
 // These tests run the real main on a simulated machine.
+import random
 import server/scenarios {
   CommandResult, becomes_true, read_file, run_command, start_command, write_file,
 }
+import ./model { Model, Step, likely_step, questions }
 
 fn with_tool(scene: fn()) { scenarios.run(main, autostart: false, scene) }
 
@@ -146,5 +148,39 @@ test "each answer is written before the next line is read" with scenarios {
     expect becomes_true(1s, () => process.stdout() == "pending\n")
     process.type_text("halt\n")
     expect process.wait_for_exit(1s) == 0
+  })
+}
+
+fn input_of(steps: [Step]) -> Text { steps.map(step => "{step.line()}\n").join("") }
+
+fn answers_of(edit model: Model, steps: [Step]) -> Text {
+  var answers = ""
+  for step in steps { answers.add("{model.answer(step)}\n") }
+  answers
+}
+
+// One run, which either halts or closes the folder.
+fn expect_like_model(edit model: Model, steps: [Step], halts: Bool) {
+  input = input_of(steps) + if halts { "halt\nremove f\n" } else { "" }
+  expect run_command("d", input) == CommandResult { stdout: answers_of(edit model, steps) }
+}
+
+test "P6: any runs answer as the model does" (runs: [(List<Step>, Bool); 3]) with scenarios {
+  with_tool(() => {
+    var model = Model.new()
+    for (steps, halts) in runs { expect_like_model(edit model, steps, halts) }
+    expect_like_model(edit model, questions(), false)
+  })
+}
+
+test "P6: so do long histories with nested recipes" with scenarios {
+  var rng = random.new(each(0..30))
+  with_tool(() => {
+    var model = Model.new()
+    for _ in 0..10 {
+      var steps = questions()
+      for _ in 0..rng.below(30) { steps.append([likely_step(edit rng)] + questions()) }
+      expect_like_model(edit model, steps, rng.below(2) == 0)
+    }
   })
 }

@@ -1,0 +1,177 @@
+// A slow, plain model of SPEC.md, which calls none of the program's code. It stores no labels, but
+// works each one out afresh when it's asked for.
+import random
+
+// There are few names, so that steps often meet.
+pub type Id = a | b | c | d | e | f
+pub type Amount = zero | one | odd | cap
+pub type Weight = Int where 1 <= it <= 4
+
+pub type Step =
+  | ingredient(Id, Amount, Amount)
+  | recipe(Id, Weight, List<(Id, Weight)>)
+  | remove(Id)
+  | label(Id)
+  | compute(Weight)
+  | pending
+  | users(Id)
+  | show(Id)
+  | checkpoint
+
+// An ingredient has `values`, and a recipe has the other two.
+data Item { values: List<Int> = [], yield: Int = 0, parts: List<(Text, Int)> = [] }
+
+pub type Model { items: Map<Text, Item> = Map(), stale: Set<Text> = Set() }
+
+const caps = [3_700_000, 100_000, 100_000, 100_000]
+
+pub fn Model.new() -> Model { Model {} }
+
+pub fn Step.line(self) -> Text {
+  match self {
+    :ingredient(id, x, y) => item_line(id.name, ingredient_of(x, y))
+    :recipe(id, yield, parts) => item_line(id.name, recipe_of(yield, parts))
+    :remove(id) => "remove {id}"
+    :label(id) => "label {id}"
+    :compute(count) => "compute {count}"
+    :pending => "pending"
+    :users(id) => "users {id}"
+    :show(id) => "show {id}"
+    :checkpoint => "checkpoint"
+  }
+}
+
+// Steps that ask for all that can be seen.
+pub fn questions() -> List<Step> {
+  var steps: List<Step> = [:pending]
+  for id in Id.all { steps.append([:show(id), :label(id), :users(id)]) }
+  steps
+}
+
+// Unlike most generated steps, these are often accepted, so they build deep recipes.
+pub fn likely_step(edit rng: random.Rng) -> Step {
+  at = rng.below(Id.all.size)
+  id = Id.all[at]
+  match rng.below(12) {
+    0..=2 => :ingredient(Id.all[at % 3], Amount.all[rng.below(4)], Amount.all[rng.below(4)])
+    3..=6 => :recipe(
+      id,
+      1 + rng.below(4),
+      Id.all.filter(_ => rng.below(4) == 0).map(part => (part, Weight(1 + rng.below(2)))),
+    )
+    7..=9 => :compute(1 + rng.below(4))
+    10 => :remove(id)
+    else => :checkpoint
+  }
+}
+
+pub fn Model.answer(edit self, step: Step) -> Text {
+  if step is :remove(id) | :label(id) | :users(id) | :show(id) and not @items.has(id.name) {
+    return "error missing"
+  }
+
+  match step {
+    :ingredient(id, x, y) => @store(id.name, ingredient_of(x, y))
+    :recipe(_, _, []) => "error malformed"
+    :recipe(id, yield, parts) => @store(id.name, recipe_of(yield, parts))
+    :remove(id) => {
+      if @users(id.name).size > 0 { return "error used" }
+      _ = @items.swap_remove(id.name)
+      @stale.swap_remove(id.name)
+      "removed"
+    }
+    :label(id) => {
+      if @stale.has(id.name) { return "stale {id}" }
+      values = @values(id.name) else return "impossible {id}"
+      "current {id} {values.map(value => "{value}").join(" ")}"
+    }
+    :compute(count) => {
+      done = min(count, @stale.size)
+      for _ in 0..done {
+        ready = @stale.keys().filter(name => not @items[name].parts.any(part => @stale.has(part.0)))
+        @stale.swap_remove(ready.sorted()[0])
+      }
+
+      "computed {done} left {@stale.size}"
+    }
+    :pending => listing("pending", @stale.keys())
+    :users(id) => listing("users", @users(id.name))
+    :show(id) => item_line(id.name, @items[id.name])
+    :checkpoint => "checkpointed"
+  }
+}
+
+fn Model.store(edit self, name: Text, take item: Item) -> Text {
+  parts = item.parts.map(part => part.0)
+  is_recipe = parts.size > 0
+  if parts.size > 200 { return "error malformed" }
+  if Set.of(parts).size < parts.size { return "error repeat" }
+  if @items.get(name) is some(had) and (had.parts.size > 0) != is_recipe { return "error kind" }
+  if parts.any(part => part == name or @contains(part, name)) { return "error cycle" }
+  if parts.any(part => not @items.has(part)) { return "error missing" }
+
+  item.parts.sort()
+  if @items.get(name) == item { return "unchanged" }
+  @items[name] = item
+
+  var covered = @users(name)
+  if is_recipe { covered.push(name) }
+  @stale.extend(covered)
+  "changed {covered.size}"
+}
+
+fn Model.contains(self, outer: Text, inner: Text) -> Bool {
+  @items.get(outer) is some(item)
+    and item.parts.any(part => part.0 == inner or @contains(part.0, inner))
+}
+
+fn Model.users(self, name: Text) -> List<Text> {
+  @items.keys().filter(outer => @contains(outer, name))
+}
+
+fn Model.values(self, name: Text) -> List<Int>? {
+  item = @items[name]
+  if item.parts.is_empty() { return item.values }
+
+  var values = List<Int>()
+  for at, cap in caps {
+    var total = 0
+    for (part, grams) in item.parts { total += grams * (try @values(part))[at] }
+    value = total / item.yield + Int(total % item.yield * 2 >= item.yield)
+    if value > cap { return none }
+    values.push(value)
+  }
+
+  values
+}
+
+fn ingredient_of(x: Amount, y: Amount) -> Item {
+  var values = List<Int>()
+  for at, amount in [x, y, y, x] {
+    values.push(match amount {
+      :zero => 0
+      :one => 1
+      :odd => 101 + 2 * at
+      :cap => caps[at]
+    })
+  }
+
+  Item { values }
+}
+
+fn recipe_of(yield: Weight, parts: [(Id, Weight)]) -> Item {
+  Item { yield, parts: parts.map(part => ("{part.0}", Int(part.1))) }
+}
+
+fn item_line(name: Str, item: Item) -> Text {
+  var line = if item.values.is_empty() { "recipe {name} {item.yield}" } else { "ingredient {name}" }
+  for value in item.values { line.add(" {value}") }
+  for (part, grams) in item.parts { line.add(" {part}={grams}") }
+  line
+}
+
+fn listing(word: Str, names: [Text]) -> Text {
+  var line = "{word}"
+  for name in names.sorted() { line.add(" {name}") }
+  line
+}
