@@ -1,7 +1,8 @@
 // These tests run the real main on a simulated machine.
 import random
 import server/scenarios {
-  CommandResult, becomes_true, read_file, run_command, start_command, write_file,
+  CommandResult, becomes_true, power_loss, read_file, read_file_bytes, set_disk_fault, run_command,
+  start_command, write_file,
 }
 import ./model { Model, Step, likely_step, questions }
 
@@ -181,6 +182,135 @@ test "P6: so do long histories with nested recipes" with scenarios {
       var steps = questions()
       for _ in 0..rng.below(30) { steps.append([likely_step(edit rng)] + questions()) }
       expect_like_model(edit model, steps, rng.below(2) == 0)
+    }
+  })
+}
+
+// Its labels are current, and some are in `base` and some in `log`.
+const bakery: List<Step> = [
+  :ingredient(:a, :odd, :one),
+  :recipe(:c, 2, [(:a, 1)]),
+  :recipe(:b, 3, [(:c, 2), (:a, 1)]),
+  :compute(4),
+  :checkpoint,
+  :recipe(:d, 1, [(:b, 1)]),
+  :compute(4),
+]
+
+const change_of_a = Step.ingredient(:a, :one, :odd)
+
+fn visible_state(take model: Model) -> Text { answers_of(edit model, questions()) }
+
+// What may be seen if `step` was interrupted: none of it, all of it, or some of its labels.
+fn states_during(model: Model, step: Step) -> List<Text> {
+  portions: List<Step> = if step is :compute(count) {
+    List.filled(count, Step.compute(1))
+  } else {
+    [step]
+  }
+
+  var states: List<Text> = [visible_state(model)], later = copy model
+  for portion in portions {
+    _ = later.answer(portion)
+    states.push(visible_state(later))
+  }
+
+  states
+}
+
+table Work   | is_first_run: Bool | steps: List<Step> {
+  create     | true               | [change_of_a, :checkpoint]
+  change     | false              | [change_of_a, :recipe(:b, 1, [(:c, 1)]), :remove(:d)]
+  recompute  | false              | [change_of_a, :compute(3)]
+  checkpoint | false              | [change_of_a, :compute(1), :checkpoint, :compute(1)]
+}
+
+test "P5: after a kill, a power cut or a failing disk, nothing is lost or out of date"
+    with scenarios {
+  work = each(Work.all)
+  steps = work.steps
+  with_tool(() => {
+    var model = Model.new()
+    if not work.is_first_run { expect_like_model(edit model, bakery, false) }
+    ended = simulate(() => run_command("d", input_of(steps)))
+
+    answered = ended.stdout.count("\n")
+    expect ended.stdout == answers_of(edit model, steps[..answered])
+    if ended.exit_code == 0 { expect answered == steps.size }
+
+    reopened = run_command("d", input_of(questions()))
+    expect reopened.exit_code == 0
+    expect states_during(model, steps.get(answered) else :pending).has(reopened.stdout)
+
+    // What has been seen once stays, and the folder can still be added to.
+    power_loss()
+    expect run_command("d", input_of(questions())) == reopened
+    expect_answers([("ingredient z 1 2 3 4", "changed 0")])
+    power_loss()
+    expect_answers([("label z", "current z 1 2 3 4")])
+  })
+}
+
+test "P7: a last record that's cut anywhere before its LF never happened" with scenarios {
+  last = each(change_of_a, :recipe(:b, 1, [(:c, 1)]), :remove(:e), :compute(1))
+  with_tool(() => {
+    var model = Model.new()
+    expect_like_model(edit model, bakery + [:recipe(:e, 1, [(:d, 1)])], false)
+    before = read_file("d/log") else panic("it was just written")
+    state = visible_state(model)
+    expect_like_model(edit model, [last], false)
+    after = read_file("d/log") else panic("it was just written")
+    expect visible_state(model) != state
+
+    for size in before.size..after.size {
+      write_file("d/log", after[..size])
+      expect run_command("d", input_of(questions())) == CommandResult { stdout: state }
+      expect read_file("d/log") == before
+    }
+  })
+}
+
+test "a kill between the rename and the truncation leaves records that are skipped" with scenarios {
+  with_tool(() => {
+    var model = Model.new()
+    expect_like_model(edit model, bakery, false)
+    log = read_file("d/log") else panic("it was just written")
+    expect_like_model(edit model, [:checkpoint], true)
+    write_file("d/log", log)
+    expect_like_model(edit model, questions() + [change_of_a], true)
+    expect_like_model(edit model, questions(), false)
+  })
+}
+
+test "a full disk gives no answer, and exit code 3" with scenarios {
+  with_tool(() => {
+    var model = Model.new()
+    expect_like_model(edit model, bakery, false)
+    set_disk_fault(:full)
+    ended = run_command("d", input_of([:pending, each(change_of_a, :checkpoint), :pending]))
+    expect ended.exit_code == 3
+      and ended.stdout == "pending\n"
+      and ended.stderr.starts_with("storage: ")
+    set_disk_fault(:ok)
+    expect_like_model(edit model, questions(), false)
+  })
+}
+
+test "any one wrong byte is damage, except for the log's last LF" with scenarios {
+  file = each("base", "log")
+  with_tool(() => {
+    var model = Model.new()
+    expect_like_model(edit model, bakery, false)
+    sound = read_file_bytes("d/{file}") else panic("it was just written")
+    for at in 0..sound.size - Int(file == "log") {
+      var damaged = copy sound
+      damaged[at] ^= 0x20
+      write_file("d/{file}", damaged)
+      ended = run_command("d", "pending\n")
+      expect ended.exit_code == 2
+        and ended.stdout == ""
+        and ended.stderr.starts_with("damaged {file}")
+      expect read_file_bytes("d/{file}") == damaged
     }
   })
 }
