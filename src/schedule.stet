@@ -102,7 +102,7 @@ pub fn Schedule.add(edit self, graph: Graph, name: Text) {
 }
 
 // Makes the affected recipes of `name` stale. It stops at those that already are, as all that's
-// above them is too, so replaying many changes to one name takes little longer than one.
+// above them is too, which makes a log of many changes quick to replay.
 pub fn Schedule.add_affected(edit self, graph: Graph, name: Text) {
   proved require @fits(graph.view()), @has_spread(graph.view(), [name])
   claim @fits(graph.view()) and @has_spread(graph.view(), [])

@@ -1,0 +1,64 @@
+#!/usr/bin/env python3
+"""Runs each operation of $PROGRAM on very deep, very wide and very tangled recipes.
+
+The logs are written here, since flushing each record would take minutes on some disks.
+"""
+import os
+import subprocess
+import time
+import zlib
+
+SIZE = int(os.environ.get("SIZE", 100_000))
+
+
+def write_log(folder, bodies):
+    os.mkdir(folder)
+    with open(f"{folder}/log", "wb") as log:
+        for seq, body in enumerate(bodies, 1):
+            covered = f"{seq} {body}".encode()
+            log.write(b"%08x %s\n" % (zlib.crc32(covered), covered))
+
+
+def expect(folder, *pairs):
+    start = time.monotonic()
+    lines = "\n".join(line for line, _ in pairs)
+    ended = subprocess.run([os.environ["PROGRAM"], folder], input=lines, text=True, capture_output=True, timeout=120)
+    assert ended.returncode == 0, ended.stderr
+    for (line, wanted), got in zip(pairs, ended.stdout.splitlines(), strict=True):
+        assert got == wanted, (folder, line[:80], wanted[:80], got[:80])
+    print(f"{folder}: {len(pairs)} operations in {time.monotonic() - start:.2f} s")
+
+
+def check(folder, recipes):
+    """Each recipe is a name and its parts, and all of them are made of egg. The last is on top."""
+    names = [name for name, _ in recipes]
+    lines = [f"recipe {name} {len(parts)} " + " ".join(f"{part}=1" for part in sorted(parts)) for name, parts in recipes]
+    repeats = [f"ingredient egg {energy} 0 0 0" for energy in range(1000)]
+    labels = [f"label {name} 1 2 3 4" for name in names]
+    write_log(folder, repeats[:1] + lines + repeats[1:] + ["ingredient egg 1 2 3 4"] + labels)
+
+    top = names[-1]
+    expect(folder, (f"label {top}", f"current {top} 1 2 3 4"), ("checkpoint", "checkpointed"))
+    expect(
+        folder,
+        (f"show {top}", lines[-1]),
+        ("users egg", " ".join(["users"] + sorted(names))),
+        (f"recipe {names[0]} 1 {top}=1", "error cycle"),
+        ("remove egg", "error used"),
+        ("ingredient egg 5 6 7 8", f"changed {len(names)}"),
+        ("pending", " ".join(["pending"] + sorted(names))),
+        ("compute 200", f"computed 200 left {len(names) - 200}"),
+        (f"remove {top}", "removed"),
+    )
+
+
+# The outermost recipe has the least name, which is the worst order for finding the next one.
+deep = [f"r{SIZE - depth:07}" for depth in range(SIZE)]
+check("deep", [(name, [part]) for name, part in zip(deep, ["egg"] + deep)])
+
+wide = [f"r{number}" for number in range(SIZE)]
+check("wide", [(name, ["egg"]) for name in wide] + [("top", wide[:200])])
+
+# Each recipe has all 200 of the layer below, and names are as long as they may be.
+layers = [[f"{999 - layer}-{number:060}" for number in range(200)] for layer in range(SIZE // 10_000)]
+check("tangled", [(name, below) for layer, below in zip(layers, [["egg"]] + layers) for name in layer])

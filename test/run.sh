@@ -1,0 +1,48 @@
+#!/bin/sh
+# Tries the built program, $PROGRAM, on a real disk. It runs in an empty folder.
+set -eu
+
+# check CODE OUTPUT WORD ARGS... runs it on the file `in`. WORD has to be on standard error.
+check() {
+  code=$1 output=$2 word=$3
+  shift 3
+  got=0
+  "$PROGRAM" "$@" < in > out 2> err || got=$?
+  if [ "$got" != "$code" ] || [ "$(cat out)" != "$output" ] || [ "$(cut -d: -f1 err)" != "$word" ]; then
+    echo "$*: expected $code, '$output' and '$word', but got $got, '$(cat out)' and '$(cat err)'"
+    exit 1
+  fi
+}
+
+printf 'ingredient egg 1 2 3 4\ncheckpoint\n' > in
+stored='changed 0
+checkpointed'
+
+# Its one argument is always a folder, whatever it looks like.
+mkdir real
+ln -s real link
+for folder in d e/ 'a b' --help - -- link "$PWD/whole" d/../f; do
+  check 0 "$stored" '' "$folder"
+  test "$(ls -A -- "./${folder#"$PWD"/}" | tr '\n' ' ')" = 'base log '
+done
+
+check 1 '' usage
+check 1 '' usage g h
+check 2 '' folder g/h
+check 2 '' folder in
+check 2 '' folder ''
+test ! -e g
+
+printf 'bad\n' >> e/base
+check 2 '' 'damaged base' e
+
+# A write that the system refuses partway gets no answer, and leaves no trace after reopening.
+for number in $(seq 100); do echo "ingredient i$number 1 2 3 4"; done > in
+code=0
+(trap '' XFSZ; ulimit -f 1; exec "$PROGRAM" small < in > out 2> err) || code=$?
+test "$code" = 3
+grep -q '^storage' err
+answered=$(wc -l < out)
+printf 'label i%d\nlabel i%d\n' "$answered" $((answered + 1)) > in
+check 0 "current i$answered 1 2 3 4
+error missing" '' small
