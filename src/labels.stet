@@ -31,10 +31,10 @@ pub fn open(folder: Path) -> Store fails Failure {
 }
 
 fn make_folder(folder: Path) {
-  file_details.make_folder(folder, 0o777) catch io.Error { reason: :exists, .. } {
-    _ = io.list_names(folder)  // This fails unless it's a folder that can be read.
-    io.sync_parent(folder)     // The run that made it may have been killed before it did this.
-  }
+  if not io.exists(folder) { return file_details.make_folder(folder, 0o777) }
+
+  _ = io.list_names(folder)  // This fails unless it's a folder that can be read.
+  io.sync_parent(folder)     // The run that made it may have been killed before it did this.
 }
 
 // Every change was flushed when it was made, so there's nothing left to write.

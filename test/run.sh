@@ -26,6 +26,13 @@ for folder in d e/ 'a b' --help - -- link "$PWD/whole" d/../f; do
   test "$(ls -A -- "./${folder#"$PWD"/}" | tr '\n' ' ')" = 'base log '
 done
 
+mkdir -p here/below
+cp in here
+(cd here && check 0 "$stored" '' .)
+printf 'label egg\n' > here/below/in
+(cd here/below && check 0 'current egg 1 2 3 4' '' ..)
+(cd here/below && check 0 'current egg 1 2 3 4' '' ../../here/.)
+
 check 1 '' usage
 check 1 '' usage g h
 check 2 '' folder g/h
