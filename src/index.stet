@@ -87,6 +87,14 @@ pub fn Index.status(self, name: Text) -> Status? {
   claim (result is some(:stale)) == @is_stale(name)
   claim if @ingredients.get(name) is some(values) { result == :computed(:values(values)) }
 
+  // What's shown for a recipe is R6 and R7 applied to what's shown for its parts, none being stale.
+  claim if result is some(:computed(label)) and @graph.recipes.get(name) is some(recipe) {
+    nutrition.is_label_of(label, recipe.yield, portions_of(recipe, @ingredients, @labels))
+      and every part in recipe.parts { @has(part.name) and not @is_stale(part.name) }
+  }
+
+  claim if result is some(:computed(label)) { label_of(@ingredients, @labels, name) == label }
+
   if @is_stale(name) { return :stale }
   if @ingredients.get(name) is some(values) { return :computed(:values(values)) }
   if not @graph.recipes.has(name) { return none }
@@ -94,7 +102,12 @@ pub fn Index.status(self, name: Text) -> Status? {
 }
 
 // Returns the recipe that R8 computes next, or none if nothing is stale.
-pub fn Index.next(self) -> Text? { @schedule.next(@graph) }
+pub fn Index.next(self) -> Text? {
+  claim (result is none) == (@stale_count() == 0)
+  claim if result is some(name) { @schedule.is_ready(@graph.view(), name) }
+
+  @schedule.next(@graph)
+}
 
 // Computes a recipe, and makes it not stale. Returns none, and changes nothing, unless it's stale
 // and has no stale part.
