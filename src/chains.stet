@@ -88,7 +88,6 @@ proof fn closed_has_chain(
       if has_chain(recipes, part.name, start, count - 1) { is_member(outer) }
     } by {
       closed_has_chain(recipes, start, is_member, part.name, count - 1)
-      prove links(recipes, outer, part.name)
     }
   }
 }
@@ -185,7 +184,6 @@ proof fn chain_is_old(
         and is_above(before, outer, name) == is_above(before, inner, name)
     }
   } by {
-    prove links(after, outer, part.name)
     if outer != name and is_above(before, part.name, name) {
       link_extends(before, outer, part.name, name)
     }
@@ -195,15 +193,6 @@ proof fn chain_is_old(
     }
 
     link_extends(before, outer, part.name, inner)
-  }
-}
-
-pub proof fn empty_is_acyclic(recipes: Recipes) {
-  require recipes.is_empty()
-  claim is_acyclic(recipes)
-
-  prove every name: Text {
-    every length: Length { not has_chain(recipes, name, name, length.links) }
   }
 }
 
@@ -230,6 +219,8 @@ proof fn chain_extends(recipes: Recipes, outer: Text, middle: Text, inner: Text,
       if has_chain(recipes, part.name, middle, count - 1) { reaches(recipes, outer, inner) }
     } by {
       chain_extends(recipes, part.name, middle, inner, count - 1)
+
+      // The rest of the chain reaches `inner`, so this puts its first link back.
       link_extends(recipes, outer, part.name, inner)
     }
   }

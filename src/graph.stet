@@ -23,9 +23,7 @@ const nobody: Set<Text> = Set()
 pub fn Graph.new() -> Graph {
   claim result.recipes.is_empty()
 
-  recipes = Map<Text, Recipe>()
-  proof chains.empty_is_acyclic(SpecMap.of(recipes))
-  Graph { recipes, users: Map() }
+  Graph { recipes: Map(), users: Map() }
 }
 
 pub spec fn Graph.view(self) -> Recipes { SpecMap.of(@recipes) }

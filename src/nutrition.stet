@@ -60,7 +60,6 @@ pub fn label(yield: Yield, portions: [Portion]) -> Label {
 
   var energy = 0, fat = 0, sugars = 0, salt = 0
   for at, portion in portions {
-    invariant every done in portions[..at] { done.label is not :impossible }
     invariant energy == total(portions[..at], :energy) and fat == total(portions[..at], :fat)
     invariant sugars == total(portions[..at], :sugars) and salt == total(portions[..at], :salt)
 

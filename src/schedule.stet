@@ -62,9 +62,7 @@ pub fn Schedule.next(self, graph: Graph) -> Text? {
   // No stale recipe is left waiting for ever.
   claim (result is none) == @stale.is_empty()
 
-  prove every name: Text { @ready.has(name) == @is_ready(graph.view(), name) } by {
-    ready_has_no_count(self, graph.view(), name)
-  }
+  prove every name: Text { @ready.has(name) == @is_ready(graph.view(), name) }
 
   proof if not @stale.is_empty() { some_stale_is_ready(self, graph.view()) }
   least = (try @ready.first()).key
@@ -76,7 +74,6 @@ pub fn Schedule.has_ready(self, graph: Graph, name: Text) -> Bool {
   proved require @fits(graph.view())
   claim result == @is_ready(graph.view(), name)
 
-  proof ready_has_no_count(self, graph.view(), name)
   @stale.get(name) == 0
 }
 
@@ -185,7 +182,6 @@ pub fn parts_first(graph: Graph) -> List<Text> {
 
   var schedule = Schedule.new()
   for name, _ in graph.recipes {
-    invariant schedule.fits(graph.view())
     invariant every other: Text {
       schedule.stale.has(other) == (graph.recipes.has(other) and not _rest.has(other))
     }
@@ -195,7 +191,6 @@ pub fn parts_first(graph: Graph) -> List<Text> {
 
   var order = List<Text>()
   while schedule.next(graph) is some(name) {
-    invariant schedule.fits(graph.view())
     invariant every other: Text {
       graph.recipes.has(other) == (schedule.stale.has(other) or order.has(other))
     }
@@ -217,7 +212,6 @@ fn Schedule.adjust_counts(edit self, users: Set<Text>, step: Int) {
   }
 
   for user in users {
-    invariant every name: Text { @stale.has(name) == (old @stale).has(name) }
     invariant every name: Text {
       if (old @stale).get(name) is some(count) {
         @stale.get(name) is some(now)
@@ -239,15 +233,6 @@ fn Schedule.set_count(edit self, name: Text, count: Int) {
   if count == 0 { _ = @ready.put(name, ()) } else if was_ready { _ = @ready.remove(name) }
 }
 
-proof fn ready_has_no_count(schedule: Schedule, recipes: Recipes, name: Text) {
-  require schedule.fits(recipes)
-  claim (schedule.stale.get(name) == 0) == schedule.is_ready(recipes, name)
-
-  if recipes.get(name) is some(recipe) {
-    prove every part in recipe.parts { links(recipes, name, part.name) }
-  }
-}
-
 // No recipe has a part twice, so one more stale name adds at most 1 to its count.
 proof fn one_more_stale(recipe: Recipe, before: Map<Text, Int>, after: Map<Text, Int>, name: Text) {
   require not before.has(name)
@@ -258,11 +243,6 @@ proof fn one_more_stale(recipe: Recipe, before: Map<Text, Int>, after: Map<Text,
   parts = recipe.parts
   prove every j in 0..parts.size {
     every i in 0..j { parts[i].name < parts[j].name }
-  }
-
-  prove every size in 0..=parts.size {
-    stale_count(parts[..size], after)
-      == stale_count(parts[..size], before) + Int(any part in parts[..size] { part.name == name })
   }
 }
 
@@ -277,8 +257,5 @@ proof fn some_stale_is_ready(schedule: Schedule, recipes: Recipes) {
     if links(recipes, name, inner) { not schedule.stale.has(inner) }
   } by {
     chains.link_extends(recipes, name, inner, inner)
-    prove if schedule.stale.has(inner) { names.has(inner) }
   }
-
-  prove schedule.is_ready(recipes, name)
 }
