@@ -1,7 +1,7 @@
 // The stale recipes, and the order in which they're computed (R8).
 import sorted
 import ./chains { Recipes, links, reaches }
-import ./food { Part, Recipe, is_in_name_order }
+import ./food { Part, Recipe }
 import ./graph { Graph }
 
 // `stale` gives the number of each stale recipe's parts that are stale too. Those with none are
