@@ -33,6 +33,16 @@ pub data Recipe { yield: Yield, parts: List<Part> }
 
 // Takes the parts in any order.
 pub fn Recipe.new(yield: Yield, take parts: List<Part>) -> Recipe fails Refusal {
+  spec has_repeat = not (old parts).all_distinct(part => part.name)
+
+  claim if not (1 <= (old parts).size <= 200) {
+    fails :malformed
+  } else if has_repeat {
+    fails :repeat
+  } else {
+    succeeds and result.yield == yield and is_permutation(result.parts, old parts)
+  }
+
   if not (1 <= parts.size <= max_parts) { fail :malformed }
   parts.sort_by(part => part.name[..])
   if not is_in_name_order(parts) { fail :repeat }

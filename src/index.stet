@@ -67,6 +67,19 @@ spec fn stores_the_same_except(before: Index, after: Index, name: Text) -> Bool 
   }
 }
 
+// The first of R5's errors that storing this recipe meets.
+pub spec fn Index.recipe_refusal(self, name: Text, recipe: Recipe) -> Refusal? {
+  if @ingredients.has(name) { return :kind }
+  if not chains.is_acyclic(@graph.view().with_entry(name, recipe)) { return :cycle }
+  if any part in recipe.parts { not @has(part.name) } { :missing } else { none }
+}
+
+// The first of R5's errors that removing this name meets.
+pub spec fn Index.removal_refusal(self, name: Text) -> Refusal? {
+  if not @has(name) { return :missing }
+  if any outer: Text { links(@graph.view(), outer, name) } { :used } else { none }
+}
+
 pub fn Index.new() -> Index {
   Index { ingredients: Map(), graph: Graph.new(), schedule: Schedule.new(), labels: Map() }
 }
@@ -142,7 +155,7 @@ fn Index.portions(self, recipe: Recipe) -> List<Portion> {
 
 // Returns false if it was already stored with these values.
 pub fn Index.set_ingredient(edit self, name: Name, values: Values) -> Bool fails Refusal {
-  claim fails == (old @graph).recipes.has(name)
+  claim if (old @graph).recipes.has(name) { fails :kind } else { succeeds }
   claim if succeeds {
     @ingredients.get(name) == values and result == ((old @ingredients).get(name) != values)
   }
@@ -169,10 +182,7 @@ pub fn Index.set_ingredient(edit self, name: Name, values: Values) -> Bool fails
 
 // Returns false if it was already stored with this yield and these parts.
 pub fn Index.set_recipe(edit self, name: Name, recipe: Recipe) -> Bool fails Refusal {
-  claim succeeds
-    == (not (old @ingredients).has(name)
-      and chains.is_acyclic((old @graph).view().with_entry(name, recipe))
-      and every part in recipe.parts { (old self).has(part.name) })
+  claim if (old self).recipe_refusal(name, recipe) is some(why) { fails why } else { succeeds }
   claim if succeeds {
     @graph.recipes.get(name) == recipe and result == ((old @graph).recipes.get(name) != recipe)
   }
@@ -204,10 +214,16 @@ pub fn Index.set_recipe(edit self, name: Name, recipe: Recipe) -> Bool fails Ref
 }
 
 pub fn Index.remove(edit self, name: Name) fails Refusal {
-  claim succeeds
-    == ((old self).has(name) and every outer: Text { not links((old @graph).view(), outer, name) })
-  claim if succeeds { not @has(name) } else { identical(self, old self) }
+  claim if (old self).removal_refusal(name) is some(why) { fails why } else { succeeds }
   claim stores_the_same_except(old self, self, name)
+
+  // No other label changes, and no other recipe becomes stale or stops being so.
+  claim if succeeds {
+    @status(name) is none
+      and every other: Text { other == name or @status(other) == (old self).status(other) }
+  } else {
+    identical(self, old self)
+  }
 
   if not @has(name) { fail :missing }
   if not @graph.direct_users(name).is_empty() { fail :used }
