@@ -36,6 +36,27 @@ pub spec fn Schedule.is_ready(self, recipes: Recipes, name: Text) -> Bool {
   }
 }
 
+// R8's order. Each name is the least stale one with no stale part, once those before it are done.
+pub spec fn is_in_turn(recipes: Recipes, was_stale: fn(Text) -> Bool, order: [Text]) -> Bool {
+  every at, name in order {
+    can_follow(recipes, was_stale, order[..at], name) and every other: Text {
+      if can_follow(recipes, was_stale, order[..at], other) { name <= other }
+    }
+  }
+}
+
+// `name` was stale and isn't done yet, but each of its parts that was stale is.
+pub spec fn can_follow(
+  recipes: Recipes,
+  was_stale: fn(Text) -> Bool,
+  done: [Text],
+  name: Text,
+) -> Bool {
+  was_stale(name) and not done.has(name) and every inner: Text {
+    if links(recipes, name, inner) and was_stale(inner) { done.has(inner) }
+  }
+}
+
 // The users of each stale recipe are stale too, unless it's one of `unvisited`.
 pub spec fn Schedule.has_spread(self, recipes: Recipes, unvisited: [Text]) -> Bool {
   every outer: Text {
@@ -180,6 +201,16 @@ pub fn parts_first(graph: Graph) -> List<Text> {
   // A checkpoint leaves no recipe out.
   claim every name: Text { result.has(name) == graph.recipes.has(name) }
 
+  // Each time, it takes the least name not yet written whose parts are all written.
+  claim is_in_turn(graph.view(), name => graph.recipes.has(name), result)
+
+  // Loading a base never meets a recipe twice, or ahead of one of its parts.
+  claim every later in 0..result.size {
+    every earlier in 0..later {
+      result[earlier] != result[later] and not links(graph.view(), result[earlier], result[later])
+    }
+  }
+
   var schedule = Schedule.new()
   for name, _ in graph.recipes {
     invariant every other: Text {
@@ -193,6 +224,14 @@ pub fn parts_first(graph: Graph) -> List<Text> {
   while schedule.next(graph) is some(name) {
     invariant every other: Text {
       graph.recipes.has(other) == (schedule.stale.has(other) or order.has(other))
+    }
+
+    invariant every done in order { not schedule.stale.has(done) }
+    invariant is_in_turn(graph.view(), other => graph.recipes.has(other), order)
+
+    prove every other: Text {
+      schedule.is_ready(graph.view(), other)
+        == can_follow(graph.view(), each => graph.recipes.has(each), order, other)
     }
 
     schedule.remove(graph, name)
