@@ -80,6 +80,41 @@ pub spec fn Index.removal_refusal(self, name: Text) -> Refusal? {
   if any outer: Text { links(@graph.view(), outer, name) } { :used } else { none }
 }
 
+// Whether this record could be written now (R12).
+pub spec fn Index.accepts(self, body: Body) -> Bool {
+  match body {
+    :change(:ingredient(name, values)) =>
+      not @graph.recipes.has(name) and @ingredients.get(name) != values
+    :change(:recipe(name, recipe)) =>
+      @recipe_refusal(name, recipe) is none and @graph.recipes.get(name) != recipe
+    :change(:remove(name)) => @removal_refusal(name) is none
+    :label(name, label) => @schedule.is_ready(@graph.view(), name)
+      and @graph.recipes.get(name) is some(recipe)
+      and nutrition.is_label_of(label, recipe.yield, portions_of(recipe, @ingredients, @labels))
+  }
+}
+
+// Whether this is `before` with one more record. It settles all that's stored and all that's shown,
+// so a call and the replay of its record, which both claim it, can't be told apart (R4).
+pub spec fn Index.follows(self, before: Index, body: Body) -> Bool {
+  name = body.name()
+  is_stored = match body {
+    :change(:ingredient(_, values)) => @ingredients.get(name) == values
+    :change(:recipe(_, recipe)) => @graph.recipes.get(name) == recipe and @is_stale(name)
+    :change(:remove(_)) => not @has(name)
+    :label(_, label) => @graph.recipes.get(name) == before.graph.recipes.get(name)
+      and @status(name) == :computed(label)
+  }
+
+  is_stored and stores_the_same_except(before, self, name) and every other: Text {
+    if body is :change(:ingredient(_, _) | :recipe(_, _)) and reaches(@graph.view(), other, name) {
+      @is_stale(other)
+    } else {
+      other == name or @status(other) == before.status(other)
+    }
+  }
+}
+
 pub fn Index.new() -> Index {
   Index { ingredients: Map(), graph: Graph.new(), schedule: Schedule.new(), labels: Map() }
 }
@@ -238,6 +273,9 @@ pub fn Index.remove(edit self, name: Name) fails Refusal {
 // Applies a record from a file. Returns false if it couldn't have been written at this point (R12),
 // and then the index is of no further use.
 pub fn Index.replay(edit self, body: Body) -> Bool {
+  claim result == (old self).accepts(body)
+  claim if result { @follows(old self, body) }
+
   match body {
     :change(:ingredient(name, values)) => @set_ingredient(name, values)
     :change(:recipe(name, recipe)) => @set_recipe(name, recipe)

@@ -20,6 +20,13 @@ pub type Operation =
 // What a record in `log` says, or one between the first and last lines of `base`.
 pub type Body = change(Change) | label(Name, Label)
 
+// The name that it's about.
+pub spec fn Body.name(self) -> Text {
+  match self {
+    :change(:ingredient(name, _) | :recipe(name, _) | :remove(name)) | :label(name, _) => name
+  }
+}
+
 pub fn parse_operation(line: [u8]) -> Operation fails Refusal {
   if line.size > max_line_bytes { fail :malformed }
   text = line.utf8() else fail :malformed
