@@ -92,6 +92,18 @@ proof fn closed_has_chain(
   }
 }
 
+// A list that has each affected recipe once is as long as their count.
+pub proof fn counts_affected(recipes: Recipes, name: Text, found: [Text]) {
+  require found.all_distinct(outer => outer)
+  require every outer: Text { found.has(outer) == reaches(recipes, outer, name) }
+  claim found.size == recipes.keys().count(outer => reaches(recipes, outer, name))
+
+  affected = recipes.keys().filter(outer => reaches(recipes, outer, name))
+  prove every outer in found { recipes.has(outer) }
+  pigeonhole(found, outer => outer, affected)
+  pigeonhole(affected, outer => outer, found)
+}
+
 pub spec fn is_acyclic(recipes: Recipes) -> Bool {
   every name: Text { not reaches(recipes, name, name) }
 }

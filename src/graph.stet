@@ -28,6 +28,11 @@ pub fn Graph.new() -> Graph {
 
 pub spec fn Graph.view(self) -> Recipes { SpecMap.of(@recipes) }
 
+// How many recipes contain `name`, directly or not.
+pub spec fn Graph.affected_count(self, name: Text) -> Int {
+  @view().keys().count(outer => reaches(@view(), outer, name))
+}
+
 // Returns the recipes that have `name` as a direct part.
 pub fn Graph.direct_users(self, name: Text) -> read Set<Text> {
   claim every outer: Text { result.has(outer) == links(@view(), outer, name) }
@@ -51,6 +56,7 @@ pub fn Graph.affected(self, name: Text) -> List<Text> {
 // This keeps its own list of work, so deep nesting needs no deep call stack.
 pub fn Graph.affected_set(self, name: Text) -> Set<Text> {
   claim every outer: Text { result.has(outer) == reaches(@view(), outer, name) }
+  claim result.size == @affected_count(name)
 
   var found = Set<Text>(), unvisited: List<Text> = [name]
   while unvisited.pop() is some(inner) {
@@ -81,6 +87,7 @@ pub fn Graph.affected_set(self, name: Text) -> Set<Text> {
   }
 
   proof chains.closed_has_all(@view(), name, outer => found.has(outer))
+  proof chains.counts_affected(@view(), name, found.keys())
   found
 }
 

@@ -6,7 +6,13 @@ import ./records { Failure }
 import ./syntax { Body }
 
 // `last_seq` is the SEQ of the latest record, even if a checkpoint has since removed it.
-pub unique type Journal { file: io.File, size: Size, pub readonly last_seq: Int }
+// `flushed` is only for claims. It has each body that `append` has written and flushed.
+pub unique type Journal {
+  file: io.File,
+  size: Size,
+  pub readonly last_seq: Int,
+  pub readonly flushed: ProofOnly<List<Body>> = proof_only([]),
+}
 
 // Replays the records after `base_seq` into `index`. It changes no file unless they're all sound.
 pub fn Journal.open(folder: Path, base_seq: Int, edit index: Index) -> Journal fails Failure {
@@ -51,6 +57,22 @@ pub fn Journal.append(edit self, body: Body) fails io.Error {
   // R4: a record is flushed before it counts as written.
   claim if succeeds { io.File.write_at returned _ and io.File.sync returned _ }
   claim before io.File.sync(_) { io.File.write_at returned _ }
+  claim @flushed == if succeeds { old @flushed + [body] } else { old @flushed }
+
+  // All that it writes is this body, with the next SEQ, where the last record ends.
+  claim io.File.write_at.calls.size <= 1
+  claim never uses files except [io.File.write_at, io.File.sync, Disk.truncate_and_reopen]
+  claim before io.File.write_at(_, at, bytes) {
+    at == old @size and bytes == records.line(old @last_seq + 1, body.text())
+  }
+
+  claim if succeeds {
+    @last_seq == old @last_seq + 1
+      and @size == old @size + records.line(@last_seq, body.text()).size
+  }
+
+  // No earlier record is cut off.
+  claim before Disk.truncate_and_reopen(_, size) { size == old @size }
 
   seq = @last_seq.checked_add(1) else fail @file.error(:too_large)
   line = records.line(seq, body.text())
@@ -64,6 +86,7 @@ pub fn Journal.append(edit self, body: Body) fails io.Error {
 
   @size += line.size
   @last_seq = seq
+  @flushed = proof_only(@flushed + [body])
 }
 
 // Empties the file, once `base` has all of its records.

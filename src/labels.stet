@@ -21,6 +21,19 @@ pub type Outcome = changed(Int) | unchanged
 
 pub data Progress { computed: Size, left: Size }
 
+// R4: since `before`, the log has flushed just this change, and the index is what its replay gives.
+spec fn Store.has_made(self, before: Store, change: Change) -> Bool {
+  @journal.flushed == before.journal.flushed + [:change(change)]
+    and before.index.accepts(:change(change))
+    and @index.follows(before.index, :change(change))
+    and @failure is none
+}
+
+// R3 and R5: the call has changed nothing, and hasn't tried to write.
+spec fn is_untouched(before: Store, after: Store) -> Bool {
+  identical(after, before) and Journal.append never called
+}
+
 // Creates the folder if it's absent, but not its parents.
 pub fn open(folder: Path) -> Store fails Failure {
   make_folder(folder) catch e { fail Failure.folder(e) }
@@ -42,6 +55,22 @@ pub fn Store.close(take self) {}
 
 pub fn Store.set_ingredient(edit self, name: Name, values: Values) -> Outcome
     fails Refusal | Failure {
+  claim if old @failure is not none {
+    fails Failure and is_untouched(old self, self)
+  } else if (old @index).graph.recipes.has(name) {
+    fails Refusal.kind and is_untouched(old self, self)
+  } else if (old @index).ingredients.get(name) == values {
+    succeeds and result == :unchanged and is_untouched(old self, self)
+  } else if succeeds {
+    @has_made(old self, :ingredient(name, values))
+      and result is :changed(covered)
+      and covered == @index.graph.affected_count(name)
+  } else {
+    fails Failure and @failure is not none and Journal.append failed _
+  }
+
+  claim never uses files except [Journal.append]
+
   @fail_if_broken()
   if not @index.set_ingredient(name, values) { return :unchanged }
   @append(:change(:ingredient(name, values)))
@@ -49,6 +78,22 @@ pub fn Store.set_ingredient(edit self, name: Name, values: Values) -> Outcome
 }
 
 pub fn Store.set_recipe(edit self, name: Name, recipe: Recipe) -> Outcome fails Refusal | Failure {
+  claim if old @failure is not none {
+    fails Failure and is_untouched(old self, self)
+  } else if (old @index).recipe_refusal(name, recipe) is some(why) {
+    fails Refusal(given) and given == why and is_untouched(old self, self)
+  } else if (old @index).graph.recipes.get(name) == recipe {
+    succeeds and result == :unchanged and is_untouched(old self, self)
+  } else if succeeds {
+    @has_made(old self, :recipe(name, recipe))
+      and result is :changed(covered)
+      and covered == 1 + @index.graph.affected_count(name)
+  } else {
+    fails Failure and @failure is not none and Journal.append failed _
+  }
+
+  claim never uses files except [Journal.append]
+
   @fail_if_broken()
   if not @index.set_recipe(name, recipe) { return :unchanged }
   @append(:change(:recipe(name, recipe)))
@@ -56,6 +101,18 @@ pub fn Store.set_recipe(edit self, name: Name, recipe: Recipe) -> Outcome fails 
 }
 
 pub fn Store.remove(edit self, name: Name) fails Refusal | Failure {
+  claim if old @failure is not none {
+    fails Failure and is_untouched(old self, self)
+  } else if (old @index).removal_refusal(name) is some(why) {
+    fails Refusal(given) and given == why and is_untouched(old self, self)
+  } else if succeeds {
+    @has_made(old self, :remove(name))
+  } else {
+    fails Failure and @failure is not none and Journal.append failed _
+  }
+
+  claim never uses files except [Journal.append]
+
   @fail_if_broken()
   @index.remove(name)
   @append(:change(:remove(name)))
