@@ -115,6 +115,25 @@ pub spec fn Index.follows(self, before: Index, body: Body) -> Bool {
   }
 }
 
+// R8: `name` is the least stale recipe that has no stale part.
+pub spec fn Index.is_next(self, name: Text) -> Bool {
+  @schedule.is_ready(@graph.view(), name) and every other: Text {
+    if @schedule.is_ready(@graph.view(), other) { name <= other }
+  }
+}
+
+// Whether this is `before` with these labels computed, in R8's order, and with no other change.
+pub spec fn Index.has_computed(self, before: Index, bodies: [Body]) -> Bool {
+  names = bodies.map(body => body.name())
+  schedule.is_in_turn(before.graph.view(), name => before.schedule.stale.has(name), names)
+    and (every body in bodies {
+      body is :label(name, label) and @status(name) == :computed(label)
+    })
+    and (every name: Text { names.has(name) or @status(name) == before.status(name) })
+    and identical(@graph, before.graph)
+    and identical(@ingredients, before.ingredients)
+}
+
 pub fn Index.new() -> Index {
   Index { ingredients: Map(), graph: Graph.new(), schedule: Schedule.new(), labels: Map() }
 }
@@ -152,7 +171,7 @@ pub fn Index.status(self, name: Text) -> Status? {
 // Returns the recipe that R8 computes next, or none if nothing is stale.
 pub fn Index.next(self) -> Text? {
   claim (result is none) == (@stale_count() == 0)
-  claim if result is some(name) { @schedule.is_ready(@graph.view(), name) }
+  claim if result is some(name) { @is_next(name) }
 
   @schedule.next(@graph)
 }
@@ -167,6 +186,9 @@ pub fn Index.compute(edit self, name: Text) -> Label? {
   } else {
     identical(self, old self)
   }
+
+  claim identical(@graph, old @graph) and identical(@ingredients, old @ingredients)
+  claim @stale_count() == (old self).stale_count() - Int(result is not none)
 
   if not @schedule.has_ready(@graph, name) { return none }
   recipe = @graph.recipes[name]
@@ -287,6 +309,44 @@ pub fn Index.replay(edit self, body: Body) -> Bool {
   } catch _ {
     false
   }
+}
+
+pub proof fn computes_one_more(
+  first: Index,
+  before: Index,
+  after: Index,
+  done: [Body],
+  body: Body,
+) {
+  spec name = body.name()
+
+  require before.has_computed(first, done), before.is_next(name)
+  require identical(after.graph, before.graph), identical(after.ingredients, before.ingredients)
+  require body is :label(_, label) and after.status(name) == :computed(label)
+  require every other: Text { other == name or after.status(other) == before.status(other) }
+
+  claim after.has_computed(first, done + [body])
+
+  names = done.map(each => each.name())
+  prove (done + [body]).map(each => each.name()) == names + [name]
+  prove every other: Text {
+    before.is_stale(other) == (first.is_stale(other) and not names.has(other))
+  }
+
+  prove every other: Text {
+    before.schedule.is_ready(first.graph.view(), other) == schedule.can_follow(
+      first.graph.view(),
+      each => first.schedule.stale.has(each),
+      names,
+      other,
+    )
+  }
+
+  prove schedule.is_in_turn(
+    first.graph.view(),
+    each => first.schedule.stale.has(each),
+    names + [name],
+  )
 }
 
 // A change to one name leaves a current label right, unless that name is one of its parts.

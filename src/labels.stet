@@ -29,6 +29,15 @@ spec fn Store.has_made(self, before: Store, change: Change) -> Bool {
     and @failure is none
 }
 
+// R8: since `before`, the log has flushed just `count` labels, and the index has computed those.
+spec fn Store.has_computed(self, before: Store, count: Int) -> Bool {
+  earlier = before.journal.flushed
+  earlier.is_prefix_of(@journal.flushed)
+    and @journal.flushed.size == earlier.size + count
+    and @index.has_computed(before.index, @journal.flushed[earlier.size..])
+    and @failure is none
+}
+
 // R3 and R5: the call has changed nothing, and hasn't tried to write.
 spec fn is_untouched(before: Store, after: Store) -> Bool {
   identical(after, before) and Journal.append never called
@@ -120,11 +129,34 @@ pub fn Store.remove(edit self, name: Name) fails Refusal | Failure {
 
 // Computes up to `count` stale recipes, and flushes each label before it starts on the next (R8).
 pub fn Store.compute(edit self, count: Count) -> Progress fails Failure {
+  spec stale_before = (old @index).stale_count()
+
+  claim if old @failure is not none {
+    fails and is_untouched(old self, self)
+  } else if succeeds {
+    result.computed == min(count, stale_before)
+      and result.left == stale_before - result.computed
+      and result.left == @index.stale_count()
+      and @has_computed(old self, result.computed)
+  } else {
+    @failure is not none and Journal.append failed _
+  }
+
+  claim never uses files except [Journal.append]
+
   @fail_if_broken()
   var computed = 0
   while computed < count and @index.next() is some(name) {
+    invariant 0 <= computed <= count and @index.stale_count() == stale_before - computed
+    invariant @has_computed(old self, computed)
+
+    spec before = @index
+    spec done = @journal.flushed[(old @journal).flushed.size..]
     label = @index.compute(name) else panic("the next recipe is ready")
-    @append(:label(name, label))
+    body = Body.label(name, label)
+    @append(body)
+    prove @journal.flushed[(old @journal).flushed.size..] == done + [body]
+    proof index.computes_one_more(old @index, before, @index, done, body)
     computed += 1
   }
 

@@ -184,6 +184,8 @@ pub fn Schedule.remove(edit self, graph: Graph, name: Text) {
     @stale.has(other) == (other != name and (old @stale).has(other))
   }
 
+  claim @stale.size == (old @stale).size - Int((old @stale).has(name))
+
   if @stale.swap_remove(name) is none { return }
   _ = @ready.remove(name)
   @adjust_counts(graph.direct_users(name), -1)
@@ -244,6 +246,7 @@ pub fn parts_first(graph: Graph) -> List<Text> {
 // Adds `step` to the count of each of `users` that's stale.
 fn Schedule.adjust_counts(edit self, users: Set<Text>, step: Int) {
   claim every name: Text { @stale.has(name) == (old @stale).has(name) }
+  claim @stale.size == (old @stale).size
   claim every name: Text {
     if (old @stale).get(name) is some(count) {
       @stale.get(name) is some(now) and now == count + if users.has(name) { step } else { 0 }
