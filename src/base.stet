@@ -9,6 +9,8 @@ const write_size = 1 << 16
 
 // Returns what it holds, and Q.
 pub fn load(folder: Path) -> (Index, Int) fails Failure {
+  claim never uses files except [files.read]
+
   var reader = records.Reader.open("{folder}/base", :base) else return (Index.new(), 0)
   first = reader.next() else fail reader.damage()
   digits = first.body.strip_prefix("base ") else fail reader.damage()
@@ -33,6 +35,7 @@ pub fn load(folder: Path) -> (Index, Int) fails Failure {
 pub fn save(folder: Path, index: Index, last_seq: Int) fails io.Error {
   // R10: `base` is only replaced by a file that has been flushed.
   claim before io.rename(_, _, durable) { durable and io.File.sync returned _ }
+  claim before io.File.add(_, _) { io.File.sync never called }
   claim if succeeds { io.rename returned _ }
 
   file = io.create_new("{folder}/base.new", replacing: "{folder}/base")

@@ -53,6 +53,13 @@ pub fn is_in_name_order(parts: [Part]) -> Bool {
   every at in 1..parts.size { parts[at - 1].name < parts[at].name }
 }
 
+// The names are in ascending byte order, without repeats.
+pub spec fn is_ascending(names: [Text]) -> Bool {
+  every j in 0..names.size {
+    every i in 0..j { names[i] < names[j] }
+  }
+}
+
 pub spec fn Recipe.has_part(self, name: Text) -> Bool {
   any part in @parts { part.name == name }
 }

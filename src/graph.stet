@@ -1,6 +1,6 @@
 // The recipes, with an index from each name to the recipes that have it as a part.
 import ./chains { Recipes, is_acyclic, links, reaches }
-import ./food { Recipe }
+import ./food { Recipe, is_ascending }
 
 pub type Graph { pub readonly recipes: Map<Text, Recipe>, users: Users }
   // No recipe contains itself.
@@ -44,9 +44,7 @@ pub fn Graph.direct_users(self, name: Text) -> read Set<Text> {
 pub fn Graph.affected(self, name: Text) -> List<Text> {
   // P1.
   claim every outer: Text { result.has(outer) == reaches(@view(), outer, name) }
-  claim every j in 0..result.size {
-    every i in 0..j { result[i] < result[j] }
-  }
+  claim is_ascending(result)
 
   var names = @affected_set(name).into_list()
   names.sort()

@@ -1,7 +1,7 @@
 // All that a folder stores, in memory, with the rules for changing it. It uses no files, and both
 // a caller's changes and those that are replayed go through it.
 import ./chains { Recipes, links, reaches }
-import ./food { Label, Name, Recipe, Refusal, Values }
+import ./food { Label, Name, Recipe, Refusal, Values, is_ascending }
 import ./graph { Graph }
 import ./nutrition { Portion }
 import ./schedule { Schedule }
@@ -145,7 +145,12 @@ pub fn Index.is_stale(self, name: Text) -> Bool { @schedule.stale.has(name) }
 pub fn Index.stale_count(self) -> Size { @schedule.stale.size }
 
 // Returns the stale recipes, in name order.
-pub fn Index.pending(self) -> List<Text> { @schedule.stale.keys().sorted() }
+pub fn Index.pending(self) -> List<Text> {
+  claim every name: Text { result.has(name) == @is_stale(name) }
+  claim is_ascending(result)
+
+  @schedule.stale.keys().sorted()
+}
 
 // Returns none if there's no such name.
 pub fn Index.status(self, name: Text) -> Status? {

@@ -16,6 +16,9 @@ pub unique type Journal {
 
 // Replays the records after `base_seq` into `index`. It changes no file unless they're all sound.
 pub fn Journal.open(folder: Path, base_seq: Int, edit index: Index) -> Journal fails Failure {
+  claim before open_and_cut(_, size) { last replay returned (kept, _) and size == kept }
+  claim never uses files except [files.read, open_and_cut]
+
   (size, last_seq) = replay("{folder}/log", base_seq, edit index)
   file = open_and_cut("{folder}/log", size) catch e { fail :storage(e) }
   Journal { file, size, last_seq }
@@ -92,6 +95,11 @@ pub fn Journal.append(edit self, body: Body) fails io.Error {
 // Empties the file, once `base` has all of its records.
 pub fn Journal.clear(edit self) fails io.Error {
   claim @last_seq == old @last_seq
+  claim if succeeds {
+    @size == 0 and io.File.resize(size: 0) returned _ and io.File.sync returned _
+  }
+
+  claim before io.File.sync(_) { io.File.resize returned _ }
 
   @file.resize(0)
   @file.sync()

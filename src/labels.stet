@@ -6,7 +6,8 @@
 import file_details
 import io
 import ./base
-import ./food { Name, Recipe, Refusal, Values }
+import ./chains { reaches }
+import ./food { Name, Recipe, Refusal, Values, is_ascending }
 import ./index { Index, Status }
 import ./journal { Journal }
 import ./records { Failure }
@@ -45,6 +46,15 @@ spec fn is_untouched(before: Store, after: Store) -> Bool {
 
 // Creates the folder if it's absent, but not its parents.
 pub fn open(folder: Path) -> Store fails Failure {
+  // The log is replayed onto what the base holds, from its Q, and isn't touched if that's damaged.
+  claim before Journal.open(_, after_seq, onto) {
+    last base.load returned (loaded, seq) and identical(onto, loaded) and after_seq == seq
+  }
+
+  claim if succeeds {
+    result.failure is none and result.folder == folder and base.remove_draft returned _
+  }
+
   make_folder(folder) catch e { fail Failure.folder(e) }
   base.remove_draft(folder)
   var (index, base_seq) = base.load(folder)
@@ -164,18 +174,41 @@ pub fn Store.compute(edit self, count: Count) -> Progress fails Failure {
 }
 
 pub fn Store.label(self, name: Name) -> Status fails Refusal | Failure {
+  claim if @failure is not none {
+    fails Failure
+  } else if not @index.has(name) {
+    fails Refusal.missing
+  } else {
+    succeeds and result == @index.status(name)
+  }
+
   @fail_if_broken()
   @index.status(name) else fail Refusal.missing
 }
 
 // Returns the stale recipes, in name order.
 pub fn Store.pending(self) -> List<Text> fails Failure {
+  claim fails == (@failure is not none)
+  claim if succeeds {
+    is_ascending(result) and every name: Text { result.has(name) == @index.is_stale(name) }
+  }
+
   @fail_if_broken()
   @index.pending()
 }
 
 // Returns the recipes that contain `name`, directly or not, in name order.
 pub fn Store.users(self, name: Name) -> List<Text> fails Refusal | Failure {
+  claim if @failure is not none {
+    fails Failure
+  } else if not @index.has(name) {
+    fails Refusal.missing
+  } else {
+    succeeds and is_ascending(result) and every outer: Text {
+      result.has(outer) == reaches(@index.graph.view(), outer, name)
+    }
+  }
+
   @fail_if_broken()
   if not @index.has(name) { fail Refusal.missing }
   @index.graph.affected(name)
@@ -183,6 +216,16 @@ pub fn Store.users(self, name: Name) -> List<Text> fails Refusal | Failure {
 
 // Returns the change that would store `name` as it is now.
 pub fn Store.show(self, name: Name) -> Change fails Refusal | Failure {
+  claim if @failure is not none {
+    fails Failure
+  } else if @index.ingredients.get(name) is some(values) {
+    succeeds and result == :ingredient(name, values)
+  } else if @index.graph.recipes.get(name) is some(recipe) {
+    succeeds and result == :recipe(name, recipe)
+  } else {
+    fails Refusal.missing
+  }
+
   @fail_if_broken()
   if @index.ingredients.get(name) is some(values) { return :ingredient(name, values) }
   :recipe(name, @index.graph.recipes.get(name) else fail Refusal.missing)
@@ -192,6 +235,19 @@ pub fn Store.show(self, name: Name) -> Change fails Refusal | Failure {
 pub fn Store.checkpoint(edit self) fails Failure {
   // The log is never emptied until the new base is safe.
   claim before Journal.clear(_) { base.save returned _ }
+  claim if succeeds { Journal.clear returned _ }
+  claim never uses files except [base.save, Journal.clear]
+
+  // The base gets all that's stored, and Q is the last record's SEQ.
+  claim before base.save(folder, saved, last_seq) {
+    old @failure is none
+      and folder == old @folder
+      and identical(saved, old @index)
+      and last_seq == (old @journal).last_seq
+  }
+
+  claim identical(@index, old @index) and @journal.last_seq == (old @journal).last_seq
+  claim fails == (@failure is not none)
 
   @fail_if_broken()
   base.save(@folder, @index, @journal.last_seq) catch e { fail @break_down(e) }
