@@ -19,7 +19,11 @@ pub fn line(seq: Int, body: Str) -> Text {
   "{checksum(covered)} {covered}\n"
 }
 
-fn checksum(covered: Str) -> Text { crc.crc32(0, covered).hex(8) }
+fn checksum(covered: Str) -> Text {
+  claim result.size == 8 and every digit in result.bytes { digit is '0'..='9' | 'a'..='f' }
+
+  crc.crc32(0, covered).hex(8)
+}
 
 // The line comes without its LF.
 fn parse(bytes: [u8]) -> Record? {
@@ -28,6 +32,20 @@ fn parse(bytes: [u8]) -> Record? {
   (digits, some(body)) = covered.cut(' ') else return none
   seq = syntax.parse_number(digits) catch _ { return none }
   if seq == 0 { none } else { Record { seq, body } }
+}
+
+// A line has no LF but the one that ends it, and what's before that reads back as it was written.
+pub proof fn line_reads_back(seq: Int, body: Str) {
+  require seq >= 1, not body.has('\n')
+
+  spec written = line(seq, body).bytes
+
+  claim written.find('\n') == written.size - 1
+  claim parse(written[..written.size - 1]) is some(record)
+    and record.seq == seq
+    and record.body == body
+
+  cut_join(decimal(seq), ' ', body)
 }
 
 // Reads a file's records in order. `whole_size` is where the last one read ends, and `is_torn` says

@@ -71,7 +71,14 @@ fn parse_name(field: Str) -> Name fails Refusal { Name.of(field) else fail :malf
 
 // Accepts digits with no sign and no leading zero.
 pub fn parse_number(field: Str) -> Int fails Refusal {
+  claim every number: Int {
+    if number >= 0 and field == decimal(number) { succeeds and result == number }
+  }
+
+  claim if succeeds { result >= 0 and field == decimal(result) }
+
   if field.size > 1 and field.starts_with("0") { fail :malformed }
+  proof one_decimal(field)
   field.parse_digits(10) else fail :malformed
 }
 
