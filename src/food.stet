@@ -43,6 +43,8 @@ pub fn Recipe.new(yield: Yield, take parts: List<Part>) -> Recipe fails Refusal 
     succeeds and result.yield == yield and is_permutation(result.parts, old parts)
   }
 
+  claim if succeeds and is_in_name_order(old parts) { result.parts == old parts }
+
   if not (1 <= parts.size <= max_parts) { fail :malformed }
   parts.sort_by(part => part.name[..])
   if not is_in_name_order(parts) { fail :repeat }

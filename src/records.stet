@@ -3,7 +3,7 @@ import crc
 import io
 import streams
 import system
-import ./syntax
+import ./syntax { Body }
 
 pub type FileName = base | log
 
@@ -46,6 +46,20 @@ pub proof fn line_reads_back(seq: Int, body: Str) {
     and record.body == body
 
   cut_join(decimal(seq), ' ', body)
+}
+
+// Recovery rests on this: whatever body is written, with whatever SEQ, both are read back.
+pub proof fn record_reads_back(seq: Int, body: Body) {
+  require seq >= 1
+
+  spec written = line(seq, body.text()).bytes
+
+  claim written.find('\n') == written.size - 1
+  claim parse(written[..written.size - 1]) is some(record)
+    and record.seq == seq
+    and syntax.parse_body(record.body) == body
+
+  line_reads_back(seq, body.text())
 }
 
 // Reads a file's records in order. `whole_size` is where the last one read ends, and `is_torn` says

@@ -20,6 +20,29 @@ pub type Operation =
 // What a record in `log` says, or one between the first and last lines of `base`.
 pub type Body = change(Change) | label(Name, Label)
 
+// What the spec says that a body's text has between its spaces.
+pub spec fn Body.fields(self) -> [[u8]] {
+  match self {
+    :change(:ingredient(name, values)) => ["ingredient".bytes, name.bytes] + values_fields(values)
+    :change(:recipe(name, recipe)) => ["recipe".bytes, name.bytes, decimal(recipe.yield)]
+      + recipe.parts.map(part => part_field(part))
+    :change(:remove(name)) => ["remove".bytes, name.bytes]
+    :label(name, :values(values)) => ["label".bytes, name.bytes] + values_fields(values)
+    :label(name, :impossible) => ["label".bytes, name.bytes, "impossible".bytes]
+  }
+}
+
+spec fn values_fields(values: Values) -> [[u8]] {
+  [decimal(values.energy), decimal(values.fat), decimal(values.sugars), decimal(values.salt)]
+}
+
+spec fn part_field(part: Part) -> [u8] { part.name.bytes + ['='] + decimal(part.grams) }
+
+// `text` is this body's fields with a space between each two, and fits on an operation's line.
+pub spec fn spells(text: [u8], body: Body) -> Bool {
+  text.parts(' ') == body.fields() and not text.has('\n') and text.size <= max_line_bytes
+}
+
 // The name that it's about.
 pub spec fn Body.name(self) -> Text {
   match self {
@@ -28,6 +51,10 @@ pub spec fn Body.name(self) -> Text {
 }
 
 pub fn parse_operation(line: [u8]) -> Operation fails Refusal {
+  claim every change: Change {
+    if is_utf8(line) and spells(line, :change(change)) { succeeds and result == :change(change) }
+  }
+
   if line.size > max_line_bytes { fail :malformed }
   text = line.utf8() else fail :malformed
   fields = text.split(' ').list()
@@ -50,11 +77,26 @@ pub fn parse_operation(line: [u8]) -> Operation fails Refusal {
 
 // Accepts only what `Body.text` writes, so a recipe's parts have to be in name order.
 pub fn parse_body(text: Str) -> Body? {
+  claim every body: Body { (result == body) == spells(text, body) }
+
   body = parse_loose_body(text) catch _ { return none }
+  proof if spells(text, body) { spelling_is_unique(text, body.text(), body) }
   if body.text() == text { body } else { none }
 }
 
+proof fn spelling_is_unique(one: [u8], other: [u8], body: Body) {
+  require spells(one, body), spells(other, body)
+  claim one == other
+
+  parts_rejoin(one, body.fields(), " ")
+  parts_rejoin(other, body.fields(), " ")
+}
+
 fn parse_loose_body(text: Str) -> Body fails Refusal {
+  claim every body: Body {
+    if spells(text, body) { succeeds and result == body }
+  }
+
   if not text.starts_with("label ") {
     :change(change) = parse_operation(text) else fail :malformed
     return :change(change)
@@ -83,6 +125,12 @@ pub fn parse_number(field: Str) -> Int fails Refusal {
 }
 
 fn parse_values(energy: Str, fat: Str, sugars: Str, salt: Str) -> Values fails Refusal {
+  claim every values: Values {
+    if [energy.bytes, fat.bytes, sugars.bytes, salt.bytes] == values_fields(values) {
+      succeeds and result == values
+    }
+  }
+
   Values {
     energy: Energy.of(parse_number(energy)) else fail :malformed,
     fat: Mass.of(parse_number(fat)) else fail :malformed,
@@ -93,20 +141,41 @@ fn parse_values(energy: Str, fat: Str, sugars: Str, salt: Str) -> Values fails R
 
 // Every field is parsed before any two are compared, as `malformed` comes before `repeat`.
 fn parse_recipe(yield: Str, parts: [Str]) -> Recipe fails Refusal {
+  claim every recipe: Recipe {
+    if yield == decimal(recipe.yield) and parts == recipe.parts.map(part => part_field(part)) {
+      succeeds and result == recipe
+    }
+  }
+
   Recipe.new(Yield.of(parse_number(yield)) else fail :malformed, parts.map(parse_part))
 }
 
 fn parse_part(field: Str) -> Part fails Refusal {
+  claim every part: Part {
+    if field == part_field(part) { succeeds and result == part }
+  }
+
   (name, some(grams)) = field.cut('=') else fail :malformed
   Part { name: parse_name(name), grams: Grams.of(parse_number(grams)) else fail :malformed }
 }
 
 pub fn Change.text(self) -> Text {
+  claim spells(result, :change(self))
+
   match self {
     :ingredient(name, values) => "ingredient {name} {values_text(values)}"
     :recipe(name, recipe) => {
       var line = "recipe {name} {recipe.yield}"
-      for part in recipe.parts { line.add(" {part.name}={part.grams}") }
+      spec head = line.bytes
+      for at, part in recipe.parts {
+        invariant line.bytes.parts(' ')
+          == head.parts(' ') + recipe.parts[..at].map(done => part_field(done))
+        invariant not line.has('\n') and line.size <= 82 + 73 * at
+
+        proof parts_join(line, ' ', part_field(part))
+        line.add(" {part.name}={part.grams}")
+      }
+
       line
     }
     :remove(name) => "remove {name}"
@@ -114,6 +183,8 @@ pub fn Change.text(self) -> Text {
 }
 
 pub fn Body.text(self) -> Text {
+  claim spells(result, self)
+
   match self {
     :change(change) => change.text()
     :label(name, :values(values)) => "label {name} {values_text(values)}"
@@ -122,5 +193,9 @@ pub fn Body.text(self) -> Text {
 }
 
 pub fn values_text(values: Values) -> Text {
+  claim result.bytes.parts(' ') == values_fields(values)
+    and not result.has('\n')
+    and result.size <= 80
+
   "{values.energy} {values.fat} {values.sugars} {values.salt}"
 }
