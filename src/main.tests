@@ -4,7 +4,7 @@ import server/scenarios {
   CommandResult, becomes_true, power_loss, read_file, read_file_bytes, set_disk_fault, run_command,
   start_command, write_file,
 }
-import ./model { Model, Step, likely_step, questions }
+import ./model { Files, Model, Step, likely_step, questions }
 
 fn with_tool(scene: fn()) { scenarios.run(main, autostart: false, scene) }
 
@@ -160,10 +160,17 @@ fn answers_of(edit model: Model, steps: [Step]) -> Text {
   answers
 }
 
-// One run, which either halts or closes the folder.
+fn files_on_disk() -> Files {
+  expect read_file("d/base.new") is none
+  Files { base: read_file("d/base"), log: read_file("d/log") else panic("opening creates it") }
+}
+
+// One run, which either halts or closes the folder. Its answers and its files have to be the
+// model's.
 fn expect_like_model(edit model: Model, steps: [Step], halts: Bool) {
   input = input_of(steps) + if halts { "halt\nremove f\n" } else { "" }
   expect run_command("d", input) == CommandResult { stdout: answers_of(edit model, steps) }
+  expect files_on_disk() == model.files
 }
 
 test "P6: any runs answer as the model does" (runs: [(List<Step>, Bool); 3]) with scenarios {
@@ -201,18 +208,24 @@ const change_of_a = Step.ingredient(:a, :one, :odd)
 
 fn visible_state(take model: Model) -> Text { answers_of(edit model, questions()) }
 
-// What may be seen if `step` was interrupted: none of it, all of it, or some of its labels.
-fn states_during(model: Model, step: Step) -> List<Text> {
+// What may be seen, and be in the files, if `step` was interrupted: none of it, all of it, or some
+// of its labels.
+fn states_during(model: Model, step: Step) -> List<(Text, Files)> {
   portions: List<Step> = if step is :compute(count) {
     List.filled(count, Step.compute(1))
   } else {
     [step]
   }
 
-  var states: List<Text> = [visible_state(model)], later = copy model
+  var states: List<(Text, Files)> = [(visible_state(model), model.files)], later = copy model
   for portion in portions {
     _ = later.answer(portion)
-    states.push(visible_state(later))
+    states.push((visible_state(later), later.files))
+  }
+
+  // A checkpoint may also stop between the rename and the truncation.
+  if step is :checkpoint {
+    states.push((visible_state(model), Files { base: later.files.base, log: model.files.log }))
   }
 
   states
@@ -240,7 +253,8 @@ test "P5: after a kill, a power cut or a failing disk, nothing is lost or out of
 
     reopened = run_command("d", input_of(questions()))
     expect reopened.exit_code == 0
-    expect states_during(model, steps.get(answered) else :pending).has(reopened.stdout)
+    expect states_during(model, steps.get(answered) else :pending)
+      .has((reopened.stdout, files_on_disk()))
 
     // What has been seen once stays, and the folder can still be added to.
     power_loss()
@@ -277,6 +291,7 @@ test "a kill between the rename and the truncation leaves records that are skipp
     log = read_file("d/log") else panic("it was just written")
     expect_like_model(edit model, [:checkpoint], true)
     write_file("d/log", log)
+    model.put_back_log(log)
     expect_like_model(edit model, questions() + [change_of_a], true)
     expect_like_model(edit model, questions(), false)
   })

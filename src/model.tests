@@ -1,5 +1,5 @@
 // A slow, plain model of SPEC.md, which calls none of the program's code. It stores no labels, but
-// works each one out afresh when it's asked for.
+// works each one out afresh when it's asked for. It also says what each file has to hold.
 import random
 
 // There are few names, so that steps often meet.
@@ -21,11 +21,21 @@ pub type Step =
 // An ingredient has `values`, and a recipe has the other two.
 data Item { values: List<Int> = [], yield: Int = 0, parts: List<(Text, Int)> = [] }
 
-pub type Model { items: Map<Text, Item> = Map(), stale: Set<Text> = Set() }
+pub data Files { base: Text? = none, log: Text = "" }
+
+pub type Model {
+  items: Map<Text, Item> = Map(),
+  stale: Set<Text> = Set(),
+  last_seq: Int = 0,
+  pub readonly files: Files = Files {},
+}
 
 const caps = [3_700_000, 100_000, 100_000, 100_000]
 
 pub fn Model.new() -> Model { Model {} }
+
+// Undoes a checkpoint's truncation.
+pub fn Model.put_back_log(edit self, take log: Text) { @files.log = log }
 
 pub fn Step.line(self) -> Text {
   match self {
@@ -78,6 +88,7 @@ pub fn Model.answer(edit self, step: Step) -> Text {
       if @users(id.name).size > 0 { return "error used" }
       _ = @items.swap_remove(id.name)
       @stale.swap_remove(id.name)
+      @append("remove {id}")
       "removed"
     }
     :label(id) => {
@@ -89,7 +100,9 @@ pub fn Model.answer(edit self, step: Step) -> Text {
       done = min(count, @stale.size)
       for _ in 0..done {
         ready = @stale.keys().filter(name => not @items[name].parts.any(part => @stale.has(part.0)))
-        @stale.swap_remove(ready.sorted()[0])
+        least = ready.sorted()[0]
+        @stale.swap_remove(least)
+        @append(@label_body(least))
       }
 
       "computed {done} left {@stale.size}"
@@ -97,7 +110,10 @@ pub fn Model.answer(edit self, step: Step) -> Text {
     :pending => listing("pending", @stale.keys())
     :users(id) => listing("users", @users(id.name))
     :show(id) => item_line(id.name, @items[id.name])
-    :checkpoint => "checkpointed"
+    :checkpoint => {
+      @files = Files { base: @base() }
+      "checkpointed"
+    }
   }
 }
 
@@ -112,12 +128,59 @@ fn Model.store(edit self, name: Text, take item: Item) -> Text {
 
   item.parts.sort()
   if @items.get(name) == item { return "unchanged" }
+  @append(item_line(name, item))
   @items[name] = item
 
   var covered = @users(name)
   if is_recipe { covered.push(name) }
   @stale.extend(covered)
   "changed {covered.size}"
+}
+
+fn Model.append(edit self, body: Str) {
+  @last_seq += 1
+  @files.log.add(record_line(@last_seq, body))
+}
+
+fn Model.base(self) -> Text {
+  names = @items.keys().sorted()
+  var written = names.filter(name => @items[name].parts.is_empty())
+  while names.first_where(
+    name => not written.has(name) and @items[name].parts.all(part => written.has(part.0))
+  ) is some(least) {
+    written.push(least)
+  }
+
+  labeled = written.filter(name => @items[name].parts.size > 0 and not @stale.has(name))
+  var bodies: List<Text> = ["base {@last_seq}"]
+  bodies.append(written.map(name => item_line(name, @items[name])))
+  bodies.append(labeled.map(name => @label_body(name)))
+  bodies.push("end")
+  numbered(bodies)
+}
+
+fn Model.label_body(self, name: Text) -> Text {
+  values = @values(name) else return "label {name} impossible"
+  "label {name} {values.map(value => "{value}").join(" ")}"
+}
+
+// A base that has these bodies.
+pub fn numbered(bodies: [Text]) -> Text {
+  var text = ""
+  for at, body in bodies { text.add(record_line(at + 1, body)) }
+  text
+}
+
+// The CRC is worked out a bit at a time, from the spec's constants.
+fn record_line(seq: Int, body: Str) -> Text {
+  covered = "{seq} {body}"
+  var crc = 0xffff_ffff
+  for byte in covered.bytes {
+    crc ^= Int(byte)
+    for _ in 0..8 { crc = (crc >> 1) ^ (crc % 2 * 0xedb8_8320) }
+  }
+
+  "{(crc ^ 0xffff_ffff).hex(8)} {covered}\n"
 }
 
 fn Model.contains(self, outer: Text, inner: Text) -> Bool {
