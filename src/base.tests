@@ -1,4 +1,6 @@
+import random
 import system { FakeDisk }
+import ./model { Model, likely_step, numbered }
 import ./samples { file_of }
 
 with Fs, Disk, FileInfo, FileControl = FakeDisk.new()
@@ -38,6 +40,27 @@ test "any two lines that change places are damage" {
   later = each(1..11)
   lines.swap(each(0..later), later)
   expect load_from(file_with(lines)) fails :damaged(:base, _)
+}
+
+// `load` checks the order with the code that `save` uses, so these come from the model instead.
+test "the model's bases are loaded, and no other order of their lines is" {
+  var rng = random.new(each(0..20)), model = Model.new()
+  for _ in 0..100 { _ = model.answer(likely_step(edit rng)) }
+  lines = model.base_bodies()
+  expect load_from(numbered(lines)) succeeds
+
+  for from in 0..lines.size {
+    for to in 0..lines.size {
+      var moved = copy lines
+      line = moved.remove(from)
+      moved.insert(to, line)
+      if to != from { expect load_from(numbered(moved)) fails :damaged(:base, _) }
+
+      var repeated = copy lines
+      repeated.insert(to, lines[from])
+      expect load_from(numbered(repeated)) fails :damaged(:base, _)
+    }
+  }
 }
 
 test "a base that's cut short anywhere is damage" {

@@ -111,7 +111,7 @@ pub fn Model.answer(edit self, step: Step) -> Text {
     :users(id) => listing("users", @users(id.name))
     :show(id) => item_line(id.name, @items[id.name])
     :checkpoint => {
-      @files = Files { base: @base() }
+      @files = Files { base: numbered(@base_bodies()) }
       "checkpointed"
     }
   }
@@ -142,7 +142,7 @@ fn Model.append(edit self, body: Str) {
   @files.log.add(record_line(@last_seq, body))
 }
 
-fn Model.base(self) -> Text {
+pub fn Model.base_bodies(self) -> List<Text> {
   names = @items.keys().sorted()
   var written = names.filter(name => @items[name].parts.is_empty())
   while names.first_where(
@@ -156,7 +156,7 @@ fn Model.base(self) -> Text {
   bodies.append(written.map(name => item_line(name, @items[name])))
   bodies.append(labeled.map(name => @label_body(name)))
   bodies.push("end")
-  numbered(bodies)
+  bodies
 }
 
 fn Model.label_body(self, name: Text) -> Text {

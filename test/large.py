@@ -3,6 +3,8 @@
 
 The logs are written here, since flushing each record would take minutes on some disks.
 """
+import graphlib
+import heapq
 import os
 import subprocess
 import time
@@ -11,12 +13,28 @@ import zlib
 SIZE = int(os.environ.get("SIZE", 100_000))
 
 
+def file_of(bodies):
+    covered = (f"{seq} {body}".encode() for seq, body in enumerate(bodies, 1))
+    return b"".join(b"%08x %s\n" % (zlib.crc32(text), text) for text in covered)
+
+
 def write_log(folder, bodies):
     os.mkdir(folder)
     with open(f"{folder}/log", "wb") as log:
-        for seq, body in enumerate(bodies, 1):
-            covered = f"{seq} {body}".encode()
-            log.write(b"%08x %s\n" % (zlib.crc32(covered), covered))
+        log.write(file_of(bodies))
+
+
+def base_order(recipes):
+    """Each time, the least name not yet written whose parts are all written."""
+    sorter = graphlib.TopologicalSorter({name: set(parts) - {"egg"} for name, parts in recipes})
+    sorter.prepare()
+    ready = []
+    while sorter.is_active():
+        for name in sorter.get_ready():
+            heapq.heappush(ready, name)
+        least = heapq.heappop(ready)
+        sorter.done(least)
+        yield least
 
 
 def expect(folder, *pairs):
@@ -35,10 +53,19 @@ def check(folder, recipes):
     lines = [f"recipe {name} {len(parts)} " + " ".join(f"{part}=1" for part in sorted(parts)) for name, parts in recipes]
     repeats = [f"ingredient egg {energy} 0 0 0" for energy in range(1000)]
     labels = [f"label {name} 1 2 3 4" for name in names]
-    write_log(folder, repeats[:1] + lines + repeats[1:] + ["ingredient egg 1 2 3 4"] + labels)
+    log = repeats[:1] + lines + repeats[1:] + ["ingredient egg 1 2 3 4"] + labels
+    write_log(folder, log)
 
     top = names[-1]
     expect(folder, (f"label {top}", f"current {top} 1 2 3 4"), ("checkpoint", "checkpointed"))
+
+    # Only a base this large is written in several pieces.
+    order = list(base_order(recipes))
+    line_of = dict(zip(names, lines))
+    bodies = [line_of[name] for name in order] + [f"label {name} 1 2 3 4" for name in order]
+    with open(f"{folder}/base", "rb") as base:
+        assert base.read() == file_of([f"base {len(log)}", "ingredient egg 1 2 3 4", *bodies, "end"]), folder
+
     expect(
         folder,
         (f"show {top}", lines[-1]),
