@@ -74,7 +74,8 @@ pub fn Journal.append(edit self, body: Body) fails io.Error {
       and @size == old @size + records.line(@last_seq, body.text()).size
   }
 
-  // No earlier record is cut off.
+  // It tries to cut off a record whose flush failed, and never an earlier one.
+  claim after io.File.sync(_) failed _ { Disk.truncate_and_reopen called }
   claim before Disk.truncate_and_reopen(_, size) { size == old @size }
 
   seq = @last_seq.checked_add(1) else fail @file.error(:too_large)

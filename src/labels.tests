@@ -49,6 +49,23 @@ test "after a failed write, every call fails until the folder is opened again" {
   expect open("d").pending() == ["cake", "mix"]
 }
 
+// The next run reads the record from memory, but the system has given up on it, and no flush of the
+// log saves it. Without the checkpoint, both changes are lost (see the first question in NOTES.md).
+test "a checkpoint saves a record whose flush failed, and that couldn't be cut off" {
+  var failed = open("d")
+  Fs.failing_syncs = 1
+  Disk.truncate_and_reopen.answer_next(:failed(:other))
+  expect failed.set_ingredient("egg", egg) fails Failure.storage(_)
+  failed.close()
+
+  var store = open("d")
+  store.checkpoint()
+  expect store.set_recipe("mix", recipe_of(["egg"])) == :changed(1)
+  store.close()
+  Disk.restart(each(0..9))
+  expect open("d").users("egg") == ["mix"]
+}
+
 test "a path that's a file, has no parent or can't be read isn't a folder" {
   Fs.files["file"] = []
   Fs.files["odd/log/inside"] = []
