@@ -24,6 +24,14 @@ test "records are replayed, and a torn end is cut off" {
   expect io.read_text("d/log") == log
 }
 
+test "bytes that are longer than any record are torn without an LF, and damage with one" {
+  log = file_of(1, [egg])
+  long = "\0".repeat(100_000)
+  expect open_with("{log}{long}\n") fails :damaged(:log, 2)
+  _ = open_with(log + long)
+  expect io.read_text("d/log") == log
+}
+
 test "a body that couldn't have been written is damage, and the torn end stays" {
   body = each(
     egg,

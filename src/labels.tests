@@ -73,6 +73,25 @@ test "a path that's a file, has no parent or can't be read isn't a folder" {
   expect not io.exists("absent")
 }
 
+test "a file that can't be read isn't taken for an absent one" {
+  bakery().checkpoint()
+  Fs.denied = ["d/{each("base", "log")}"]
+  expect open("d") fails :folder(_)
+}
+
+test "a base.new that can't be deleted is a storage failure" {
+  Fs.files["d/base.new/inside"] = []
+  expect open("d") fails :storage(_)
+}
+
+test "so is a log that can't be cut on opening" {
+  bakery().close()
+  Disk.resize.answer_next(:failed(:other))
+  Fs.files["d/log"].extend("torn")
+  expect open("d") fails :storage(_)
+  expect open("d").pending() == ["cake", "mix"]
+}
+
 test "a checkpoint empties the log, and SEQ carries on" {
   var store = bakery()
   store.checkpoint()

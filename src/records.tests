@@ -6,6 +6,8 @@ test "a line begins with its CRC-32, in eight lowercase digits" {
   expect parse("BF053D56 1 ingredient egg 1 2 3 4") is none
 }
 
+test "a line needs a body" { expect parse("{checksum("1")} 1") is none }
+
 test "a SEQ is a positive number with no leading zero" {
   covered = "{each("0", "01", "+1", "", "9223372036854775808")} remove a"
   expect parse("{checksum(covered)} {covered}") is none

@@ -69,6 +69,35 @@ test "a bad field, space or count of fields is malformed" {
   expect parse_operation([0xff]) fails :malformed
 }
 
+test "a name has just the spec's characters" {
+  for byte in 0..256 {
+    line = concat(["show a", [u8(byte)]])
+    if u8(byte) is 'a'..='z' | '0'..='9' | '-' {
+      expect parse_operation(line) == :show("a{Char(u8(byte))}")
+    } else {
+      expect parse_operation(line) fails :malformed
+    }
+  }
+}
+
+test "each operation is malformed with a field more or a field less" {
+  line = each(
+    "ingredient a 1 1 1 1",
+    "recipe a 1 b=1",
+    "remove a",
+    "label a",
+    "compute 1",
+    "pending",
+    "users a",
+    "show a",
+    "checkpoint",
+    "halt",
+  )
+  expect parse_operation(line) succeeds
+  expect parse_operation("{line} {each("a", "1")}") fails :malformed
+  if line.cut_last(' ') is (shorter, some(_)) { expect parse_operation(shorter) fails :malformed }
+}
+
 test "a part that's named twice is a repeat, unless the line is malformed too" {
   expect parse_operation("recipe a 1 b=1 c=1 b=2") fails :repeat
   expect parse_operation("recipe a 1 b=1 b=1 c=0") fails :malformed

@@ -43,6 +43,23 @@ test ! -e g
 printf 'bad\n' >> e/base
 check 2 '' 'damaged base' e
 
+# A file that's a link out of the folder isn't followed. The runtime logs a line of its own too.
+for file in base log; do
+  mkdir "linked-$file"
+  ln -s "../d/$file" "linked-$file/$file"
+  code=0
+  "$PROGRAM" "linked-$file" < in > out 2> err || code=$?
+  test "$code" = 2
+  test ! -s out
+  grep -q '^folder' err
+done
+
+# Input that can't be read, here a folder, isn't taken for the end of input.
+code=0
+"$PROGRAM" d < real > out 2> err || code=$?
+test "$code" = 4
+grep -q '^stream' err
+
 # A write that the system refuses partway gets no answer, and leaves no trace after reopening.
 for number in $(seq 100); do echo "ingredient i$number 1 2 3 4"; done > in
 code=0
