@@ -10,6 +10,7 @@ const write_size = 1 << 16
 // Returns what it holds, and Q.
 pub fn load(folder: Path) -> (Index, Int) fails Failure {
   claim never uses files except [files.read]
+  claim if succeeds { Index.replay never returned false }
 
   var reader = records.Reader.open("{folder}/base", :base) else return (Index.new(), 0)
   first = reader.next() else fail reader.damage()

@@ -26,6 +26,16 @@ pub fn Journal.open(folder: Path, base_seq: Int, edit index: Index) -> Journal f
 
 // Returns how many bytes of the file to keep, and the last SEQ.
 fn replay(path: Path, base_seq: Int, edit index: Index) -> (Size, Int) fails Failure {
+  // R11 and R12: only records after the base are applied, and one that's refused is never passed
+  // over.
+  claim before Index.replay(_, body) {
+    last records.Reader.next returned some(record)
+      and record.seq > base_seq
+      and syntax.spells(record.body, body)
+  }
+
+  claim if succeeds { Index.replay never returned false }
+
   var reader = records.Reader.open(path, :log) else return (0, base_seq)
   var previous: Int? = none
   while reader.next() is some(record) {
