@@ -99,6 +99,8 @@ pub proof fn counts_affected(recipes: Recipes, name: Text, found: [Text]) {
   claim found.size == recipes.keys().count(outer => reaches(recipes, outer, name))
 
   affected = recipes.keys().filter(outer => reaches(recipes, outer, name))
+
+  // Only a recipe reaches anything, so each of the two lists has all of the other's names.
   prove every outer in found { recipes.has(outer) }
   pigeonhole(found, outer => outer, affected)
   pigeonhole(affected, outer => outer, found)

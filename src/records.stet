@@ -44,8 +44,6 @@ pub proof fn line_reads_back(seq: Int, body: Str) {
   claim parse(written[..written.size - 1]) is some(record)
     and record.seq == seq
     and record.body == body
-
-  cut_join(decimal(seq), ' ', body)
 }
 
 // Recovery rests on this: whatever body is written, with whatever SEQ, both are read back.
@@ -58,8 +56,6 @@ pub proof fn record_reads_back(seq: Int, body: Body) {
   claim parse(written[..written.size - 1]) is some(record)
     and record.seq == seq
     and syntax.parse_body(record.body) == body
-
-  line_reads_back(seq, body.text())
 }
 
 // Reads a file's records in order. `whole_size` is where the last one read ends, and `is_torn` says

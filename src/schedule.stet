@@ -214,13 +214,7 @@ pub fn parts_first(graph: Graph) -> List<Text> {
   }
 
   var schedule = Schedule.new()
-  for name, _ in graph.recipes {
-    invariant every other: Text {
-      schedule.stale.has(other) == (graph.recipes.has(other) and not _rest.has(other))
-    }
-
-    schedule.add(graph, name)
-  }
+  for name, _ in graph.recipes { schedule.add(graph, name) }
 
   var order = List<Text>()
   while schedule.next(graph) is some(name) {

@@ -88,8 +88,8 @@ proof fn spelling_is_unique(one: [u8], other: [u8], body: Body) {
   require spells(one, body), spells(other, body)
   claim one == other
 
-  parts_rejoin(one, body.fields(), " ")
-  parts_rejoin(other, body.fields(), " ")
+  parts_rejoin(one, body.fields(), " ")    // Each is the fields joined by spaces,
+  parts_rejoin(other, body.fields(), " ")  // so they're the same text.
 }
 
 fn parse_loose_body(text: Str) -> Body fails Refusal {
