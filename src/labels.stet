@@ -55,6 +55,8 @@ pub fn open(folder: Path) -> Store fails Failure {
     result.failure is none and result.folder == folder and base.remove_draft returned _
   }
 
+  claim never uses files except [make_folder, base.remove_draft, base.load, Journal.open]
+
   make_folder(folder) catch e { fail Failure.folder(e) }
   base.remove_draft(folder)
   var (index, base_seq) = base.load(folder)
