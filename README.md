@@ -38,18 +38,42 @@ fn main() {
 The spec's limits are in the types, so check outside data with `Name.of`, `Grams.of` and the like.
 
 ## What's proved
-These hold of the data in memory, for every call that returns.
+These hold for every call that returns. That a call ends, and doesn't panic, is only tested.
+
+**The rules, in memory**
 - A name's affected recipes are exactly those with a chain of parts leading to it, in ascending order without repeats (P1, `Graph.affected`).
 - A label's values are rounded as R6 says, and it's impossible exactly when R7 says so (P2, `nutrition.label`).
 - The cycle check allows exactly the parts that leave no recipe reaching itself (P3, `Graph.allows`).
 - The next recipe is the least stale one that has no stale part, and there's one whenever anything is stale (P4, `Schedule.next`).
 - A recipe's label is shown only if none of its parts is stale, and it's then the one that their values give now (`Index.status`).
-- A change makes stale exactly the recipes that R2 names. One that's refused or unchanged alters nothing (`Index`).
 - No recipe contains itself, or a part that doesn't exist.
 
-Of the files, only the order of some calls is proved. Appending a record succeeds only after a write and a flush, `base` is replaced only after a flush, and a checkpoint empties the log only after that.
+**The library's calls** (`Store`)
+- A change is refused exactly when R5 says so, with the first error that applies. `Recipe.new` gives `repeat`, and otherwise keeps the parts that it's given.
+- A change that's refused or unchanged alters nothing, and uses no file.
+- Any other is answered only after its one record has been written and flushed. It makes stale exactly the recipes that R2 names, K counts those, and every other name stays as it was. A removal makes nothing stale.
+- `compute` does COUNT recipes, or all that are stale if that's fewer, in R8's order, and its two counts are right. It flushes one record for each, with the label that's then shown, and changes nothing else.
+- `label`, `pending`, `users` and `show` answer with what's stored.
+- A change or a `compute` only fails with `storage` if an append failed. After that, or a failed checkpoint, every call but `close` fails.
+
+**The records**
+- Every body is written with the spec's fields, and only that text is read as that body (`syntax.parse_body`).
+- A record is one line, which reads back as the SEQ and the body that were written (`records.record_reads_back`).
+- An append writes that line, with the next SEQ, at the position kept as the log's end, and then flushes it.
+- Replaying a body is allowed exactly when R12's conditions hold, and then does what the call that wrote it did (`Index.replay`). Opening fails if one isn't allowed, and opens the log for writing only after it has read both files.
+- The order of a base's recipes is the spec's, so each comes once, after its parts (`schedule.parts_first`).
+- A checkpoint hands all that's stored, and the last SEQ, to `base.save`. That replaces `base` only after a flush, and the log is emptied only after that.
+
+The proofs stop at the calls that read and write files. They don't say what a disk then holds, or that a whole folder opens to the state that it was closed in.
+
+## What's checked at run time
+- A name or a number that's past the spec's limits can't be given to the library, as its type refuses it.
+- Opening checks each CRC and SEQ, and compares `base` with the one that its contents would be saved as.
 
 ## What's only tested
-- Parsing, the text of the answers, the count K and which error comes first. The driver is compared with a plain model across closes, halts and checkpoints (P6).
-- What's in the files, and recovery from them. Kills, power cuts and failing disks are simulated, and the built program is killed on a real disk (P5). The last record is cut at every byte (P7), and each byte of both files is damaged in turn.
+- The driver: parsing its input (only a change in a record's form is proved to be read right), the text of the answers, and the exit codes. It's compared with a plain model across closes, halts and checkpoints (P6).
+- The bytes of the files, including the CRC and the rest of a base's layout. They're compared with the model's after each of those runs and each simulated crash, and large bases with ones that a script writes. The model's bases are also loaded with each line moved or repeated.
+- Recovery: splitting a file into lines, the sequence of SEQs, and finding the log's end. Kills, power cuts and failing disks are simulated, and the built program is killed on a real disk (P5). The last record is cut at every byte (P7), and each byte of both files is damaged in turn.
 - Size. The scripts use 100,000 recipes, both deep and wide. Tried by hand, a checkpointed chain of a million opens in about 2 seconds and takes about 600 MB.
+
+**One known case can lose answered changes:** a flush fails, its record can't be cut off again, and the power fails during or after a later run. A `checkpoint` straight after reopening prevents it. See the first question in NOTES.md.
