@@ -79,6 +79,19 @@ test "a file that can't be read isn't taken for an absent one" {
   expect open("d") fails :folder(_)
 }
 
+test "nor is a link that leads nowhere, or a pipe" {
+  name = each("base", "log")
+  io.make_folders("d")
+  if each(true, false) {
+    file_details.make_symlink("elsewhere", "d/{name}")
+  } else {
+    file_details.make_pipe("d/{name}", 0o600)
+  }
+
+  expect open("d") fails :folder(_)
+  expect io.list_names("d") == [name]
+}
+
 test "a base.new that can't be deleted is a storage failure" {
   Fs.files["d/base.new/inside"] = []
   expect open("d") fails :storage(_)

@@ -7,7 +7,7 @@ check() {
   code=$1 output=$2 word=$3
   shift 3
   got=0
-  "$PROGRAM" "$@" < in > out 2> err || got=$?
+  timeout 60 "$PROGRAM" "$@" < in > out 2> err || got=$?
   if [ "$got" != "$code" ] || [ "$(cat out)" != "$output" ] || [ "$(cut -d: -f1 err)" != "$word" ]; then
     echo "$*: expected $code, '$output' and '$word', but got $got, '$(cat out)' and '$(cat err)'"
     exit 1
@@ -52,6 +52,15 @@ for file in base log; do
   test "$code" = 2
   test ! -s out
   grep -q '^folder' err
+done
+
+# Nor is a link to nothing taken for an absent file, and a named pipe isn't waited for.
+for file in base log; do
+  mkdir "dangling-$file" "piped-$file"
+  ln -s elsewhere "dangling-$file/$file"
+  check 2 '' folder "dangling-$file"
+  mkfifo "piped-$file/$file"
+  check 2 '' folder "piped-$file"
 done
 
 # Input that can't be read, here a folder, isn't taken for the end of input.
