@@ -20,7 +20,7 @@
 - A record that's skipped for being in `base` still needs the right CRC and SEQ, and a well-formed body.
 - A `base` has to be in exactly the spec's order. Its Q isn't compared with how much it holds.
 - Opening creates an empty `log` if there's none, so a folder that can't be written fails with `storage`, even for queries. So does a `base.new` that can't be deleted.
-- A `base` or `log` that can't be read fails with `folder`, and so does one that's a link out of DIR.
+- A `base` or `log` that can't be read fails with `folder`, and so does one that isn't a regular file, or is a link that leads nowhere or out of DIR.
 - A SEQ has 63 bits. A larger one is damage, and a change that would need one fails with `storage`.
 - After a `storage` failure, every call to the library fails until the folder is opened again.
 - The driver's argument is always a folder, even `--help`.

@@ -1,5 +1,6 @@
 // The lines `CRC SEQ BODY` that both files are made of, and the ways that using a file can fail.
 import crc
+import file_details
 import io
 import streams
 import system
@@ -68,13 +69,12 @@ pub unique type Reader {
   pub readonly is_torn: Bool = false,
 }
 
-// Returns none if the file is absent.
+// Returns none only if nothing has that name, not even a link that leads nowhere.
 pub fn Reader.open(path: Path, name: FileName) -> Reader? fails Failure {
-  file = io.open(path) catch e {
-    if e.reason is :missing { return none }
-    fail :folder(e)
-  }
+  is_there = io.exists(path) catch e { fail :folder(e) }
+  if not is_there { return none }
 
+  file = file_details.open_regular_file(path) catch e { fail :folder(e) }
   Reader { name, file, lines: streams.LineReader.new(system.no_limit) }
 }
 
