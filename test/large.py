@@ -53,7 +53,12 @@ def check(folder, recipes):
     lines = [f"recipe {name} {len(parts)} " + " ".join(f"{part}=1" for part in sorted(parts)) for name, parts in recipes]
     repeats = [f"ingredient egg {energy} 0 0 0" for energy in range(1000)]
     labels = [f"label {name} 1 2 3 4" for name in names]
-    log = repeats[:1] + lines + repeats[1:] + ["ingredient egg 1 2 3 4"] + labels
+
+    # The first recipe is edited many times, gaining and losing an ingredient, and is then put back.
+    edits = [f"recipe {names[0]} {grams} egg=1" + " salt=1" * (grams % 2) for grams in range(2, 20_000)]
+    edits = ["ingredient salt 0 0 0 1", *edits, lines[0], "remove salt"]
+
+    log = repeats[:1] + lines + edits + repeats[1:] + ["ingredient egg 1 2 3 4"] + labels
     write_log(folder, log)
 
     top = names[-1]
@@ -69,6 +74,7 @@ def check(folder, recipes):
     expect(
         folder,
         (f"show {top}", lines[-1]),
+        *((line, "unchanged") for line in lines),
         ("users egg", " ".join(["users"] + sorted(names))),
         (f"recipe {names[0]} 1 {top}=1", "error cycle"),
         ("remove egg", "error used"),
@@ -85,6 +91,7 @@ check("deep", [(name, [part]) for name, part in zip(deep, ["egg"] + deep)])
 
 wide = [f"r{number}" for number in range(SIZE)]
 check("wide", [(name, ["egg"]) for name in wide] + [("top", wide[:200])])
+check("hub", [("stock", ["egg"])] + [(name, ["stock"]) for name in wide])
 
 # Each recipe has all 200 of the layer below, and names are as long as they may be.
 layers = [[f"{999 - layer}-{number:060}" for number in range(200)] for layer in range(SIZE // 10_000)]
