@@ -261,6 +261,14 @@ pub fn Index.set_recipe(edit self, name: Name, recipe: Recipe) -> Bool fails Ref
     identical(self, old self)
   }
 
+  // There may be very many recipes above this one, and a replay comes here too. So it only looks at
+  // them if the new parts could make a cycle, or if they may have to become stale.
+  claim before Graph.direct_users(_, _) {
+    (any part in recipe.parts {
+      (old @graph).recipes.has(part.name) and not links((old @graph).view(), name, part.name)
+    }) or ((old @graph).recipes.get(name) != recipe and not (old self).is_stale(name))
+  }
+
   if @ingredients.has(name) { fail :kind }
   if not @graph.allows(name, recipe) { fail :cycle }
   if not recipe.parts.all(part => @has(part.name)) { fail :missing }

@@ -8,6 +8,7 @@ import io
 import ./base
 import ./chains { reaches }
 import ./food { Name, Recipe, Refusal, Values, is_ascending }
+import ./graph { Graph }
 import ./index { Index, Status }
 import ./journal { Journal }
 import ./records { Failure }
@@ -114,6 +115,9 @@ pub fn Store.set_recipe(edit self, name: Name, recipe: Recipe) -> Outcome fails 
   }
 
   claim never uses files except [Journal.append]
+
+  // `unchanged` takes no longer for a recipe that many others contain.
+  claim if (old @index).graph.recipes.get(name) == recipe { Graph.direct_users never called }
 
   @fail_if_broken()
   if not @index.set_recipe(name, recipe) { return :unchanged }
