@@ -95,8 +95,23 @@ pub fn Graph.allows(self, name: Text, recipe: Recipe) -> Bool {
   claim result == is_acyclic(@view().with_entry(name, recipe))
 
   proof chains.cycle_needs_way_back(@view(), @view().with_entry(name, recipe), name)
+  if recipe.parts.any(part => part.name == name) { return false }
+  if recipe.parts.all(part => @is_safe_part(name, part.name)) { return true }
+
   affected = @affected_set(name)
-  recipe.parts.all(part => part.name != name and not affected.has(part.name))
+  recipe.parts.all(part => not affected.has(part.name))
+}
+
+// An ingredient can't lead back to `name`, and nor can a part that it has already.
+fn Graph.is_safe_part(self, name: Text, part: Text) -> Bool {
+  claim result == (not @recipes.has(part) or links(@view(), name, part))
+  claim if result { not reaches(@view(), part, name) }
+
+  proof if links(@view(), name, part) and reaches(@view(), part, name) {
+    chains.link_extends(@view(), name, part, name)
+  }
+
+  not @recipes.has(part) or (@users.get(part) is some(outers) and outers.has(name))
 }
 
 // Adds a recipe, or replaces the one that has this name.

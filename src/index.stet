@@ -274,11 +274,16 @@ pub fn Index.set_recipe(edit self, name: Name, recipe: Recipe) -> Bool fails Ref
   if not recipe.parts.all(part => @has(part.name)) { fail :missing }
   if @graph.recipes.get(name) == recipe { return false }
 
-  // The schedule counts a recipe's stale parts, so it can't hold one whose parts are changing.
-  @schedule.remove(@graph, name)
   @graph.put(name, recipe)
-  @schedule.add(@graph, name)
-  @schedule.add_affected(@graph, name)
+  if @schedule.stale.has(name) {
+    // All that's above it is stale already.
+    @schedule.recount(@graph, name)
+    proof chains.closed_has_all(@graph.view(), name, outer => @schedule.stale.has(outer))
+  } else {
+    @schedule.add(@graph, name)
+    @schedule.add_affected(@graph, name)
+  }
+
   proof others_stay_up_to_date(old self, @graph.view(), @ingredients, @labels, name)
   true
 }

@@ -107,8 +107,7 @@ pub fn Schedule.add(edit self, graph: Graph, name: Text) {
   }
 
   if @stale.has(name) { return }
-  count = graph.recipes[name].parts.count(part => @stale.has(part.name))
-  @set_count(name, count)
+  @recount(graph, name)
   @adjust_counts(graph.direct_users(name), 1)
 
   prove every _, recipe in graph.recipes {
@@ -117,6 +116,23 @@ pub fn Schedule.add(edit self, graph: Graph, name: Text) {
   } by {
     one_more_stale(recipe, old @stale, @stale, name)
   }
+}
+
+// Counts a recipe's stale parts afresh. Unless it's stale already, use `add`.
+pub fn Schedule.recount(edit self, graph: Graph, name: Text) {
+  proved require graph.recipes.has(name)
+  claim @stale.get(name) == stale_count(graph.recipes[name].parts, old @stale)
+  claim every other: Text {
+    other == name or @stale.get(other) == (old @stale).get(other)
+  }
+
+  claim if (old @stale).has(name) {
+    every _, recipe in graph.recipes {
+      stale_count(recipe.parts, @stale) == stale_count(recipe.parts, old @stale)
+    }
+  }
+
+  @set_count(name, graph.recipes[name].parts.count(part => @stale.has(part.name)))
 }
 
 // Makes the affected recipes of `name` stale. It stops at those that already are, as all that's
