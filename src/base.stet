@@ -39,7 +39,12 @@ pub fn save(folder: Path, index: Index, last_seq: Int) fails io.Error {
   claim before io.File.add(_, _) { io.File.sync never called }
   claim if succeeds { io.rename returned _ }
 
-  file = io.create_new("{folder}/base.new", replacing: "{folder}/base")
+  // It writes only to a new file, so the rename is all that touches what's stored.
+  claim never uses files except [io.create_new, io.File.add, io.File.sync, io.File.close, io.rename]
+  claim before io.rename(from, _, _) { io.create_new(from, _) returned _ }
+
+  draft: Path = "{folder}/base.new"
+  file = io.create_new(draft, replacing: "{folder}/base")
   var unwritten = ""
   each_record(index, last_seq, record => {
     unwritten.add(records.line(record.seq, record.body))
@@ -52,7 +57,7 @@ pub fn save(folder: Path, index: Index, last_seq: Int) fails io.Error {
   file.add(unwritten)
   file.sync()
   file.close()
-  io.rename("{folder}/base.new", "{folder}/base")
+  io.rename(draft, "{folder}/base")
 }
 
 // Removes what an interrupted `save` has left.
