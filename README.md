@@ -76,4 +76,4 @@ The proofs stop at the calls that read and write files. They don't say what a di
 - Recovery: splitting a file into lines, the sequence of SEQs, and finding the log's end. Kills, power cuts and failing disks are simulated, and the built program is killed on a real disk (P5). The last record is cut at every byte (P7), and each byte of both files is damaged in turn.
 - Size. The scripts use 100,000 recipes, both deep and wide. Tried by hand, a checkpointed chain of a million opens in about 2 seconds and takes about 600 MB.
 
-**One known case can lose answered changes:** a flush fails, its record can't be cut off again, and the power fails during or after a later run. A `checkpoint` straight after reopening prevents it. See the first question in NOTES.md.
+**One known case can lose answered changes:** a flush of the log fails, its record stays there because of a kill or a second failure, and the power fails during or after a later run. A `checkpoint` straight after reopening prevents it. See the first question in NOTES.md.

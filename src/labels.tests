@@ -66,6 +66,23 @@ test "a checkpoint saves a record whose flush failed, and that couldn't be cut o
   expect open("d").users("egg") == ["mix"]
 }
 
+// Opening can't tell this record from an answered one, so it doesn't try to cut it off.
+test "so it does one that a killed run left, and that the next opening failed to flush" {
+  open("d").close()
+  io.open_to_write("d/log").add(file_of(1, ["ingredient egg 1 2 3 4"]))
+  Fs.syncs_before_failure = 2  // The folder and its parent are flushed first.
+  expect open("d") fails :storage(_)
+  expect Fs.has_lost_writes()
+  Fs.syncs_before_failure = none
+
+  var store = open("d")
+  store.checkpoint()
+  expect store.set_recipe("mix", recipe_of(["egg"])) == :changed(1)
+  store.close()
+  Disk.restart(each(0..9))
+  expect open("d").users("egg") == ["mix"]
+}
+
 test "a path that's a file, has no parent or can't be read isn't a folder" {
   Fs.files["file"] = []
   Fs.files["odd/log/inside"] = []
