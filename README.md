@@ -47,6 +47,7 @@ These hold for every call that returns. That a call ends, and doesn't panic, is 
 - The next recipe is the least stale one that has no stale part, and there's one whenever anything is stale (P4, `Schedule.next`).
 - A recipe's label is shown only if none of its parts is stale, and it's then the one that their values give now (`Index.status`).
 - No recipe contains itself, or a part that doesn't exist.
+- Storing a recipe in memory only looks at the recipes above it if it gains another recipe as a part, or goes stale (`Index.set_recipe`).
 
 **The library's calls** (`Store`)
 - A change is refused exactly when R5 says so, with the first error that applies. `Recipe.new` gives `repeat`, and otherwise keeps the parts that it's given.
@@ -60,8 +61,8 @@ These hold for every call that returns. That a call ends, and doesn't panic, is 
 - Every body is written with the spec's fields, and only that text is read as that body (`syntax.parse_body`).
 - A record is one line, which reads back as the SEQ and the body that were written (`records.record_reads_back`).
 - An append writes that line, with the next SEQ, at the position kept as the log's end, and then flushes it.
-- Replaying a body is allowed exactly when R12's conditions hold, and then does what the call that wrote it did (`Index.replay`). Opening fails if one isn't allowed, and opens the log for writing only after it has read both files.
-- The order of a base's recipes is the spec's, so each comes once, after its parts (`schedule.parts_first`).
+- Replaying a body is allowed exactly when R12's conditions hold, and then does what the call that wrote it did (`Index.replay`). Opening fails if one isn't allowed, and opens the log for writing only after it has read both files. That it replays every record after the base is only tested.
+- The order that's worked out for a base's recipes is the spec's, so each comes once, after its parts (`schedule.parts_first`). Writing them in that order is only tested.
 - A checkpoint hands all that's stored, and the last SEQ, to `base.save`. That replaces `base` only after a flush, and the log is emptied only after that.
 
 The proofs stop at the calls that read and write files. They don't say what a disk then holds, or that a whole folder opens to the state that it was closed in.
@@ -74,6 +75,6 @@ The proofs stop at the calls that read and write files. They don't say what a di
 - The driver: parsing its input (only a change in a record's form is proved to be read right), the text of the answers, and the exit codes. It's compared with a plain model across closes, halts and checkpoints (P6).
 - The bytes of the files, including the CRC and the rest of a base's layout. They're compared with the model's after each of those runs and each simulated crash, and large bases with ones that a script writes. The model's bases are also loaded with each line moved or repeated.
 - Recovery: splitting a file into lines, the sequence of SEQs, and finding the log's end. Kills, power cuts and failing disks are simulated, and the built program is killed on a real disk (P5). The last record is cut at every byte (P7), and each byte of both files is damaged in turn.
-- Size. The scripts use 100,000 recipes, both deep and wide. Tried by hand, a checkpointed chain of a million opens in about 2 seconds and takes about 600 MB.
+- Size. The scripts use 100,000 recipes, both deep and wide. Tried by hand, a checkpointed chain of a million opens in about 2 seconds and takes about 600 MB. Until the next checkpoint, each opening spends a few milliseconds on every change of an ingredient that 100,000 recipes have as a part, and on every new sub-recipe of a recipe that so many contain.
 
 **One known case can lose answered changes:** a flush of the log fails, its record stays there because of a kill or a second failure, and the power fails during or after a later run. A `checkpoint` straight after reopening prevents it. See the first question in NOTES.md.
