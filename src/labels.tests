@@ -50,8 +50,8 @@ test "after a failed write, every call fails until the folder is opened again" {
 }
 
 // The next run reads the record from memory, but the system has given up on it, and no flush of the
-// log saves it. Without the checkpoint, both changes are lost (see the first question in NOTES.md).
-test "a checkpoint saves a record whose flush failed, and that couldn't be cut off" {
+// same file saves it.
+test "a record whose flush failed, and that couldn't be cut off, is saved by the next run" {
   var failed = open("d")
   Fs.failing_syncs = 1
   Disk.truncate_and_reopen.answer_next(:failed(:other))
@@ -59,7 +59,7 @@ test "a checkpoint saves a record whose flush failed, and that couldn't be cut o
   failed.close()
 
   var store = open("d")
-  store.checkpoint()
+  if each(true, false) { store.checkpoint() }
   expect store.set_recipe("mix", recipe_of(["egg"])) == :changed(1)
   store.close()
   Disk.restart(each(0..9))
@@ -67,7 +67,7 @@ test "a checkpoint saves a record whose flush failed, and that couldn't be cut o
 }
 
 // Opening can't tell this record from an answered one, so it doesn't try to cut it off.
-test "so it does one that a killed run left, and that the next opening failed to flush" {
+test "so is one that a killed run left, and that the next opening failed to flush" {
   open("d").close()
   io.open_to_write("d/log").add(file_of(1, ["ingredient egg 1 2 3 4"]))
   Fs.syncs_before_failure = 2  // The folder and its parent are flushed first.
@@ -76,7 +76,7 @@ test "so it does one that a killed run left, and that the next opening failed to
   Fs.syncs_before_failure = none
 
   var store = open("d")
-  store.checkpoint()
+  if each(true, false) { store.checkpoint() }
   expect store.set_recipe("mix", recipe_of(["egg"])) == :changed(1)
   store.close()
   Disk.restart(each(0..9))
