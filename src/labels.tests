@@ -83,6 +83,47 @@ test "so is one that a killed run left, and that the next opening failed to flus
   expect open("d").users("egg") == ["mix"]
 }
 
+// A run that stores each name, with a checkpoint before the last. Returns those that were answered.
+fn store_until_failure(names: [Name]) -> List<Text> {
+  var answered = List<Text>()
+  var store = open("d") catch _ { return answered }
+  for at, name in names {
+    if at == names.size - 1 {
+      store.checkpoint() catch _ { return answered }
+    }
+
+    _ = store.set_ingredient(name, egg) catch _ { return answered }
+    answered.push(name)
+  }
+
+  answered
+}
+
+fn stored_of(store: Store, names: [Name]) -> List<Name> {
+  names.filter(name => store.index.has(name))
+}
+
+test "whichever flushes failed in earlier runs, what's been answered or shown outlasts a power cut" {
+  names: List<Name> = ["a", "b", "c", "d", "e", "f", "last"]
+  can_cut = each(true, false)
+  var answered = List<Text>()
+  for batch in names[..6].chunks(3) {
+    Fs.syncs_before_failure = each(0..16)
+    if not can_cut { Disk.truncate_and_reopen.answer_next(:failed(:other)) }
+    answered.append(store_until_failure(batch))
+  }
+
+  Fs.syncs_before_failure = none
+  var store = open("d")
+  expect answered.all(name => store.index.has(name))
+  expect store.set_ingredient("last", egg) == :changed(0)
+  shown = stored_of(store, names)
+  store.close()
+
+  Disk.restart(each(0..3))
+  expect stored_of(open("d"), names) == shown
+}
+
 test "a path that's a file, has no parent or can't be read isn't a folder" {
   Fs.files["file"] = []
   Fs.files["odd/log/inside"] = []
