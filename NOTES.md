@@ -1,7 +1,8 @@
 # Notes
 
 ## Open questions about the spec
-- **Should opening copy the log, to survive a failed flush that wasn't cleaned up?** A record whose flush fails is cut off again. But it stays if the run is killed just then, or the cut fails too, or a run is killed before its flush and the next opening's flush is the one that fails. Then a later run reads that record from memory, and can't tell that it isn't on the disk. Later flushes report success, yet a power cut can lose it and the next few KB of answered changes, silently or as damage. That breaks rule 2 below. The spec only covers power loss "if flushes are honoured", and we take this as a case where they aren't. The only cure is a fresh copy of the log at each opening, which R11 doesn't provide for. It would use `base.new` outside a checkpoint, and a folder on a full disk could no longer be opened, even for queries. Until that's decided, **a `checkpoint` straight after reopening from a `storage` failure or a kill makes the folder safe.** `stet test --for 2m` finds this case in the P5 test, which is left strict.
+- **May opening replace `log` with a copy?** R11 doesn't say so, and the spec only has `base.new` during a checkpoint. But a record whose flush failed can read back without being on the disk, and a power cut would then lose it and the answered changes after it. So opening copies a log that has records to `base.new`, flushes that, and renames it over `log`. The bytes are the same, but a link to the old file no longer follows it, and a second opening, which the spec rules out, makes the first one fail with `storage` at its next change.
+- **Should opening fail if there's no room for that copy, or no right to create it?** We carry on with the log as it is, so that a full disk still answers queries. Such a run isn't safe from an earlier failed flush until its first `checkpoint`. The alternative is `storage`.
 - **Must a `label` record in `log` be for the recipe that `compute` would have chosen?** R12 calls a body damage if it couldn't have been written at that point, but its conditions for a `label` don't mention R8's order. We check just those conditions, so a correct label for any ready recipe is accepted.
 - **What if `log` has records, but ends before Q?** No crash leaves that. R11 says to skip them, but the next record, Q+1, would then follow a gap and damage the log. So opening skips them and empties the log, silently. If they came from another folder or backup than `base` did, they're lost. The alternative is to call it damage.
 - **Should a folder that can't be written still answer queries?** Opening creates `log` if there's none, and flushes it, so a read-only copy fails with `storage`. The alternative is to fail only at the first change.

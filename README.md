@@ -74,7 +74,7 @@ The proofs stop at the calls that read and write files. They don't say what a di
 ## What's only tested
 - The driver: parsing its input (only a change in a record's form is proved to be read right), the text of the answers, and the exit codes. It's compared with a plain model across closes, halts and checkpoints (P6).
 - The bytes of the files, including the CRC and the rest of a base's layout. They're compared with the model's after each of those runs and each simulated crash, and large bases with ones that a script writes. The model's bases are also loaded with each line moved or repeated.
-- Recovery: splitting a file into lines, the sequence of SEQs, and finding the log's end. Kills, power cuts and failing disks are simulated, and the built program is killed on a real disk (P5). The last record is cut at every byte (P7), and each byte of both files is damaged in turn.
+- Recovery: splitting a file into lines, the sequence of SEQs, finding the log's end, and copying the log. Kills, power cuts and failing disks are simulated, and the built program is killed on a real disk (P5). The last record is cut at every byte (P7), and each byte of both files is damaged in turn.
 - Size. The scripts use 100,000 recipes, both deep and wide. Tried by hand, a checkpointed chain of a million opens in about 2 seconds and takes about 600 MB. Until the next checkpoint, each opening spends a few milliseconds on every change of an ingredient that 100,000 recipes have as a part, and on every new sub-recipe of a recipe that so many contain.
 
-**One known case can lose answered changes:** a flush of the log fails, its record stays there because of a kill or a second failure, and the power fails during or after a later run. A `checkpoint` straight after reopening prevents it. See the first question in NOTES.md.
+**One known case can lose answered changes:** a flush of the log fails and its record stays there, the next opening has no room or no right to copy the log, and then the power fails. See the second question in NOTES.md.

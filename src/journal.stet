@@ -17,9 +17,14 @@ pub unique type Journal {
 // Replays the records after `base_seq` into `index`. It changes no file unless they're all sound.
 pub fn Journal.open(folder: Path, base_seq: Int, edit index: Index) -> Journal fails Failure {
   claim before open_and_cut(_, size) { last replay returned (kept, _) and size == kept }
-  claim never uses files except [files.read, open_and_cut]
+  claim before renew(_, size) { last replay returned (kept, _) and size == kept }
+  claim never uses files except [files.read, renew, open_and_cut]
 
   (size, last_seq) = replay("{folder}/log", base_seq, edit index)
+  if size > 0 {
+    renew(folder, size) catch e { fail :storage(e) }
+  }
+
   file = open_and_cut("{folder}/log", size) catch e { fail :storage(e) }
   Journal { file, size, last_seq }
 }
@@ -53,6 +58,34 @@ fn replay(path: Path, base_seq: Int, edit index: Index) -> (Size, Int) fails Fai
 
   // If the records stop short of the base, the next one couldn't follow them (see NOTES.md).
   if previous is some(seq) and seq >= base_seq { (reader.whole_size, seq) } else { (0, base_seq) }
+}
+
+// Replaces the log with a copy of its first `size` bytes. If an earlier run's flush failed, its
+// record may read back without being on the disk, and no later flush of that file would save it.
+fn renew(folder: Path, size: Size) fails io.Error {
+  // The log is only replaced by a file that has been flushed.
+  claim before io.rename(from, _, durable) {
+    durable and io.create_new(from, _) returned _ and io.File.sync returned _
+  }
+
+  log: Path = "{folder}/log"
+  draft: Path = "{folder}/base.new"  // The spec has no other spare name, and opening deletes this.
+  copy_start(log, draft, size) catch e {
+    if e.reason is not :full | :too_large | :denied { fail e }
+
+    // The folder still opens if there's no place for a copy (see NOTES.md).
+    if io.exists(draft) { io.remove(draft) }
+    return
+  }
+
+  io.rename(draft, log)
+}
+
+fn copy_start(from: Path, to: Path, size: Size) fails io.Error {
+  file = io.create_new(to, replacing: from)
+  io.open(from).read_with(max_bytes: size, chunk => file.add(chunk))
+  file.sync()
+  file.close()
 }
 
 fn open_and_cut(path: Path, size: Size) -> io.File {
@@ -92,8 +125,9 @@ pub fn Journal.append(edit self, body: Body) fails io.Error {
   line = records.line(seq, body.text())
   @file.write_at(@size, line)
   @file.sync() catch e {
-    // The record would still read back, though it may not be on the disk, and the next run would
-    // build on it. If it can't be cut off either, the first failure is still the one to report.
+    // The record would still read back, though it may not be on the disk, and the next run may have
+    // no room to copy it. If it can't be cut off either, the first failure is still the one to
+    // report.
     _ = Disk.truncate_and_reopen(@file.handle, @size)
     fail e
   }

@@ -70,10 +70,12 @@ test "a record whose flush failed, and that couldn't be cut off, is saved by the
 test "so is one that a killed run left, and that the next opening failed to flush" {
   open("d").close()
   io.open_to_write("d/log").add(file_of(1, ["ingredient egg 1 2 3 4"]))
-  Fs.syncs_before_failure = 2  // The folder and its parent are flushed first.
+  file_details.chmod("d", 0o555)  // With no place for a copy, it's the log itself that's flushed.
+  Fs.syncs_before_failure = 2     // The folder and its parent are flushed first.
   expect open("d") fails :storage(_)
   expect Fs.has_lost_writes()
   Fs.syncs_before_failure = none
+  file_details.chmod("d", 0o755)
 
   var store = open("d")
   if each(true, false) { store.checkpoint() }
@@ -124,6 +126,17 @@ test "whichever flushes failed in earlier runs, what's been answered or shown ou
   expect stored_of(open("d"), names) == shown
 }
 
+test "a folder with no place for a copy of its log still opens, and takes changes" {
+  bakery().close()
+  log = io.read_text("d/log")
+  Fs.files["d/log"].extend("torn")
+  if each(true, false) { Fs.free_bytes = log.size - 1 } else { file_details.chmod("d", 0o555) }
+
+  open("d").remove("cake")
+  expect io.list_names("d") == ["log"]
+  expect io.read_text("d/log") == log + file_of(4, ["remove cake"])
+}
+
 test "a path that's a file, has no parent or can't be read isn't a folder" {
   Fs.files["file"] = []
   Fs.files["odd/log/inside"] = []
@@ -155,10 +168,16 @@ test "a base.new that can't be deleted is a storage failure" {
   expect open("d") fails :storage(_)
 }
 
-test "so is a log that can't be cut on opening" {
+test "so is a log that can't be copied or cut on opening" {
   bakery().close()
-  Disk.resize.answer_next(:failed(:other))
   Fs.files["d/log"].extend("torn")
+  if each(true, false) {
+    Disk.write_at.answer_next(:failed(:other))
+  } else {
+    Fs.free_bytes = 0
+    Disk.resize.answer_next(:failed(:other))
+  }
+
   expect open("d") fails :storage(_)
   expect open("d").pending() == ["cake", "mix"]
 }
