@@ -49,6 +49,17 @@ test "after a failed write, every call fails until the folder is opened again" {
   expect open("d").pending() == ["cake", "mix"]
 }
 
+// Opening either copies the log, or has no place to, and is followed by a checkpoint.
+fn reopen_either_way() -> Store {
+  if each(true, false) { return open("d") }
+
+  file_details.chmod("d", 0o555)
+  var store = open("d")
+  file_details.chmod("d", 0o755)
+  store.checkpoint()
+  store
+}
+
 // The next run reads the record from memory, but the system has given up on it, and no flush of the
 // same file saves it.
 test "a record whose flush failed, and that couldn't be cut off, is saved by the next run" {
@@ -58,8 +69,7 @@ test "a record whose flush failed, and that couldn't be cut off, is saved by the
   expect failed.set_ingredient("egg", egg) fails Failure.storage(_)
   failed.close()
 
-  var store = open("d")
-  if each(true, false) { store.checkpoint() }
+  var store = reopen_either_way()
   expect store.set_recipe("mix", recipe_of(["egg"])) == :changed(1)
   store.close()
   Disk.restart(each(0..9))
@@ -77,8 +87,7 @@ test "so is one that a killed run left, and that the next opening failed to flus
   Fs.syncs_before_failure = none
   file_details.chmod("d", 0o755)
 
-  var store = open("d")
-  if each(true, false) { store.checkpoint() }
+  var store = reopen_either_way()
   expect store.set_recipe("mix", recipe_of(["egg"])) == :changed(1)
   store.close()
   Disk.restart(each(0..9))
