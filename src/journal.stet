@@ -56,7 +56,7 @@ fn replay(path: Path, base_seq: Int, edit index: Index) -> (Size, Int) fails Fai
     previous = record.seq
   }
 
-  // If the records stop short of the base, the next one couldn't follow them (see NOTES.md).
+  // If the records stop short of the base, the next one couldn't follow them (R11).
   if previous is some(seq) and seq >= base_seq { (reader.whole_size, seq) } else { (0, base_seq) }
 }
 

@@ -127,6 +127,123 @@ test "example: a wrong count of arguments" with scenarios {
   })
 }
 
+test "example: half a copy of the log doesn't get in the way" with scenarios {
+  with_tool(() => {
+    write_file(
+      "d/log",
+      """
+        bf053d56 1 ingredient egg 1 2 3 4
+        1b9fb013 2 recipe mix 1 egg=1
+        cd6bae1a 3 recipe cake 1 mix=1
+        a0432c49 4 label mix 1 2 3 4
+        c5fb272e 5 label cake 1 2 3 4
+        f91a3ab7 6 ingredient egg 1 2 3 5
+
+        """,
+    )
+    write_file(
+      "d/base.new",
+      """
+        bf053d56 1 ingredient egg 1 2 3 4
+        1b9fb013 2 recip
+        """,
+    )
+    expect_answers([
+      ("ingredient egg 1 2 3 5", "unchanged"),
+      ("label cake", "stale cake"),
+      ("compute 0", "computed 0 left 2"),
+      ("compute 1", "computed 1 left 1"),
+      ("halt", ""),
+    ])
+
+    expect_answers([
+      ("label mix", "current mix 1 2 3 5"),
+      ("pending", "pending cake"),
+      ("compute 9", "computed 1 left 0"),
+      ("label cake", "current cake 1 2 3 5"),
+    ])
+  })
+}
+
+test "example: a ready recipe's label is valid out of R8's order" with scenarios {
+  with_tool(() => {
+    write_file(
+      "d/log",
+      """
+        bf053d56 1 ingredient egg 1 2 3 4
+        1fe323d3 2 recipe a 1 egg=1
+        f8d4b36a 3 recipe b 2 egg=1
+        8d6aed82 4 label b 1 1 2 2
+
+        """,
+    )
+    expect_answers([
+      ("label a", "stale a"),
+      ("label b", "current b 1 1 2 2"),
+      ("pending", "pending a"),
+      ("compute 9", "computed 1 left 0"),
+      ("label a", "current a 1 2 3 4"),
+    ])
+  })
+}
+
+test "example: a log that ends before Q is skipped and emptied" with scenarios {
+  with_tool(() => {
+    write_file(
+      "d/base",
+      """
+        1f5406b7 1 base 3
+        e71b947e 2 ingredient egg 1 2 3 4
+        7ef88b55 3 recipe mix 1 egg=1
+        a0432c49 4 label mix 1 2 3 4
+        f06c8576 5 end
+
+        """,
+    )
+    write_file(
+      "d/log",
+      """
+        bf053d56 1 ingredient egg 1 2 3 4
+        1b9fb013 2 recipe mix 1 egg=1
+
+        """,
+    )
+    expect_answers([
+      ("label mix", "current mix 1 2 3 4"),
+      ("ingredient egg 1 2 3 5", "changed 1"),
+      ("halt", ""),
+    ])
+
+    expect_answers([("label mix", "stale mix"), ("show egg", "ingredient egg 1 2 3 5")])
+  })
+}
+
+test "example: Q isn't compared with how much the base holds" with scenarios {
+  with_tool(() => {
+    write_file(
+      "d/base",
+      """
+        865d570d 1 base 0
+        e71b947e 2 ingredient egg 1 2 3 4
+        7f2c70d6 3 end
+
+        """,
+    )
+    write_file(
+      "d/log",
+      """
+        b436fdd9 1 recipe mix 1 egg=1
+
+        """,
+    )
+    expect_answers([
+      ("users egg", "users mix"),
+      ("compute 9", "computed 1 left 0"),
+      ("label mix", "current mix 1 2 3 4"),
+    ])
+  })
+}
+
 test "a folder's parents aren't created" with scenarios {
   with_tool(() => {
     expect run_command("a/b")
