@@ -4,6 +4,7 @@ import ./samples { file_of, recipe_of }
 with Fs, Disk, FileInfo, FileControl = FakeDisk.new()
 
 const egg = Values { energy: 1, fat: 2, sugars: 3, salt: 4 }
+const saltier_egg = Values { ..egg, salt: 5 }
 
 fn bakery() -> Store {
   var store = open("d")
@@ -18,7 +19,7 @@ test "each change and each label is one record, and nothing else is written" {
   expect store.set_ingredient("egg", egg) == :unchanged
   expect store.remove("egg") fails Refusal.used
   expect store.compute(1) == Progress { computed: 1, left: 1 }
-  expect store.set_ingredient("egg", Values { ..egg, salt: 5 }) == :changed(2)
+  expect store.set_ingredient("egg", saltier_egg) == :changed(2)
   store.remove("cake")
   expect io.read_text("d/log") == file_of(1, [
     "ingredient egg 1 2 3 4",
@@ -92,6 +93,32 @@ test "so is one that a killed run left, and that the next opening failed to flus
   store.close()
   Disk.restart(each(0..9))
   expect open("d").users("egg") == ["mix"]
+}
+
+// Both labels are current, and then a change of salt is left in the log, but not on the disk.
+fn fail_to_flush_new_salt() {
+  var store = bakery()
+  _ = store.compute(2)
+  Fs.failing_syncs = 1
+  Disk.truncate_and_reopen.answer_next(:failed(:other))
+  expect store.set_ingredient("egg", saltier_egg) fails Failure.storage(_)
+}
+
+test "with no room to copy the log, a change that may not be on the disk isn't called unchanged" {
+  fail_to_flush_new_salt()
+  Fs.free_bytes = 100
+  var store = open("d")
+  expect store.set_ingredient("egg", saltier_egg) fails Failure.storage(_)
+  store.close()
+
+  Disk.restart(0)
+  expect open("d").label("cake") == :computed(:values(egg))
+}
+
+test "with no right to copy it, no recipe is stored after that change" {
+  fail_to_flush_new_salt()
+  file_details.chmod("d", 0o555)
+  expect open("d").set_recipe("tart", recipe_of(["egg"])) fails Failure.storage(_)
 }
 
 // A run that stores each name, with a checkpoint before the last. Returns those that were answered.
