@@ -1,3 +1,4 @@
+import random
 import system { FakeDisk }
 import ./samples { file_of, recipe_of }
 
@@ -160,6 +161,64 @@ test "whichever flushes failed in earlier runs, what's been answered or shown ou
 
   Disk.restart(each(0..3))
   expect stored_of(open("d"), names) == shown
+}
+
+// Sets up what the next run meets: any of little room, missing rights and a flush that fails.
+fn draw_troubles(edit rng: random.Rng) {
+  if rng.below(3) == 0 { Fs.free_bytes = rng.below(150) }
+  if rng.below(4) == 0 { file_details.chmod("d", 0o555) }
+  if rng.below(8) == 0 { file_details.chmod("d/log", 0o444) }
+  if rng.below(3) == 0 { Fs.syncs_before_failure = rng.below(12) }
+}
+
+fn end_troubles() {
+  Fs.failing_syncs = 0
+  Fs.syncs_before_failure = none
+  Fs.free_bytes = 1 << 30
+  file_details.chmod("d", 0o755)
+  file_details.chmod("d/log", 0o644)
+}
+
+// The names that have been sent are 1 to `sent`.
+data History { sent: Int = 1, answered: Set<Text> = Set() }
+
+// Sends a few new names, or the last one again, until something fails.
+fn run_at_random(edit rng: random.Rng, edit history: History) {
+  var store = open("d")
+  for _ in 0..rng.below(6) {
+    if rng.below(6) == 0 { end_troubles() }
+    if rng.below(5) == 0 { store.checkpoint() }
+    if rng.below(4) == 0 { Fs.failing_syncs = 1 }
+    history.sent += rng.below(2)
+    name = "{history.sent}"
+    _ = store.set_ingredient(name, egg)
+    history.answered.add(name)
+  }
+}
+
+test "an answered change outlasts any history of failed flushes, full disks and missing rights" {
+  var rng = random.new(each(0..1000)), history = History {}
+  Fs.truncate_always_writes = rng.below(2) == 0
+  can_cut = rng.below(3) == 0
+  open("d").close()
+  for _ in 0..8 {
+    draw_troubles(edit rng)
+    if not can_cut { Disk.truncate_and_reopen.answer_next(:failed(:other)) }
+    run_at_random(edit rng, edit history) catch Failure(:storage(_) | :folder(_)) {}
+    match rng.below(8) {
+      0 => Fs.lose_added_bytes()
+      1 => Fs.drop_cache()
+      2 | 3 => Disk.restart(rng.below(4))
+      else => {}
+    }
+
+    end_troubles()
+  }
+
+  Disk.restart(rng.below(4))
+  end_troubles()  // A power cut can undo a chmod.
+  store = open("d")
+  expect history.answered.keys().filter(name => not store.index.has(name)) == []
 }
 
 test "a folder with no place for a copy of its log still opens, and takes changes" {
