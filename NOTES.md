@@ -1,17 +1,17 @@
 # Notes
 
 ## Open questions about the spec
-- **Should opening fail if there's no room for that copy, or no right to create it?** We carry on with the log as it is, so that a full disk still answers queries. Such a run isn't safe from an earlier failed flush until its first `checkpoint`. The alternative is `storage`.
 - **Should a folder that can't be written still answer queries?** Opening creates `log` if there's none, and flushes it, so a read-only copy fails with `storage`. The alternative is to fail only at the first change.
 
 ## Rules that must always hold
 1. A label that's shown as current is never out of date: it's what the stored ingredients and recipes give today.
-2. A change that was answered is never lost, and one that wasn't is wholly there or wholly absent, whatever crashes.
+2. A change that was answered, even by `unchanged`, survives any later kill or power cut, whichever flushes failed before and however full the disk was. One that wasn't is wholly there or wholly absent.
 3. A label's numbers are right, and none is past its cap.
 4. No recipe contains itself, or a part that doesn't exist.
 5. `users` lists exactly the recipes that a change would reach, and `compute` gets to every stale one.
 6. A refused operation changes nothing.
 7. A damaged folder is reported, and is never used or altered.
+8. A query-only run adds no record to the log before a checkpoint has succeeded.
 
 ## Other rules
 - Damage is reported as `damaged FILE: line N`, where N is the line at which it was noticed.
@@ -22,7 +22,8 @@
 - A `base.new` that can't be deleted fails with `storage`.
 - A `base` or `log` that can't be read fails with `folder`, and so does one that isn't a regular file, or is a link that leads nowhere or out of DIR.
 - A SEQ has 63 bits. A larger one is damage, and a change that would need one fails with `storage`.
-- After a `storage` failure, every call to the library fails until the folder is opened again.
+- After a `storage` failure, every call to the library fails until the folder is opened again. That includes a change that fails for being in a query-only run.
+- A run is also query-only if the copy of `log` would pass a limit on file size, or if there's no room or no right to rename it into place.
 - The driver's argument is always a folder, even `--help`.
 - A CR before the LF makes an operation `malformed`.
 - If standard input can't be read, or standard output can't be written, the driver says `stream` and exits 4.

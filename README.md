@@ -18,6 +18,13 @@ A library that keeps ingredients, nested recipes and their nutrition labels in a
     computed 1 left 0
     current mix 300000 5000 0 150
 
+## Query-only runs
+Opening copies a log that has records, in case an earlier run's flush failed. A run is query-only if there's no room or no right to make that copy.
+
+`label`, `pending`, `users` and `show` then work as usual, and so do refusals. Any other change or `compute` fails with `storage`, even one that would answer `unchanged`. The queries may show a change that was never answered, and that a power cut can still take away.
+
+To get out of it, reopen and send `checkpoint`. That only needs room for what's stored now, and once it succeeds the run is ordinary. Reopening is enough if you've made room for the copy, or given the missing rights.
+
 ## Calling the library
 src/labels.stet has a call for each operation. From a file beside it:
 
@@ -76,5 +83,3 @@ The proofs stop at the calls that read and write files. They don't say what a di
 - The bytes of the files, including the CRC and the rest of a base's layout. They're compared with the model's after each of those runs and each simulated crash, and large bases with ones that a script writes. The model's bases are also loaded with each line moved or repeated.
 - Recovery: splitting a file into lines, the sequence of SEQs, finding the log's end, and copying the log. Kills, power cuts and failing disks are simulated, and the built program is killed on a real disk (P5). The last record is cut at every byte (P7), and each byte of both files is damaged in turn.
 - Size. The scripts use 100,000 recipes, both deep and wide. Tried by hand, a checkpointed chain of a million opens in about 2 seconds and takes about 600 MB. Until the next checkpoint, each opening spends a few milliseconds on every change of an ingredient that 100,000 recipes have as a part, and on every new sub-recipe of a recipe that so many contain.
-
-**One known case can lose answered changes:** a flush of the log fails and its record stays there, the next opening has no room or no right to copy the log, and then the power fails. See the second question in NOTES.md.

@@ -64,7 +64,7 @@ pub fn save(folder: Path, index: Index, last_seq: Int) fails io.Error {
 pub fn remove_draft(folder: Path) fails Failure {
   has_draft = io.exists("{folder}/base.new") catch e { fail :folder(e) }
   if has_draft {
-    io.remove("{folder}/base.new") catch e { fail :storage(e) }
+    io.remove("{folder}/base.new") catch e { fail :storage(:failed(e)) }
   }
 }
 

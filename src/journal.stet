@@ -8,25 +8,30 @@ import ./syntax { Body }
 // `last_seq` is the SEQ of the latest record, even if a checkpoint has since removed it.
 // `flushed` is only for claims. It has each body that `append` has written and flushed.
 pub unique type Journal {
-  file: io.File,
+  path: Path,
+  access: Access,
   size: Size,
   pub readonly last_seq: Int,
   pub readonly flushed: ProofOnly<List<Body>> = proof_only([]),
 }
 
+// A query-only run (R13) keeps the reason in place of the file, so it has nothing to write to.
+type Access = writable(io.File) | query_only(io.Error)
+
 // Replays the records after `base_seq` into `index`. It changes no file unless they're all sound.
 pub fn Journal.open(folder: Path, base_seq: Int, edit index: Index) -> Journal fails Failure {
-  claim before open_and_cut(_, size) { last replay returned (kept, _) and size == kept }
-  claim before renew(_, size) { last replay returned (kept, _) and size == kept }
-  claim never uses files except [files.read, renew, open_and_cut]
+  claim before make_safe(_, size) { last replay returned (kept, _) and size == kept }
+  claim never uses files except [files.read, make_safe]
 
-  (size, last_seq) = replay("{folder}/log", base_seq, edit index)
-  if size > 0 {
-    renew(folder, size) catch e { fail :storage(e) }
-  }
+  path: Path = "{folder}/log"
+  (size, last_seq) = replay(path, base_seq, edit index)
+  access = make_safe(folder, size) catch e { fail :storage(:failed(e)) }
+  Journal { path, access, size, last_seq }
+}
 
-  file = open_and_cut("{folder}/log", size) catch e { fail :storage(e) }
-  Journal { file, size, last_seq }
+// Returns why the run is query-only, or none if it's ordinary.
+pub fn Journal.obstacle(self) -> io.Error? {
+  if @access is :query_only(cause) { cause } else { none }
 }
 
 // Returns how many bytes of the file to keep, and the last SEQ.
@@ -60,9 +65,21 @@ fn replay(path: Path, base_seq: Int, edit index: Index) -> (Size, Int) fails Fai
   if previous is some(seq) and seq >= base_seq { (reader.whole_size, seq) } else { (0, base_seq) }
 }
 
+// Leaves just the first `size` bytes in the log, and makes sure that they're on the disk if it can.
+fn make_safe(folder: Path, size: Size) -> Access fails io.Error {
+  claim before open_and_cut(_, kept) { kept == size }
+  claim before renew(_, kept) { kept == size }
+  claim never uses files except [files.read, renew, open_and_cut]
+
+  obstacle = if size > 0 { renew(folder, size) } else { none }
+  file = open_and_cut("{folder}/log", size)
+  if obstacle is some(cause) { :query_only(cause) } else { :writable(file) }
+}
+
 // Replaces the log with a copy of its first `size` bytes. If an earlier run's flush failed, its
 // record may read back without being on the disk, and no later flush of that file would save it.
-fn renew(folder: Path, size: Size) fails io.Error {
+// Returns the error if there's no room or no right to do that.
+fn renew(folder: Path, size: Size) -> io.Error? fails io.Error {
   // The log is only replaced by a file that has been flushed.
   claim before io.rename(from, _, durable) {
     durable and io.create_new(from, _) returned _ and io.File.sync returned _
@@ -70,15 +87,16 @@ fn renew(folder: Path, size: Size) fails io.Error {
 
   log: Path = "{folder}/log"
   draft: Path = "{folder}/base.new"  // The spec has no other spare name, and opening deletes this.
-  copy_start(log, draft, size) catch e {
-    if e.reason is not :full | :too_large | :denied { fail e }
-
-    // The folder still opens if there's no place for a copy (see NOTES.md).
+  {
+    copy_start(log, draft, size)
+    io.rename(draft, log)
+  } catch e {
+    if e.reason is not :full | :too_large | :denied | :read_only { fail e }
     if io.exists(draft) { io.remove(draft) }
-    return
+    return e
   }
 
-  io.rename(draft, log)
+  none
 }
 
 fn copy_start(from: Path, to: Path, size: Size) fails io.Error {
@@ -100,6 +118,8 @@ fn open_and_cut(path: Path, size: Size) -> io.File {
 
 // After a failure, the Journal mustn't be used again.
 pub fn Journal.append(edit self, body: Body) fails io.Error {
+  proved require @obstacle() is none
+
   // R4: a record is flushed before it counts as written.
   claim if succeeds { io.File.write_at returned _ and io.File.sync returned _ }
   claim before io.File.sync(_) { io.File.write_at returned _ }
@@ -121,14 +141,14 @@ pub fn Journal.append(edit self, body: Body) fails io.Error {
   claim after io.File.sync(_) failed _ { Disk.truncate_and_reopen called }
   claim before Disk.truncate_and_reopen(_, size) { size == old @size }
 
-  seq = @last_seq.checked_add(1) else fail @file.error(:too_large)
+  :writable(file) = @access else panic("the run isn't query-only")
+  seq = @last_seq.checked_add(1) else fail file.error(:too_large)
   line = records.line(seq, body.text())
-  @file.write_at(@size, line)
-  @file.sync() catch e {
-    // The record would still read back, though it may not be on the disk, and the next run may have
-    // no room to copy it. If it can't be cut off either, the first failure is still the one to
-    // report.
-    _ = Disk.truncate_and_reopen(@file.handle, @size)
+  file.write_at(@size, line)
+  file.sync() catch e {
+    // The record would still read back, though it may not be on the disk, and a query-only run
+    // would show it. If it can't be cut off either, the first failure is still the one to report.
+    _ = Disk.truncate_and_reopen(file.handle, @size)
     fail e
   }
 
@@ -137,7 +157,7 @@ pub fn Journal.append(edit self, body: Body) fails io.Error {
   @flushed = proof_only(@flushed + [body])
 }
 
-// Empties the file, once `base` has all of its records.
+// Empties the file, once `base` has all of its records. That makes a query-only run ordinary.
 pub fn Journal.clear(edit self) fails io.Error {
   claim @last_seq == old @last_seq
   claim if succeeds {
@@ -146,7 +166,19 @@ pub fn Journal.clear(edit self) fails io.Error {
 
   claim before io.File.sync(_) { io.File.resize returned _ }
 
-  @file.resize(0)
-  @file.sync()
+  match @access {
+    :writable(file) => empty(file)
+    :query_only(_) => {
+      file = io.open_to_write(@path)
+      empty(file)
+      @access = :writable(file)
+    }
+  }
+
   @size = 0
+}
+
+fn empty(file: io.File) fails io.Error {
+  file.resize(0)
+  file.sync()
 }

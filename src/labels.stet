@@ -2,7 +2,7 @@
 //
 // A call that's refused fails with a `Refusal`, and changes nothing. One that fails with a
 // `Failure` may or may not have been stored, so every later call fails too, until the folder is
-// opened again.
+// opened again. That includes a change or a `compute` in a query-only run (R13).
 import file_details
 import io
 import ./base
@@ -11,12 +11,17 @@ import ./food { Name, Recipe, Refusal, Values, is_ascending }
 import ./graph { Graph }
 import ./index { Index, Status }
 import ./journal { Journal }
-import ./records { Failure }
+import ./records { Failure, StorageError }
 import ./syntax { Body, Change, Count }
 
 // A change is made in `index` and then written. If that fails, `index` is ahead of the files, and
 // `failure` keeps anyone from seeing it.
-pub unique type Store { folder: Path, index: Index, journal: Journal, failure: io.Error? = none }
+pub unique type Store {
+  folder: Path,
+  index: Index,
+  journal: Journal,
+  failure: StorageError? = none,
+}
 
 // `changed` has the number of recipes that the change covers, even if they were already stale (R2).
 pub type Outcome = changed(Int) | unchanged
@@ -94,7 +99,9 @@ pub fn Store.set_ingredient(edit self, name: Name, values: Values) -> Outcome
   claim never uses files except [Journal.append]
 
   @fail_if_broken()
-  if not @index.set_ingredient(name, values) { return :unchanged }
+  is_changed = @index.set_ingredient(name, values)
+  @fail_if_query_only()
+  if not is_changed { return :unchanged }
   @append(:change(:ingredient(name, values)))
   :changed(@index.graph.affected_set(name).size)
 }
@@ -120,7 +127,9 @@ pub fn Store.set_recipe(edit self, name: Name, recipe: Recipe) -> Outcome fails 
   claim if (old @index).graph.recipes.get(name) == recipe { Graph.direct_users never called }
 
   @fail_if_broken()
-  if not @index.set_recipe(name, recipe) { return :unchanged }
+  is_changed = @index.set_recipe(name, recipe)
+  @fail_if_query_only()
+  if not is_changed { return :unchanged }
   @append(:change(:recipe(name, recipe)))
   :changed(1 + @index.graph.affected_set(name).size)
 }
@@ -140,6 +149,7 @@ pub fn Store.remove(edit self, name: Name) fails Refusal | Failure {
 
   @fail_if_broken()
   @index.remove(name)
+  @fail_if_query_only()
   @append(:change(:remove(name)))
 }
 
@@ -161,6 +171,7 @@ pub fn Store.compute(edit self, count: Count) -> Progress fails Failure {
   claim never uses files except [Journal.append]
 
   @fail_if_broken()
+  @fail_if_query_only()
   var computed = 0
   while computed < count and @index.next() is some(name) {
     invariant 0 <= computed <= count and @index.stale_count() == stale_before - computed
@@ -256,19 +267,26 @@ pub fn Store.checkpoint(edit self) fails Failure {
   claim fails == (@failure is not none)
 
   @fail_if_broken()
-  base.save(@folder, @index, @journal.last_seq) catch e { fail @break_down(e) }
-  @journal.clear() catch e { fail @break_down(e) }
+  base.save(@folder, @index, @journal.last_seq) catch e { fail @break_down(:failed(e)) }
+  @journal.clear() catch e { fail @break_down(:failed(e)) }
 }
 
 fn Store.append(edit self, body: Body) fails Failure {
-  @journal.append(body) catch e { fail @break_down(e) }
+  proved require @journal.obstacle() is none
+
+  @journal.append(body) catch e { fail @break_down(:failed(e)) }
 }
 
-fn Store.break_down(edit self, cause: io.Error) -> Failure {
+fn Store.break_down(edit self, cause: StorageError) -> Failure {
   @failure = cause
   :storage(cause)
 }
 
 fn Store.fail_if_broken(self) fails Failure {
   if @failure is some(e) { fail :storage(e) }
+}
+
+// Even `unchanged` says that something is stored, and such a run can't tell what's on the disk.
+fn Store.fail_if_query_only(edit self) fails Failure {
+  if @journal.obstacle() is some(cause) { fail @break_down(:query_only(cause)) }
 }

@@ -221,15 +221,39 @@ test "an answered change outlasts any history of failed flushes, full disks and 
   expect history.answered.keys().filter(name => not store.index.has(name)) == []
 }
 
-test "a folder with no place for a copy of its log still opens, and takes changes" {
+test "a folder with no place for a copy of its log opens, and takes changes after a checkpoint" {
   bakery().close()
   log = io.read_text("d/log")
   Fs.files["d/log"].extend("torn")
   if each(true, false) { Fs.free_bytes = log.size - 1 } else { file_details.chmod("d", 0o555) }
 
-  open("d").remove("cake")
+  var store = open("d")
+  expect store.pending() == ["cake", "mix"]
+  expect store.remove("cake") fails Failure.storage(:query_only(_))
+  expect store.show("cake") fails Failure.storage(_)
+  store.close()
   expect io.list_names("d") == ["log"]
-  expect io.read_text("d/log") == log + file_of(4, ["remove cake"])
+  expect io.read_text("d/log") == log
+
+  store = open("d")
+  end_troubles()
+  store.checkpoint()
+  store.remove("cake")
+  expect io.read_text("d/log") == file_of(4, ["remove cake"])
+}
+
+test "a copy that mayn't be renamed, as in a sticky folder, makes the run query-only too" {
+  bakery().close()
+  Fs.rename.answer_next(:failed(each(:denied, :read_only, :full)))
+  expect open("d").compute(0) fails :storage(:query_only(_))
+  expect io.list_names("d") == ["log"]
+}
+
+test "an empty log needs no copy" {
+  bakery().checkpoint()
+  file_details.chmod("d", 0o555)
+  open("d").remove("cake")
+  expect io.read_text("d/log") == file_of(4, ["remove cake"])
 }
 
 test "a path that's a file, has no parent or can't be read isn't a folder" {

@@ -12,7 +12,9 @@ fn main() -> u8 {
     return match e {
       Failure(:folder(cause)) => io.report(2, "folder: {cause}")
       Failure(:damaged(file, line_number)) => io.report(2, "damaged {file}: line {line_number}")
-      Failure(:storage(cause)) => io.report(3, "storage: {cause}")
+      Failure(:storage(:failed(cause))) => io.report(3, "storage: {cause}")
+      Failure(:storage(:query_only(cause))) =>
+        io.report(3, "storage: this run is query-only, so a checkpoint must succeed first: {cause}")
       io.Error(cause) => io.report(4, "stream: {cause}")
     }
   }

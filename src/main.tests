@@ -1,8 +1,8 @@
 // These tests run the real main on a simulated machine.
 import random
 import server/scenarios {
-  CommandResult, becomes_true, power_loss, read_file, read_file_bytes, set_disk_fault, run_command,
-  start_command, write_file,
+  CommandResult, becomes_true, main_host, power_loss, read_file, read_file_bytes, set_disk_fault,
+  run_command, start_command, write_file,
 }
 import ./model { Files, Model, Step, likely_step, questions }
 
@@ -424,6 +424,31 @@ test "a full disk gives no answer, and exit code 3" with scenarios {
       and ended.stdout == "pending\n"
       and ended.stderr.starts_with("storage: ")
     set_disk_fault(:ok)
+    expect_like_model(edit model, questions(), false)
+  })
+}
+
+test "a log that has outgrown the free space takes no change until a checkpoint" with scenarios {
+  with_tool(() => {
+    var model = Model.new()
+    expect_like_model(edit model, bakery, false)
+    for _ in 0..20 {
+      expect_like_model(edit model, [change_of_a, bakery[0]], false)
+    }
+
+    main_host().edit_disk(disk => { disk.free_bytes = model.files.log.size - 1 })
+    expect_like_model(edit model, questions() + [:remove(:a), :recipe(:c, 1, [(:b, 1)])], true)
+
+    expect run_command("d", input_of([each(change_of_a, bakery[0]), :checkpoint]))
+      == CommandResult {
+        exit_code: 3,
+        stderr: "storage: this run is query-only, so a checkpoint must succeed first: "
+          + "\"d/base.new\": the disk is full\n",
+      }
+
+    expect files_on_disk() == model.files
+    expect_like_model(edit model, [:checkpoint, bakery[0], change_of_a, :compute(4)], true)
+    power_loss()
     expect_like_model(edit model, questions(), false)
   })
 }

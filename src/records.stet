@@ -11,7 +11,11 @@ pub type FileName = base | log
 pub type Failure =
   | folder(io.Error)  // It can't be created or read.
   | damaged(FileName, line_number: Size)
-  | storage(io.Error)  // A write, flush, rename or truncation failed.
+  | storage(StorageError)
+
+pub type StorageError =
+  | failed(io.Error)      // A write, flush, rename or truncation failed.
+  | query_only(io.Error)  // A checkpoint must succeed first, because opening met this error (R13).
 
 pub data Record { seq: Int, body: Text }
 
