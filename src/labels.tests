@@ -256,6 +256,21 @@ test "an empty log needs no copy" {
   expect io.read_text("d/log") == file_of(4, ["remove cake"])
 }
 
+test "an archived folder, which is read-only, can be queried" {
+  _ = bakery().compute(2)
+  file_details.chmod("d/log", 0o444)
+  file_details.chmod("d", 0o555)
+  expect open("d").label("mix") == :computed(:values(egg))
+}
+
+test "a write-protected log isn't replaced" {
+  bakery().close()
+  file_details.chmod("d/log", 0o444)
+  before = io.stat("d/log")
+  open("d").close() catch _ {}
+  expect io.stat("d/log") == before
+}
+
 test "a path that's a file, has no parent or can't be read isn't a folder" {
   Fs.files["file"] = []
   Fs.files["odd/log/inside"] = []
