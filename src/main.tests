@@ -1,4 +1,6 @@
 // These tests run the real main on a simulated machine.
+import file_details
+import io
 import random
 import server/scenarios {
   CommandResult, becomes_true, main_host, power_loss, read_file, read_file_bytes, set_disk_fault,
@@ -450,6 +452,78 @@ test "a log that has outgrown the free space takes no change until a checkpoint"
     expect_like_model(edit model, [:checkpoint, bakery[0], change_of_a, :compute(4)], true)
     power_loss()
     expect_like_model(edit model, questions(), false)
+  })
+}
+
+table Log    | keeps_records: Bool | needs_cut: Bool {
+  absent     | false               | false
+  empty      | false               | false
+  whole      | true                | false
+  torn       | true                | true
+  only_torn  | false               | true
+  short_of_q | false               | true
+}
+
+// Leaves a base and this kind of log, and returns the model of what they hold.
+fn folder_with(log: Log) -> Model {
+  var model = Model.new()
+  expect_like_model(edit model, bakery + [change_of_a], false)
+  first_line = "{model.files.log.lines()[0]}\n"
+  if not log.keeps_records { expect_like_model(edit model, [:checkpoint], false) }
+  match log {
+    :absent => io.remove("d/log")
+    :empty | :whole => {}
+    :torn | :only_torn => write_file("d/log", "{model.files.log}torn")
+    :short_of_q => write_file("d/log", first_line)
+  }
+
+  model
+}
+
+// The last two are refused.
+const writes: List<Step> = [
+  change_of_a,
+  :ingredient(:e, :one, :one),
+  :recipe(:d, 1, [(:b, 1)]),
+  :recipe(:d, 2, [(:b, 1)]),
+  :remove(:d),
+  :compute(1),
+  :remove(:a),
+  :ingredient(:b, :one, :one),
+]
+
+test "R13: whatever is write-protected, a run does all that it has the right to, and no more"
+    with scenarios {
+  log = each(Log.all)
+  may_edit_folder = each(true, false)
+  may_write_log = if log is :absent { may_edit_folder } else { each(true, false) }
+  has_draft = each(true, false)
+  step = each(writes)
+  with_tool(() => {
+    var model = folder_with(log)
+    if has_draft { write_file("d/base.new", "half") }
+    if not may_write_log and log is not :absent { file_details.chmod("d/log", 0o444) }
+    if not may_edit_folder { file_details.chmod("d", 0o555) }
+    (files_before, log_before) = (model.files, io.stat("d/log"))
+
+    ended = run_command("d", input_of(questions() + [step]))
+    if not may_write_log { expect io.stat("d/log") == log_before }
+    if (has_draft and not may_edit_folder) or (log.needs_cut and not may_write_log) {
+      expect ended.exit_code == 3 and ended.stdout == "" and ended.stderr.starts_with("storage: ")
+      return
+    }
+
+    state = visible_state(model)
+    reply = answers_of(edit model, [step])
+    is_query_only = not may_write_log or (log.keeps_records and not may_edit_folder)
+    if is_query_only and not reply.starts_with("error") {
+      expect ended.exit_code == 3 and ended.stdout == state
+      expect ended.stderr.contains("a checkpoint must succeed first")
+      expect Files { base: read_file("d/base"), log: read_file("d/log") else "" } == files_before
+    } else {
+      expect ended == CommandResult { stdout: state + reply }
+      expect Files { base: read_file("d/base"), log: read_file("d/log") else "" } == model.files
+    }
   })
 }
 
