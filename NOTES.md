@@ -1,7 +1,7 @@
 # Notes
 
 ## Open questions about the spec
-- **Should a folder that can't be written still answer queries?** Opening creates `log` if there's none, and flushes it, so a read-only copy fails with `storage`. The alternative is to fail only at the first change.
+None.
 
 ## Rules that must always hold
 1. A label that's shown as current is never out of date: it's what the stored ingredients and recipes give today.
@@ -23,7 +23,8 @@
 - A `base` or `log` that can't be read fails with `folder`, and so does one that isn't a regular file, or is a link that leads nowhere or out of DIR.
 - A SEQ has 63 bits. A larger one is damage, and a change that would need one fails with `storage`.
 - After a `storage` failure, every call to the library fails until the folder is opened again. That includes a change that fails for being in a query-only run.
-- A run is also query-only if the copy of `log` would pass a limit on file size, or if there's no room or no right to rename it into place.
+- A run is also query-only if the copy of `log` would pass a limit on file size, or if there's no room or no right to rename it into place. Having no room to create an absent `log` is `storage`.
+- If `log` is write-protected and its folder isn't, `checkpoint` replaces `base`, and then fails with `storage` when it can't empty `log`.
 - The driver's argument is always a folder, even `--help`.
 - A CR before the LF makes an operation `malformed`.
 - If standard input can't be read, or standard output can't be written, the driver says `stream` and exits 4.

@@ -19,11 +19,13 @@ A library that keeps ingredients, nested recipes and their nutrition labels in a
     current mix 300000 5000 0 150
 
 ## Query-only runs
-Opening copies a log that has records, in case an earlier run's flush failed. A run is query-only if there's no room or no right to make that copy.
+Opening copies a log that has records, in case an earlier run's flush failed. A run is query-only if there's no room or no right to make that copy, or no right to write or create `log`, as in an archived folder or on a read-only disk.
 
 `label`, `pending`, `users` and `show` then work as usual, and so do refusals. Any other change or `compute` fails with `storage`, even one that would answer `unchanged`. The queries may show a change that was never answered, and that a power cut can still take away.
 
-To get out of it, reopen and send `checkpoint`. That only needs room for what's stored now, and once it succeeds the run is ordinary. Reopening is enough if you've made room for the copy, or given the missing rights.
+To get out of it, reopen and send `checkpoint`. That needs the right to write the folder and `log`, but only room for what's stored now. Once it succeeds, the run is ordinary. Reopening is enough if you've made room for the copy, or given the missing rights.
+
+Opening still fails with `storage` if it has to delete a `base.new` or cut `log`, and can't. So open a folder once after a crash, before you archive it.
 
 ## Calling the library
 src/labels.stet has a call for each operation. From a file beside it:

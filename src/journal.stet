@@ -69,11 +69,30 @@ fn replay(path: Path, base_seq: Int, edit index: Index) -> (Size, Int) fails Fai
 fn make_safe(folder: Path, size: Size) -> Access fails io.Error {
   claim before open_and_cut(_, kept) { kept == size }
   claim before renew(_, kept) { kept == size }
-  claim never uses files except [files.read, renew, open_and_cut]
+  claim never uses files except [files.read, write_protection, renew, open_and_cut]
+
+  log: Path = "{folder}/log"
+  if write_protection(log) is some(cause) {
+    if io.stat(log) is some(stat) and stat.size > size { fail cause }  // It can't be cut.
+    return :query_only(cause)
+  }
 
   obstacle = if size > 0 { renew(folder, size) } else { none }
-  file = open_and_cut("{folder}/log", size)
+  file = open_and_cut(log, size)
   if obstacle is some(cause) { :query_only(cause) } else { :writable(file) }
+}
+
+// Returns the error if there's no right to write the file, or to create it. That has to be asked
+// first, since a rename would replace it whatever its permissions are.
+fn write_protection(path: Path) -> io.Error? fails io.Error {
+  claim never uses files except [io.open_to_write]
+
+  _ = io.open_to_write(path, durable: false) catch e {
+    if e.reason is not :denied | :read_only { fail e }
+    return e
+  }
+
+  none
 }
 
 // Replaces the log with a copy of its first `size` bytes. If an earlier run's flush failed, its

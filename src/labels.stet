@@ -5,6 +5,7 @@
 // opened again. That includes a change or a `compute` in a query-only run (R13).
 import file_details
 import io
+import unix { FileInfo }
 import ./base
 import ./chains { reaches }
 import ./food { Name, Recipe, Refusal, Values, is_ascending }
@@ -74,7 +75,12 @@ fn make_folder(folder: Path) {
   if not io.exists(folder) { return file_details.make_folder(folder, 0o777) }
 
   _ = io.list_names(folder)  // This fails unless it's a folder that can be read.
-  io.sync_parent(folder)     // The run that made it may have been killed before it did this.
+
+  // The run that made it may have been killed before it did this.
+  io.sync_parent(folder) catch e {
+    // A read-only disk may refuse to flush, and `e` doesn't say that this was why.
+    if FileInfo.check_access(folder, :write) is not :failed(:read_only) { fail e }
+  }
 }
 
 // Every change was flushed when it was made, so there's nothing left to write.

@@ -267,8 +267,45 @@ test "a write-protected log isn't replaced" {
   bakery().close()
   file_details.chmod("d/log", 0o444)
   before = io.stat("d/log")
-  open("d").close() catch _ {}
+  open("d").close()
   expect io.stat("d/log") == before
+}
+
+test "a checkpoint can't empty it either, so the run only goes on if the right is given first" {
+  bakery().close()
+  log = io.read_text("d/log")
+  file_details.chmod("d/log", 0o444)
+  expect open("d").checkpoint() fails :storage(:failed(io.Error { reason: :denied, .. }))
+  expect io.read_text("d/log") == log
+
+  var store = open("d")
+  end_troubles()
+  store.checkpoint()
+  store.remove("cake")
+  expect io.read_text("d/log") == file_of(4, ["remove cake"])
+}
+
+test "a checkpoint creates the log that opening had no right to" {
+  bakery().checkpoint()
+  io.remove("d/log")
+  file_details.chmod("d", 0o555)
+  var store = open("d")
+  file_details.chmod("d", 0o755)
+  store.checkpoint()
+  store.remove("cake")
+  store.close()
+
+  Disk.restart(each(0..9))
+  expect open("d").pending() == ["mix"]
+}
+
+test "only a read-only disk may refuse to flush the folder's name" {
+  bakery().close()
+  Fs.failing_syncs = 1
+  expect open("d") fails :folder(_)
+  Fs.failing_syncs = 1
+  FileInfo.check_access.answer_next(:failed(:read_only))
+  expect open("d").pending() == ["cake", "mix"]
 }
 
 test "a path that's a file, has no parent or can't be read isn't a folder" {

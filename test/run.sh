@@ -79,3 +79,15 @@ answered=$(wc -l < out)
 printf 'label i%d\nlabel i%d\n' "$answered" $((answered + 1)) > in
 check 0 "current i$answered 1 2 3 4
 error missing" '' small
+
+# With no room for a copy of the log, here because of that limit, the run is query-only.
+printf 'label i1\ningredient i1 1 2 3 4\n' > in
+seq 2 100 | sed 's/.*/ingredient i& 5 6 7 8/' | "$PROGRAM" small > out
+cp small/log before
+code=0
+(trap '' XFSZ; ulimit -f 1; exec "$PROGRAM" small < in > out 2> err) || code=$?
+test "$code" = 3
+test "$(cat out)" = 'current i1 1 2 3 4'
+grep -q '^storage: .*checkpoint must succeed first.*too large' err
+cmp small/log before
+test "$(ls small)" = log
