@@ -122,6 +122,23 @@ test "with no right to copy it, no recipe is stored after that change" {
   expect open("d").set_recipe("tart", recipe_of(["egg"])) fails Failure.storage(_)
 }
 
+test "a record isn't written over old ones that a checkpoint failed to cut off for good" {
+  Fs.truncate_always_writes = each(true, false)
+  var store = bakery()
+  Fs.syncs_before_failure = 3  // Those three save the base.
+  expect store.checkpoint() fails :storage(_)
+  expect io.read_text("d/log") == ""
+  store.close()
+  Fs.syncs_before_failure = none
+
+  store = open("d")
+  Disk.power_loss_after = each(0..6)
+  _ = store.set_ingredient("a", egg) catch _ { :unchanged }
+  store.close()
+  Disk.restart(each(0..9))
+  expect open("d").users("egg") == ["cake", "mix"]
+}
+
 // A run that stores each name, with a checkpoint before the last. Returns those that were answered.
 fn store_until_failure(names: [Name]) -> List<Text> {
   var answered = List<Text>()
