@@ -180,16 +180,18 @@ test "whichever flushes failed in earlier runs, what's been answered or shown ou
   expect stored_of(open("d"), names) == shown
 }
 
-// Sets up what the next run meets: any of little room, missing rights and a flush that fails.
+// Sets up what the next run meets: any of little room, missing rights and calls that fail.
 fn draw_troubles(edit rng: random.Rng) {
   if rng.below(3) == 0 { Fs.free_bytes = rng.below(150) }
   if rng.below(4) == 0 { file_details.chmod("d", 0o555) }
   if rng.below(8) == 0 { file_details.chmod("d/log", 0o444) }
   if rng.below(3) == 0 { Fs.syncs_before_failure = rng.below(12) }
+  if rng.below(6) == 0 { Fs.failing_changes = [rng.below(14), rng.below(3)] }
 }
 
 fn end_troubles() {
   Fs.failing_syncs = 0
+  Fs.failing_changes = []
   Fs.syncs_before_failure = none
   Fs.free_bytes = 1 << 30
   file_details.chmod("d", 0o755)
@@ -204,7 +206,11 @@ fn run_at_random(edit rng: random.Rng, edit history: History) {
   var store = open("d")
   for _ in 0..rng.below(6) {
     if rng.below(6) == 0 { end_troubles() }
-    if rng.below(5) == 0 { store.checkpoint() }
+    if rng.below(4) == 0 {
+      if rng.below(2) == 0 { Fs.syncs_before_failure = rng.below(4) }
+      store.checkpoint()
+    }
+
     if rng.below(4) == 0 { Fs.failing_syncs = 1 }
     history.sent += rng.below(2)
     name = "{history.sent}"
