@@ -19,6 +19,7 @@ None.
 - A record that's skipped for being in `base` still needs the right CRC and SEQ, and a well-formed body.
 - A `base` has to be in exactly the spec's order.
 - When opening copies `log`, a link to the old file no longer follows it. A second opening, which the spec rules out, makes the first one fail with `storage` at its next change.
+- A run that opens an empty `log` cuts and flushes it again before its first record, in case an earlier run's flush of it failed. A crash just then can leave one zero byte, which is a torn write.
 - A `base.new` that can't be deleted fails with `storage`.
 - A `base` or `log` that can't be read fails with `folder`, and so does one that isn't a regular file, or is a link that leads nowhere or out of DIR.
 - A SEQ has 63 bits. A larger one is damage, and a change that would need one fails with `storage`.

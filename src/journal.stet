@@ -6,14 +6,17 @@ import ./records { Failure }
 import ./syntax { Body }
 
 // `last_seq` is the SEQ of the latest record, even if a checkpoint has since removed it.
+// `is_cut_in_doubt` says that the log is empty, but an earlier run's flush of that may have failed.
 // `flushed` is only for claims. It has each body that `append` has written and flushed.
 pub unique type Journal {
   path: Path,
   access: Access,
   size: Size,
+  is_cut_in_doubt: Bool,
   pub readonly last_seq: Int,
   pub readonly flushed: ProofOnly<List<Body>> = proof_only([]),
 }
+  claim if @is_cut_in_doubt { @size == 0 }
 
 // A query-only run (R13) keeps the reason in place of the file, so it has nothing to write to.
 type Access = writable(io.File) | query_only(io.Error)
@@ -25,8 +28,9 @@ pub fn Journal.open(folder: Path, base_seq: Int, edit index: Index) -> Journal f
 
   path: Path = "{folder}/log"
   (size, last_seq) = replay(path, base_seq, edit index)
+  was_there = io.exists(path) catch e { fail :folder(e) }
   access = make_safe(folder, size) catch e { fail :storage(:failed(e)) }
-  Journal { path, access, size, last_seq }
+  Journal { path, access, size, is_cut_in_doubt: was_there and size == 0, last_seq }
 }
 
 // Returns why the run is query-only, or none if it's ordinary.
@@ -140,13 +144,21 @@ pub fn Journal.append(edit self, body: Body) fails io.Error {
   proved require @obstacle() is none
 
   // R4: a record is flushed before it counts as written.
-  claim if succeeds { io.File.write_at returned _ and io.File.sync returned _ }
-  claim before io.File.sync(_) { io.File.write_at returned _ }
+  claim if succeeds { io.File.write_at returned _ }
+  claim if succeeds {
+    after io.File.write_at(_, _, _) returned _ { io.File.sync returned _ }
+  }
+
   claim @flushed == if succeeds { old @flushed + [body] } else { old @flushed }
 
   // All that it writes is this body, with the next SEQ, where the last record ends.
   claim io.File.write_at.calls.size <= 1
-  claim never uses files except [io.File.write_at, io.File.sync, Disk.truncate_and_reopen]
+  claim never uses files except [
+    io.File.write_at,
+    io.File.sync,
+    Disk.truncate_and_reopen,
+    cut_again,
+  ]
   claim before io.File.write_at(_, at, bytes) {
     at == old @size and bytes == records.line(old @last_seq + 1, body.text())
   }
@@ -157,12 +169,25 @@ pub fn Journal.append(edit self, body: Body) fails io.Error {
   }
 
   // It tries to cut off a record whose flush failed, and never an earlier one.
-  claim after io.File.sync(_) failed _ { Disk.truncate_and_reopen called }
+  claim after io.File.write_at(_, _, _) returned _ {
+    after io.File.sync(_) failed _ { Disk.truncate_and_reopen called }
+  }
+
   claim before Disk.truncate_and_reopen(_, size) { size == old @size }
+
+  // It only empties a log that has no records, and always does if there may be old ones on the
+  // disk.
+  claim before cut_again(_) { old @size == 0 and io.File.write_at never called }
+  claim before io.File.write_at(_, _, _) { not old @is_cut_in_doubt or cut_again returned _ }
 
   :writable(file) = @access else panic("the run isn't query-only")
   seq = @last_seq.checked_add(1) else fail file.error(:too_large)
   line = records.line(seq, body.text())
+  if @is_cut_in_doubt {
+    cut_again(file)
+    @is_cut_in_doubt = false
+  }
+
   file.write_at(@size, line)
   file.sync() catch e {
     // The record would still read back, though it may not be on the disk, and a query-only run
@@ -174,6 +199,14 @@ pub fn Journal.append(edit self, body: Body) fails io.Error {
   @size += line.size
   @last_seq = seq
   @flushed = proof_only(@flushed + [body])
+}
+
+// If a cut's flush failed, the old records may still be on the disk, and a power cut could leave a
+// new one written over their start. Cutting a file to the size that it has may write nothing, so
+// this gives it a byte first. A crash leaves that as a torn end.
+fn cut_again(file: io.File) fails io.Error {
+  file.resize(1)
+  empty(file)
 }
 
 // Empties the file, once `base` has all of its records. That makes a query-only run ordinary.
