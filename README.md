@@ -44,6 +44,8 @@ fn main() {
 }
 ```
 
+In a query-only run, a change fails with `:storage(:query_only(cause))`. As after any `storage`, open the folder again before the next call.
+
 The spec's limits are in the types, so check outside data with `Name.of`, `Grams.of` and the like.
 
 ## What's proved
@@ -60,17 +62,19 @@ These hold for every call that returns. That a call ends, and doesn't panic, is 
 
 **The library's calls** (`Store`)
 - A change is refused exactly when R5 says so, with the first error that applies. `Recipe.new` gives `repeat`, and otherwise keeps the parts that it's given.
-- A change that's refused or unchanged alters nothing, and uses no file.
+- A change that's refused, or answers `unchanged`, alters nothing, and uses no file.
 - Any other is answered only after its one record has been written and flushed. It makes stale exactly the recipes that R2 names, K counts those, and every other name stays as it was. A removal makes nothing stale.
-- `compute` does COUNT recipes, or all that are stale if that's fewer, in R8's order, and its two counts are right. It flushes one record for each, with the label that's then shown, and changes nothing else.
-- `label`, `pending`, `users` and `show` answer with what's stored.
-- A change or a `compute` only fails with `storage` if an append failed. After that, or a failed checkpoint, every call but `close` fails.
+- In an ordinary run, `compute` does COUNT recipes, or all that are stale if that's fewer, in R8's order, and its two counts are right. It flushes one record for each, with the label that's then shown, and changes nothing else.
+- `label`, `pending`, `users` and `show` answer with what's stored, in a query-only run too.
+- In a query-only run, every `compute` and every change that isn't refused fails with `storage` and the cause, and adds no record. `checkpoint` is still tried, and the run is ordinary once one succeeds, and no sooner.
+- Otherwise a change or a `compute` only fails with `storage` if an append failed. After either failure, or a failed checkpoint, every call but `close` fails.
 
 **The records**
 - Every body is written with the spec's fields, and only that text is read as that body (`syntax.parse_body`).
 - A record is one line, which reads back as the SEQ and the body that were written (`records.record_reads_back`).
 - An append writes that line, with the next SEQ, at the position kept as the log's end, and then flushes it.
 - Replaying a body is allowed exactly when R12's conditions hold, and then does what the call that wrote it did (`Index.replay`). Opening fails if one isn't allowed, and opens the log for writing only after it has read both files. That it replays every record after the base is only tested.
+- Opening gives an ordinary run only if it could open the log for writing and, if that keeps any records, has renamed a flushed file over it. It doesn't replace or cut a log that it found write-protected. Which of the system's errors count as having no room or no right is only tested.
 - The order that's worked out for a base's recipes is the spec's, so each comes once, after its parts (`schedule.parts_first`). Writing them in that order is only tested.
 - A checkpoint hands all that's stored, and the last SEQ, to `base.save`. That replaces `base` only after a flush, and the log is emptied only after that.
 
@@ -84,4 +88,6 @@ The proofs stop at the calls that read and write files. They don't say what a di
 - The driver: parsing its input (only a change in a record's form is proved to be read right), the text of the answers, and the exit codes. It's compared with a plain model across closes, halts and checkpoints (P6).
 - The bytes of the files, including the CRC and the rest of a base's layout. They're compared with the model's after each of those runs and each simulated crash, and large bases with ones that a script writes. The model's bases are also loaded with each line moved or repeated.
 - Recovery: splitting a file into lines, the sequence of SEQs, finding the log's end, and copying the log. Kills, power cuts and failing disks are simulated, and the built program is killed on a real disk (P5). The last record is cut at every byte (P7), and each byte of both files is damaged in turn.
+- That an answered change survives whichever flushes failed before, and however full the disk was. A thousand histories of those faults, missing rights and power cuts are simulated.
+- Write-protected folders and logs are simulated with every state of the log, and tried on a real disk. A read-only disk is only imitated, by the errors that it gives.
 - Size. The scripts use 100,000 recipes, both deep and wide. Tried by hand, a checkpointed chain of a million opens in about 2 seconds and takes about 600 MB. Until the next checkpoint, each opening spends a few milliseconds on every change of an ingredient that 100,000 recipes have as a part, and on every new sub-recipe of a recipe that so many contain.

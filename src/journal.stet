@@ -26,12 +26,19 @@ pub fn Journal.open(folder: Path, base_seq: Int, edit index: Index) -> Journal f
   claim before make_safe(_, size) { last replay returned (kept, _) and size == kept }
   claim never uses files except [files.read, make_safe]
 
-  path: Path = "{folder}/log"
+  // The run is ordinary only if `make_safe` says so.
+  claim if succeeds {
+    (result.obstacle() is none) == make_safe returned :writable(_)
+  }
+
+  path = log_in(folder)
   (size, last_seq) = replay(path, base_seq, edit index)
   was_there = io.exists(path) catch e { fail :folder(e) }
   access = make_safe(folder, size) catch e { fail :storage(:failed(e)) }
   Journal { path, access, size, is_cut_in_doubt: was_there and size == 0, last_seq }
 }
+
+fn log_in(folder: Path) -> Path { "{folder}/log" }
 
 // Returns why the run is query-only, or none if it's ordinary.
 pub fn Journal.obstacle(self) -> io.Error? {
@@ -75,7 +82,19 @@ fn make_safe(folder: Path, size: Size) -> Access fails io.Error {
   claim before renew(_, kept) { kept == size }
   claim never uses files except [files.read, write_protection, renew, open_and_cut]
 
-  log: Path = "{folder}/log"
+  // A write-protected log is left alone.
+  claim before renew(_, _) { write_protection(log_in(folder)) returned none }
+  claim before open_and_cut(path, _) { write_protection(path) returned none }
+
+  // A run is query-only exactly when it met one of the two obstacles.
+  claim if succeeds {
+    (result is :query_only(_)) == (write_protection returned some(_) or renew returned some(_))
+  }
+
+  // Nothing is ever built on records that may not be on the disk.
+  claim if succeeds and result is :writable(_) and size > 0 { renew(folder) returned none }
+
+  log = log_in(folder)
   if write_protection(log) is some(cause) {
     if io.stat(log) is some(stat) and stat.size > size { fail cause }  // It can't be cut.
     return :query_only(cause)
@@ -90,6 +109,7 @@ fn make_safe(folder: Path, size: Size) -> Access fails io.Error {
 // first, since a rename would replace it whatever its permissions are.
 fn write_protection(path: Path) -> io.Error? fails io.Error {
   claim never uses files except [io.open_to_write]
+  claim if succeeds { (result is none) == io.open_to_write(path) returned _ }
 
   _ = io.open_to_write(path, durable: false) catch e {
     if e.reason is not :denied | :read_only { fail e }
@@ -108,7 +128,9 @@ fn renew(folder: Path, size: Size) -> io.Error? fails io.Error {
     durable and io.create_new(from, _) returned _ and io.File.sync returned _
   }
 
-  log: Path = "{folder}/log"
+  claim if succeeds and result is none { io.rename(to: log_in(folder)) returned _ }
+
+  log = log_in(folder)
   draft: Path = "{folder}/base.new"  // The spec has no other spare name, and opening deletes this.
   {
     copy_start(log, draft, size)
@@ -150,6 +172,7 @@ pub fn Journal.append(edit self, body: Body) fails io.Error {
   }
 
   claim @flushed == if succeeds { old @flushed + [body] } else { old @flushed }
+  claim @obstacle() is none
 
   // All that it writes is this body, with the next SEQ, where the last record ends.
   claim io.File.write_at.calls.size <= 1
@@ -205,6 +228,9 @@ pub fn Journal.append(edit self, body: Body) fails io.Error {
 // new one written over their start. Cutting a file to the size that it has may write nothing, so
 // this gives it a byte first. A crash leaves that as a torn end.
 fn cut_again(file: io.File) fails io.Error {
+  claim never uses files except [io.File.resize, io.File.sync]
+  claim if succeeds { empty returned _ }
+
   file.resize(1)
   empty(file)
 }
@@ -212,6 +238,7 @@ fn cut_again(file: io.File) fails io.Error {
 // Empties the file, once `base` has all of its records. That makes a query-only run ordinary.
 pub fn Journal.clear(edit self) fails io.Error {
   claim @last_seq == old @last_seq
+  claim @obstacle() == if succeeds { none } else { (old self).obstacle() }
   claim if succeeds {
     @size == 0 and io.File.resize(size: 0) returned _ and io.File.sync returned _
   }

@@ -35,6 +35,7 @@ spec fn Store.has_made(self, before: Store, change: Change) -> Bool {
     and before.index.accepts(:change(change))
     and @index.follows(before.index, :change(change))
     and @failure is none
+    and @journal.obstacle() is none
 }
 
 // R8: since `before`, the log has flushed just `count` labels, and the index has computed those.
@@ -44,11 +45,18 @@ spec fn Store.has_computed(self, before: Store, count: Int) -> Bool {
     and @journal.flushed.size == earlier.size + count
     and @index.has_computed(before.index, @journal.flushed[earlier.size..])
     and @failure is none
+    and @journal.obstacle() is none
 }
 
 // R3 and R5: the call has changed nothing, and hasn't tried to write.
 spec fn is_untouched(before: Store, after: Store) -> Bool {
   identical(after, before) and Journal.append never called
+}
+
+// R13: the call hasn't tried to write, and no later one will show what it may have put in the
+// index.
+spec fn Store.has_declined(self, before: Store) -> Bool {
+  @failure is not none and identical(@journal, before.journal) and Journal.append never called
 }
 
 // Creates the folder if it's absent, but not its parents.
@@ -92,6 +100,8 @@ pub fn Store.set_ingredient(edit self, name: Name, values: Values) -> Outcome
     fails Failure and is_untouched(old self, self)
   } else if (old @index).graph.recipes.has(name) {
     fails Refusal.kind and is_untouched(old self, self)
+  } else if (old @journal).obstacle() is some(cause) {
+    fails Failure(given) and given == :storage(:query_only(cause)) and @has_declined(old self)
   } else if (old @index).ingredients.get(name) == values {
     succeeds and result == :unchanged and is_untouched(old self, self)
   } else if succeeds {
@@ -117,6 +127,8 @@ pub fn Store.set_recipe(edit self, name: Name, recipe: Recipe) -> Outcome fails 
     fails Failure and is_untouched(old self, self)
   } else if (old @index).recipe_refusal(name, recipe) is some(why) {
     fails Refusal(given) and given == why and is_untouched(old self, self)
+  } else if (old @journal).obstacle() is some(cause) {
+    fails Failure(given) and given == :storage(:query_only(cause)) and @has_declined(old self)
   } else if (old @index).graph.recipes.get(name) == recipe {
     succeeds and result == :unchanged and is_untouched(old self, self)
   } else if succeeds {
@@ -145,6 +157,8 @@ pub fn Store.remove(edit self, name: Name) fails Refusal | Failure {
     fails Failure and is_untouched(old self, self)
   } else if (old @index).removal_refusal(name) is some(why) {
     fails Refusal(given) and given == why and is_untouched(old self, self)
+  } else if (old @journal).obstacle() is some(cause) {
+    fails Failure(given) and given == :storage(:query_only(cause)) and @has_declined(old self)
   } else if succeeds {
     @has_made(old self, :remove(name))
   } else {
@@ -165,6 +179,8 @@ pub fn Store.compute(edit self, count: Count) -> Progress fails Failure {
 
   claim if old @failure is not none {
     fails and is_untouched(old self, self)
+  } else if (old @journal).obstacle() is some(cause) {
+    fails :storage(:query_only(given)) and given == cause and @has_declined(old self)
   } else if succeeds {
     result.computed == min(count, stale_before)
       and result.left == stale_before - result.computed
@@ -271,6 +287,14 @@ pub fn Store.checkpoint(edit self) fails Failure {
 
   claim identical(@index, old @index) and @journal.last_seq == (old @journal).last_seq
   claim fails == (@failure is not none)
+
+  // R13: it's tried even in a query-only run, which is ordinary once it has succeeded.
+  claim if old @failure is none { base.save called }
+  claim if succeeds {
+    @journal.obstacle() is none
+  } else {
+    @journal.obstacle() == (old @journal).obstacle()
+  }
 
   @fail_if_broken()
   base.save(@folder, @index, @journal.last_seq) catch e { fail @break_down(:failed(e)) }
