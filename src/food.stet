@@ -66,5 +66,5 @@ pub spec fn Recipe.has_part(self, name: Text) -> Bool {
   any part in @parts { part.name == name }
 }
 
-// Why an operation was refused, in the order that R5 checks them.
-pub type Refusal = malformed | repeat | kind | cycle | missing | used
+// Why an operation was refused, in the order that R5 and R15 check them.
+pub type Refusal = malformed | repeat | batch | kind | cycle | missing | used

@@ -3,10 +3,13 @@
 // A call that's refused fails with a `Refusal`, and changes nothing. One that fails with a
 // `Failure` may or may not have been stored, so every later call fails too, until the folder is
 // opened again. That includes a change or a `compute` in a query-only run (R13).
+//
+// While a batch is open, `set_ingredient`, `set_recipe` and `remove` only stage their change (R14).
 import file_details
 import io
 import unix { FileInfo }
 import ./base
+import ./batch { Batch }
 import ./chains { reaches }
 import ./food { Name, Recipe, Refusal, Values, is_ascending }
 import ./graph { Graph }
@@ -21,11 +24,14 @@ pub unique type Store {
   folder: Path,
   index: Index,
   journal: Journal,
+  batch: Batch? = none,
   failure: StorageError? = none,
 }
 
 // `changed` has the number of recipes that the change covers, even if they were already stale (R2).
-pub type Outcome = changed(Int) | unchanged
+pub type Outcome = changed(Int) | unchanged | staged
+
+pub type Removal = removed | staged
 
 pub data Progress { computed: Size, left: Size }
 
@@ -57,6 +63,18 @@ spec fn is_untouched(before: Store, after: Store) -> Bool {
 // index.
 spec fn Store.has_declined(self, before: Store) -> Bool {
   @failure is not none and identical(@journal, before.journal) and Journal.append never called
+}
+
+// R14: the call has changed nothing but the batch, and hasn't tried to write.
+spec fn stores_nothing(before: Store, after: Store) -> Bool {
+  identical(after, Store { ..before, batch: after.batch }) and Journal.append never called
+}
+
+// R14: since `before`, the open batch has gained just this change.
+spec fn Store.has_staged(self, before: Store, change: Change) -> Bool {
+  before.batch is some(had) and @batch is some(batch) and every name: Text {
+    batch.changes.get(name) == if name == change.name() { change } else { had.changes.get(name) }
+  }
 }
 
 // Creates the folder if it's absent, but not its parents.
@@ -91,13 +109,21 @@ fn make_folder(folder: Path) {
   }
 }
 
-// Every change was flushed when it was made, so there's nothing left to write.
+// Every change was flushed when it was made, so there's nothing left to write. An open batch is
+// discarded.
 pub fn Store.close(take self) {}
 
 pub fn Store.set_ingredient(edit self, name: Name, values: Values) -> Outcome
     fails Refusal | Failure {
   claim if old @failure is not none {
     fails Failure and is_untouched(old self, self)
+  } else if old @batch is some(had) and had.changes.has(name) {
+    fails Refusal.repeat and is_untouched(old self, self)
+  } else if old @batch is not none {
+    succeeds
+      and result == :staged
+      and @has_staged(old self, :ingredient(name, values))
+      and stores_nothing(old self, self)
   } else if (old @index).graph.recipes.has(name) {
     fails Refusal.kind and is_untouched(old self, self)
   } else if (old @journal).obstacle() is some(cause) {
@@ -115,6 +141,11 @@ pub fn Store.set_ingredient(edit self, name: Name, values: Values) -> Outcome
   claim never uses files except [Journal.append]
 
   @fail_if_broken()
+  if edit @batch is some(batch) {
+    batch.stage(:ingredient(name, values))
+    return :staged
+  }
+
   is_changed = @index.set_ingredient(name, values)
   @fail_if_query_only()
   if not is_changed { return :unchanged }
@@ -125,6 +156,13 @@ pub fn Store.set_ingredient(edit self, name: Name, values: Values) -> Outcome
 pub fn Store.set_recipe(edit self, name: Name, recipe: Recipe) -> Outcome fails Refusal | Failure {
   claim if old @failure is not none {
     fails Failure and is_untouched(old self, self)
+  } else if old @batch is some(had) and had.changes.has(name) {
+    fails Refusal.repeat and is_untouched(old self, self)
+  } else if old @batch is not none {
+    succeeds
+      and result == :staged
+      and @has_staged(old self, :recipe(name, recipe))
+      and stores_nothing(old self, self)
   } else if (old @index).recipe_refusal(name, recipe) is some(why) {
     fails Refusal(given) and given == why and is_untouched(old self, self)
   } else if (old @journal).obstacle() is some(cause) {
@@ -145,6 +183,11 @@ pub fn Store.set_recipe(edit self, name: Name, recipe: Recipe) -> Outcome fails 
   claim if (old @index).graph.recipes.get(name) == recipe { Graph.direct_users never called }
 
   @fail_if_broken()
+  if edit @batch is some(batch) {
+    batch.stage(:recipe(name, recipe))
+    return :staged
+  }
+
   is_changed = @index.set_recipe(name, recipe)
   @fail_if_query_only()
   if not is_changed { return :unchanged }
@@ -152,15 +195,22 @@ pub fn Store.set_recipe(edit self, name: Name, recipe: Recipe) -> Outcome fails 
   :changed(1 + @index.graph.affected_set(name).size)
 }
 
-pub fn Store.remove(edit self, name: Name) fails Refusal | Failure {
+pub fn Store.remove(edit self, name: Name) -> ignorable Removal fails Refusal | Failure {
   claim if old @failure is not none {
     fails Failure and is_untouched(old self, self)
+  } else if old @batch is some(had) and had.changes.has(name) {
+    fails Refusal.repeat and is_untouched(old self, self)
+  } else if old @batch is not none {
+    succeeds
+      and result == :staged
+      and @has_staged(old self, :remove(name))
+      and stores_nothing(old self, self)
   } else if (old @index).removal_refusal(name) is some(why) {
     fails Refusal(given) and given == why and is_untouched(old self, self)
   } else if (old @journal).obstacle() is some(cause) {
     fails Failure(given) and given == :storage(:query_only(cause)) and @has_declined(old self)
   } else if succeeds {
-    @has_made(old self, :remove(name))
+    @has_made(old self, :remove(name)) and result == :removed
   } else {
     fails Failure and @failure is not none and Journal.append failed _
   }
@@ -168,9 +218,29 @@ pub fn Store.remove(edit self, name: Name) fails Refusal | Failure {
   claim never uses files except [Journal.append]
 
   @fail_if_broken()
+  if edit @batch is some(batch) {
+    batch.stage(:remove(name))
+    return :staged
+  }
+
   @index.remove(name)
   @fail_if_query_only()
   @append(:change(:remove(name)))
+  :removed
+}
+
+// Opens an empty batch.
+pub fn Store.begin(edit self) fails Refusal | Failure {
+  @fail_if_broken()
+  if @batch is not none { fail Refusal.batch }
+  @batch = Batch.new()
+}
+
+// Discards the open batch.
+pub fn Store.abort(edit self) fails Refusal | Failure {
+  @fail_if_broken()
+  if @batch is none { fail Refusal.batch }
+  @batch = none
 }
 
 // Computes up to `count` stale recipes, and flushes each label before it starts on the next (R8).

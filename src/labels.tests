@@ -46,6 +46,8 @@ test "after a failed write, every call fails until the folder is opened again" {
   expect store.users("mix") fails Failure.storage(_)
   expect store.show("mix") fails Failure.storage(_)
   expect store.checkpoint() fails :storage(_)
+  expect store.begin() fails Failure.storage(_)
+  expect store.abort() fails Failure.storage(_)
   store.close()
 
   expect open("d").pending() == ["cake", "mix"]

@@ -49,9 +49,9 @@ fn answer(edit store: Store, operation: Operation) -> Text? fails Refusal | Fail
   match operation {
     :change(:ingredient(name, values)) => outcome_text(store.set_ingredient(name, values))
     :change(:recipe(name, recipe)) => outcome_text(store.set_recipe(name, recipe))
-    :change(:remove(name)) => {
-      store.remove(name)
-      "removed"
+    :change(:remove(name)) => match store.remove(name) {
+      :removed => "removed"
+      :staged => "staged"
     }
     :label(name) => match store.label(name) {
       :computed(:values(values)) => "current {name} {syntax.values_text(values)}"
@@ -69,6 +69,14 @@ fn answer(edit store: Store, operation: Operation) -> Text? fails Refusal | Fail
       store.checkpoint()
       "checkpointed"
     }
+    :begin => {
+      store.begin()
+      "begun"
+    }
+    :abort => {
+      store.abort()
+      "aborted"
+    }
     :halt => none
   }
 }
@@ -77,6 +85,7 @@ fn outcome_text(outcome: Outcome) -> Text {
   match outcome {
     :changed(covered) => "changed {covered}"
     :unchanged => "unchanged"
+    :staged => "staged"
   }
 }
 

@@ -246,6 +246,35 @@ test "example: Q isn't compared with how much the base holds" with scenarios {
   })
 }
 
+test "staging stores nothing, and other operations leave the batch open" with scenarios {
+  with_tool(() => {
+    expect_answers([
+      ("ingredient egg 1 2 3 4", "changed 0"),
+      ("recipe mix 1 egg=1", "changed 1"),
+      ("abort", "error batch"),
+      ("begin", "begun"),
+      ("remove egg", "staged"),
+      ("begin", "error batch"),
+      ("recipe tart 1 tart=1", "staged"),
+      ("recipe pie 1 egg=1 egg=2", "error repeat"),
+      ("ingredient egg 1 2 3 04", "error malformed"),
+      ("show egg", "ingredient egg 1 2 3 4"),
+      ("label tart", "error missing"),
+      ("compute 9", "computed 1 left 0"),
+      ("checkpoint", "checkpointed"),
+      ("ingredient egg 1 2 3 5", "error repeat"),
+      ("abort", "aborted"),
+      ("remove egg", "error used"),
+      ("begin", "begun"),
+      ("ingredient egg 1 2 3 5", "staged"),
+      (each("halt", ""), ""),
+    ])
+
+    expect read_file("d/log") == ""
+    expect_answers([("abort", "error batch"), ("label mix", "current mix 1 2 3 4")])
+  })
+}
+
 test "a folder's parents aren't created" with scenarios {
   with_tool(() => {
     expect run_command("a/b")

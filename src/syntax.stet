@@ -15,6 +15,8 @@ pub type Operation =
   | users(Name)
   | show(Name)
   | checkpoint
+  | begin
+  | abort
   | halt
 
 // What a record in `log` says, or one between the first and last lines of `base`.
@@ -46,7 +48,14 @@ pub spec fn spells(text: [u8], body: Body) -> Bool {
 // The name that it's about.
 pub spec fn Body.name(self) -> Text {
   match self {
-    :change(:ingredient(name, _) | :recipe(name, _) | :remove(name)) | :label(name, _) => name
+    :change(change) => change.name()
+    :label(name, _) => name
+  }
+}
+
+pub fn Change.name(self) -> read Name {
+  match self {
+    :ingredient(name, _) | :recipe(name, _) | :remove(name) => name
   }
 }
 
@@ -70,6 +79,8 @@ pub fn parse_operation(line: [u8]) -> Operation fails Refusal {
     ["users", name] => :users(parse_name(name))
     ["show", name] => :show(parse_name(name))
     ["checkpoint"] => :checkpoint
+    ["begin"] => :begin
+    ["abort"] => :abort
     ["halt"] => :halt
     else => fail :malformed
   }

@@ -91,6 +91,8 @@ test "each operation is malformed with a field more or a field less" {
     "users a",
     "show a",
     "checkpoint",
+    "begin",
+    "abort",
     "halt",
   )
   expect parse_operation(line) succeeds
