@@ -92,6 +92,37 @@ proof fn closed_has_chain(
   }
 }
 
+// `outer` is an affected recipe of at least one of `names`.
+pub spec fn reaches_any(recipes: Recipes, outer: Text, names: [Text]) -> Bool {
+  any name in names { reaches(recipes, outer, name) }
+}
+
+pub proof fn link_extends_to_any(recipes: Recipes, outer: Text, middle: Text, names: [Text]) {
+  require links(recipes, outer, middle), names.has(middle) or reaches_any(recipes, middle, names)
+  claim reaches_any(recipes, outer, names)
+
+  prove every name in names {
+    if is_above(recipes, middle, name) { reaches(recipes, outer, name) }
+  } by {
+    link_extends(recipes, outer, middle, name)
+  }
+}
+
+pub proof fn closed_has_all_above(recipes: Recipes, names: [Text], is_member: fn(Text) -> Bool) {
+  require every name in names { is_closed(recipes, name, is_member) }
+  claim every outer: Text {
+    if reaches_any(recipes, outer, names) { is_member(outer) }
+  }
+
+  prove every name in names {
+    every outer: Text {
+      if reaches(recipes, outer, name) { is_member(outer) }
+    }
+  } by {
+    closed_has_all(recipes, name, is_member)
+  }
+}
+
 // A list that has each affected recipe once is as long as their count.
 pub proof fn counts_affected(recipes: Recipes, name: Text, found: [Text]) {
   require found.all_distinct(outer => outer)

@@ -1,5 +1,5 @@
 // The recipes, with an index from each name to the recipes that have it as a part.
-import ./chains { Recipes, is_acyclic, links, reaches }
+import ./chains { Recipes, is_acyclic, links, reaches, reaches_any }
 import ./food { Recipe, is_ascending }
 
 pub type Graph { pub readonly recipes: Map<Text, Recipe>, users: Users }
@@ -12,7 +12,7 @@ pub type Graph { pub readonly recipes: Map<Text, Recipe>, users: Users }
     }
   }
 
-type Users = Map<Text, Set<Text>>
+pub type Users = Map<Text, Set<Text>>
 
 spec fn lists(users: Users, outer: Text, inner: Text) -> Bool {
   users.get(inner) is some(outers) and outers.has(outer)
@@ -51,18 +51,26 @@ pub fn Graph.affected(self, name: Text) -> List<Text> {
   names
 }
 
-// This keeps its own list of work, so deep nesting needs no deep call stack.
 pub fn Graph.affected_set(self, name: Text) -> Set<Text> {
   claim every outer: Text { result.has(outer) == reaches(@view(), outer, name) }
   claim result.size == @affected_count(name)
 
-  var found = Set<Text>(), unvisited: List<Text> = [name]
+  found = @affected_by_any([name])
+  proof chains.counts_affected(@view(), name, found.keys())
+  found
+}
+
+// This keeps its own list of work, so deep nesting needs no deep call stack.
+pub fn Graph.affected_by_any(self, names: [Text]) -> Set<Text> {
+  claim every outer: Text { result.has(outer) == reaches_any(@view(), outer, names) }
+
+  var found = Set<Text>(), unvisited = copy names
   while unvisited.pop() is some(inner) {
-    invariant every outer in found { reaches(@view(), outer, name) }
-    invariant every next in unvisited { next == name or found.has(next) }
+    invariant every outer in found { reaches_any(@view(), outer, names) }
+    invariant every next in unvisited { names.has(next) or found.has(next) }
     invariant every outer: Text {
       every part: Text {
-        if links(@view(), outer, part) and (part == name or found.has(part)) {
+        if links(@view(), outer, part) and (names.has(part) or found.has(part)) {
           found.has(outer) or unvisited.has(part)
         }
       }
@@ -72,20 +80,19 @@ pub fn Graph.affected_set(self, name: Text) -> Set<Text> {
     spec unvisited_before = unvisited
     users = @direct_users(inner)
     for user in users {
-      invariant every outer in found { reaches(@view(), outer, name) }
-      invariant every next in unvisited { next == name or found.has(next) }
+      invariant every outer in found { reaches_any(@view(), outer, names) }
+      invariant every next in unvisited { names.has(next) or found.has(next) }
       invariant every outer in found_before { found.has(outer) }
       invariant every next in unvisited_before { unvisited.has(next) }
       invariant every outer in found { found_before.has(outer) or unvisited.has(outer) }
       invariant every outer in users { _rest.has(outer) or found.has(outer) }
 
-      proof chains.link_extends(@view(), user, inner, name)
+      proof chains.link_extends_to_any(@view(), user, inner, names)
       if found.add(user) { unvisited.push(user) }
     }
   }
 
-  proof chains.closed_has_all(@view(), name, outer => found.has(outer))
-  proof chains.counts_affected(@view(), name, found.keys())
+  proof chains.closed_has_all_above(@view(), names, outer => found.has(outer))
   found
 }
 
@@ -137,7 +144,8 @@ pub fn Graph.remove(edit self, name: Text) {
   proof chains.cycle_needs_way_back(SpecMap.of(old @recipes), SpecMap.of(@recipes), name)
 }
 
-fn list(edit users: Users, name: Text, recipe: Recipe) {
+// Records `name` as a user of each of the recipe's parts.
+pub fn list(edit users: Users, name: Text, recipe: Recipe) {
   claim every outer: Text {
     every inner: Text {
       lists(users, outer, inner)

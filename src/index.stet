@@ -1,11 +1,15 @@
 // All that a folder stores, in memory, with the rules for changing it. It uses no files, and both
 // a caller's changes and those that are replayed go through it.
+part index_batch
+
+import ./batch { Batch, Fault }
 import ./chains { Recipes, links, reaches }
+import ./cycles
 import ./food { Label, Name, Recipe, Refusal, Values, is_ascending }
 import ./graph { Graph }
 import ./nutrition { Portion }
 import ./schedule { Schedule }
-import ./syntax { Body }
+import ./syntax { Body, Change }
 
 pub type Index {
   pub readonly ingredients: Map<Text, Values>,

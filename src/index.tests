@@ -1,4 +1,4 @@
-import ./samples { recipe_of }
+import ./samples { batch_of, recipe_of }
 
 const egg = Values { energy: 600_000, fat: 10_000, sugars: 0, salt: 300 }
 
@@ -65,4 +65,28 @@ test "a change hides the labels above it, and no others" {
   expect index.status("mix") == :stale and index.status("cake") == :stale
   expect index.status("brine") == :computed(:values(egg))
   expect index.status("absent") is none
+}
+
+test "a batch is refused for the first of R15's errors, with the least name that has it" {
+  (changes, refusal, name) = each(
+    ("recipe a 1 a=1;ingredient mix 1 2 3 4;recipe egg 1 a=1", Refusal.kind, "egg"),
+    ("recipe a 1 absent=1;recipe mix 1 cake=1", Refusal.cycle, "mix"),
+    ("remove z;remove egg;remove y", Refusal.missing, "y"),
+    ("remove egg;recipe mix 1 egg=1", Refusal.missing, "mix"),
+    ("remove mix;ingredient a 1 2 3 4", Refusal.used, "mix"),
+    ("remove mix;remove egg", Refusal.used, "mix"),
+  )
+  expect bakery().judge(batch_of(changes)) fails Fault { refusal, name }
+}
+
+test "a batch is judged by the state that it would leave" {
+  expect bakery().judge(
+    batch_of(
+      each(
+        "remove egg;remove mix;remove cake",
+        "remove egg;recipe mix 2 yolk=1;ingredient yolk 1 2 3 4",
+        "recipe mix 1 cake=1;recipe cake 1 egg=1",
+      )
+    )
+  ) succeeds
 }

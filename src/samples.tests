@@ -1,6 +1,8 @@
 // Helpers that the tests share.
+import ./batch { Batch }
 import ./food { Part, Recipe }
 import ./records
+import ./syntax
 
 // A recipe with a gram of each of these parts.
 pub fn recipe_of(names: [Str]) -> Recipe {
@@ -12,4 +14,15 @@ pub fn file_of(first_seq: Int, bodies: [Str]) -> Text {
   var text = ""
   for at, body in bodies { text.add(records.line(first_seq + at, body)) }
   text
+}
+
+// A batch that has these changes, which are joined by `;`.
+pub fn batch_of(changes: Str) -> Batch {
+  var batch = Batch.new()
+  for line in changes.split(';') {
+    :change(change) = syntax.parse_operation(line) else panic("it's a change")
+    batch.stage(change)
+  }
+
+  batch
 }
