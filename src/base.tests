@@ -77,6 +77,13 @@ test "anything after the end, or a wrong SEQ, is damage" {
   expect load_from(file_of(1, ["base 00", "end"])) fails :damaged(:base, 1)
 }
 
+test "a batch is damage in a base" {
+  expect load_from(file_of(1, ["base 1", "batch ingredient egg 1 2 3 4", "end"])) fails :damaged(
+    :base,
+    2,
+  )
+}
+
 test "a body that only a log could have is damage" {
   var lines = copy bodies
   lines.insert(10, each("remove tart", "ingredient oil 0 0 0 0", "label glaze 1 2 3 4"))

@@ -1,4 +1,5 @@
 // The recipes, with an index from each name to the recipes that have it as a part.
+import ./batch { Batch }
 import ./chains { Recipes, is_acyclic, links, reaches, reaches_any }
 import ./food { Recipe, is_ascending }
 
@@ -142,6 +143,17 @@ pub fn Graph.remove(edit self, name: Text) {
 
   if @recipes.swap_remove(name) is some(removed) { unlist(edit @users, name, removed) }
   proof chains.cycle_needs_way_back(SpecMap.of(old @recipes), SpecMap.of(@recipes), name)
+}
+
+// Makes all of a batch's changes to recipes at once, as there may be a cycle partway through.
+pub fn Graph.apply(edit self, batch: Batch) {
+  for name, change in batch.changes {
+    if @recipes.swap_remove(name) is some(replaced) { unlist(edit @users, name, replaced) }
+    if change is :recipe(_, recipe) {
+      list(edit @users, name, recipe)
+      @recipes[name] = recipe
+    }
+  }
 }
 
 // Records `name` as a user of each of the recipe's parts.

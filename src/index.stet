@@ -2,7 +2,7 @@
 // a caller's changes and those that are replayed go through it.
 part index_batch
 
-import ./batch { Batch, Fault }
+import ./batch { Batch, Fault, Staged, by_name, recipes_after }
 import ./chains { Recipes, links, reaches }
 import ./cycles
 import ./food { Label, Name, Recipe, Refusal, Values, is_ascending }
@@ -95,6 +95,7 @@ pub spec fn Index.accepts(self, body: Body) -> Bool {
     :label(name, label) => @schedule.is_ready(@graph.view(), name)
       and @graph.recipes.get(name) is some(recipe)
       and nutrition.is_label_of(label, recipe.yield, portions_of(recipe, @ingredients, @labels))
+    :batch(changes) => @accepts_batch(by_name(changes))
   }
 }
 
@@ -103,6 +104,7 @@ pub spec fn Index.accepts(self, body: Body) -> Bool {
 pub spec fn Index.follows(self, before: Index, body: Body) -> Bool {
   name = body.name()
   is_stored = match body {
+    :batch(changes) => return @follows_batch(before, by_name(changes))
     :change(:ingredient(_, values)) => @ingredients.get(name) == values
     :change(:recipe(_, recipe)) => @graph.recipes.get(name) == recipe and @is_stale(name)
     :change(:remove(_)) => not @has(name)
@@ -241,7 +243,7 @@ pub fn Index.set_ingredient(edit self, name: Name, values: Values) -> Bool fails
   if @ingredients.get(name) == values { return false }
 
   @ingredients[name] = values
-  @schedule.add_affected(@graph, name)
+  @schedule.add_affected(@graph, [name])
   proof others_stay_up_to_date(old self, @graph.view(), @ingredients, @labels, name)
   true
 }
@@ -285,7 +287,7 @@ pub fn Index.set_recipe(edit self, name: Name, recipe: Recipe) -> Bool fails Ref
     proof chains.closed_has_all(@graph.view(), name, outer => @schedule.stale.has(outer))
   } else {
     @schedule.add(@graph, name)
-    @schedule.add_affected(@graph, name)
+    @schedule.add_affected(@graph, [name])
   }
 
   proof others_stay_up_to_date(old self, @graph.view(), @ingredients, @labels, name)
@@ -328,6 +330,13 @@ pub fn Index.replay(edit self, body: Body) -> Bool {
       true
     }
     :label(name, label) => @compute(name) == label
+    :batch(changes) => {
+      batch = Batch.of(changes)
+      @judge(batch)
+      if changes.any(change => @is_stored(change)) { return false }
+      @apply(batch)
+      true
+    }
   } catch _ {
     false
   }

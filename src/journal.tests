@@ -46,6 +46,11 @@ test "a body that couldn't have been written is damage, and the torn end stays" 
     "label mix 1 2 3 5",
     "label mix impossible",
     "end",
+    "batch ingredient mix 1 2 3 4",
+    "batch recipe mix 1 cake=1;ingredient salt 0 0 0 1",
+    "batch remove absent",
+    "batch remove cake;remove egg",
+    "batch remove cake;{mix}",
   )
   log = file_of(1, [egg, mix, "recipe cake 1 mix=1", body]) + "torn"
   expect open_with(log) fails :damaged(:log, 4)

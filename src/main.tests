@@ -246,6 +246,40 @@ test "example: Q isn't compared with how much the base holds" with scenarios {
   })
 }
 
+test "example: a batch is replayed with its staleness, and a torn one isn't" with scenarios {
+  with_tool(() => {
+    write_file(
+      "d/log",
+      """
+        bf053d56 1 ingredient egg 1 2 3 4
+        1b9fb013 2 recipe mix 1 egg=1
+        ea7da702 3 label mix 1 2 3 4
+        f1963c3e 4 batch recipe cake 1 mix=1;remove egg;recipe mix 2 yolk=1;ingredient yolk 10 20 30 40
+        32e6c0b1 5 label mix 5 10 15 20
+        fa55e18c 6 batch remove cake;
+        """,
+    )
+    expect_answers([
+      ("show egg", "error missing"),
+      ("users yolk", "users cake mix"),
+      ("label mix", "current mix 5 10 15 20"),
+      ("label cake", "stale cake"),
+    ])
+  })
+}
+
+test "example: a batch that no commit could have written is damage" with scenarios {
+  record = each(
+    "72741222 2 batch recipe a 1 b=1;recipe b 1 a=1",
+    "2df2c721 2 batch ingredient egg 1 2 3 4;recipe mix 1 egg=1",
+  )
+  with_tool(() => {
+    write_file("d/log", "bf053d56 1 ingredient egg 1 2 3 4\n{record}\n")
+    expect run_command("d", "pending\n")
+      == CommandResult { exit_code: 2, stderr: "damaged log: line 2\n" }
+  })
+}
+
 test "staging stores nothing, and other operations leave the batch open" with scenarios {
   with_tool(() => {
     expect_answers([

@@ -1,6 +1,7 @@
 // The stale recipes, and the order in which they're computed (R8).
 import sorted
-import ./chains { Recipes, links, reaches }
+import ./batch { Batch }
+import ./chains { Recipes, links, reaches_any }
 import ./food { Part, Recipe }
 import ./graph { Graph }
 
@@ -135,16 +136,16 @@ pub fn Schedule.recount(edit self, graph: Graph, name: Text) {
   @set_count(name, graph.recipes[name].parts.count(part => @stale.has(part.name)))
 }
 
-// Makes the affected recipes of `name` stale. It stops at those that already are, as all that's
+// Makes the affected recipes of `names` stale. It stops at those that already are, as all that's
 // above them is too, which makes a log of many changes quick to replay.
-pub fn Schedule.add_affected(edit self, graph: Graph, name: Text) {
-  proved require @fits(graph.view()), @has_spread(graph.view(), [name])
+pub fn Schedule.add_affected(edit self, graph: Graph, names: [Text]) {
+  proved require @fits(graph.view()), @has_spread(graph.view(), names)
   claim @fits(graph.view()) and @has_spread(graph.view(), [])
   claim every other: Text {
-    @stale.has(other) == ((old @stale).has(other) or reaches(graph.view(), other, name))
+    @stale.has(other) == ((old @stale).has(other) or reaches_any(graph.view(), other, names))
   }
 
-  var unvisited: List<Text> = [name]
+  var unvisited = copy names
   while unvisited.pop() is some(inner) {
     invariant @fits(graph.view()) and @has_spread(graph.view(), unvisited)
     invariant every other: Text {
@@ -153,13 +154,15 @@ pub fn Schedule.add_affected(edit self, graph: Graph, name: Text) {
 
     invariant every other: Text {
       if @stale.has(other) {
-        (old @stale).has(other) or reaches(graph.view(), other, name)
+        (old @stale).has(other) or reaches_any(graph.view(), other, names)
       }
     }
 
-    invariant every next in unvisited { chains.is_above(graph.view(), next, name) }
-    invariant unvisited.has(name) or every outer: Text {
-      if links(graph.view(), outer, name) { @stale.has(outer) }
+    invariant every next in unvisited { names.has(next) or reaches_any(graph.view(), next, names) }
+    invariant every name in names {
+      unvisited.has(name) or every outer: Text {
+        if links(graph.view(), outer, name) { @stale.has(outer) }
+      }
     }
 
     spec stale_before = @stale
@@ -173,15 +176,19 @@ pub fn Schedule.add_affected(edit self, graph: Graph, name: Text) {
 
       invariant every other: Text {
         if @stale.has(other) {
-          stale_before.has(other) or (unvisited.has(other) and reaches(graph.view(), other, name))
+          stale_before.has(other)
+            or (unvisited.has(other) and reaches_any(graph.view(), other, names))
         }
       }
 
-      invariant every next in unvisited { chains.is_above(graph.view(), next, name) }
+      invariant every next in unvisited {
+        names.has(next) or reaches_any(graph.view(), next, names)
+      }
+
       invariant every next in unvisited_before { unvisited.has(next) }
       invariant every outer in users { _rest.has(outer) or @stale.has(outer) }
 
-      proof chains.link_extends(graph.view(), user, inner, name)
+      proof chains.link_extends_to_any(graph.view(), user, inner, names)
       if not @stale.has(user) {
         @add(graph, user)
         unvisited.push(user)
@@ -189,7 +196,22 @@ pub fn Schedule.add_affected(edit self, graph: Graph, name: Text) {
     }
   }
 
-  proof chains.closed_has_all(graph.view(), name, outer => @stale.has(outer))
+  proof chains.closed_has_all_above(graph.view(), names, outer => @stale.has(outer))
+}
+
+// Makes stale what R16 says, once `graph` has the batch's changes and its removals aren't stale.
+pub fn Schedule.add_batch(edit self, graph: Graph, batch: Batch) {
+  // All that's above a stale recipe is stale already, or else is in the batch too.
+  var sources = List<Text>()
+  for name, _ in batch.changes {
+    if @stale.has(name) { @recount(graph, name) } else { sources.push(name) }
+  }
+
+  for name in sources {
+    if graph.recipes.has(name) { @add(graph, name) }
+  }
+
+  @add_affected(graph, sources)
 }
 
 // Makes one recipe not stale, if it is.

@@ -3,9 +3,19 @@ import ./food { Energy, Grams, Label, Mass, Name, Part, Recipe, Refusal, Values,
 
 pub const max_line_bytes = 16_384
 
-pub type Count = Int where 0 <= it <= 1_000_000
+const max_count = 1_000_000
+
+pub type Count = Int where 0 <= it <= max_count
 
 pub type Change = ingredient(Name, Values) | recipe(Name, Recipe) | remove(Name)
+
+// What one commit can write (R17). It's never empty, and a COUNT said how many were staged.
+pub type Changes = List<Change> where is_batch(it)
+
+pub fn is_batch(changes: [Change]) -> Bool {
+  1 <= changes.size <= max_count
+    and every at in 1..changes.size { changes[at - 1].name() < changes[at].name() }
+}
 
 pub type Operation =
   | change(Change)
@@ -20,17 +30,22 @@ pub type Operation =
   | halt
 
 // What a record in `log` says, or one between the first and last lines of `base`.
-pub type Body = change(Change) | label(Name, Label)
+pub type Body = change(Change) | label(Name, Label) | batch(Changes)
 
-// What the spec says that a body's text has between its spaces.
-pub spec fn Body.fields(self) -> [[u8]] {
+// What the spec says that a change's text has between its spaces.
+spec fn Change.fields(self) -> [[u8]] {
   match self {
-    :change(:ingredient(name, values)) => ["ingredient".bytes, name.bytes] + values_fields(values)
-    :change(:recipe(name, recipe)) => ["recipe".bytes, name.bytes, decimal(recipe.yield)]
+    :ingredient(name, values) => ["ingredient".bytes, name.bytes] + values_fields(values)
+    :recipe(name, recipe) => ["recipe".bytes, name.bytes, decimal(recipe.yield)]
       + recipe.parts.map(part => part_field(part))
-    :change(:remove(name)) => ["remove".bytes, name.bytes]
-    :label(name, :values(values)) => ["label".bytes, name.bytes] + values_fields(values)
-    :label(name, :impossible) => ["label".bytes, name.bytes, "impossible".bytes]
+    :remove(name) => ["remove".bytes, name.bytes]
+  }
+}
+
+spec fn label_fields(name: Name, label: Label) -> [[u8]] {
+  match label {
+    :values(values) => ["label".bytes, name.bytes] + values_fields(values)
+    :impossible => ["label".bytes, name.bytes, "impossible".bytes]
   }
 }
 
@@ -40,16 +55,34 @@ spec fn values_fields(values: Values) -> [[u8]] {
 
 spec fn part_field(part: Part) -> [u8] { part.name.bytes + ['='] + decimal(part.grams) }
 
-// `text` is this body's fields with a space between each two, and fits on an operation's line.
-pub spec fn spells(text: [u8], body: Body) -> Bool {
-  text.parts(' ') == body.fields() and not text.has('\n') and text.size <= max_line_bytes
+// `text` is these fields with a space between each two, and fits on an operation's line.
+spec fn is_line_of(text: [u8], fields: [[u8]]) -> Bool {
+  text.parts(' ') == fields and not text.has('\n') and text.size <= max_line_bytes
 }
 
-// The name that it's about.
+// `text` is the lines of these changes with a `;` between each two.
+spec fn joins(text: [u8], changes: [Change]) -> Bool {
+  lines = text.parts(';')
+  lines.size == changes.size
+    and every at, change in changes { is_line_of(lines[at], change.fields()) }
+}
+
+// `text` is what the spec says to write for this body.
+pub spec fn spells(text: [u8], body: Body) -> Bool {
+  match body {
+    :change(change) => is_line_of(text, change.fields())
+    :label(name, label) => is_line_of(text, label_fields(name, label))
+    :batch(changes) =>
+      "batch ".bytes.is_prefix_of(text) and joins(text[6..], changes) and not text.has('\n')
+  }
+}
+
+// The name that it's about, or the first of them.
 pub spec fn Body.name(self) -> Text {
   match self {
     :change(change) => change.name()
     :label(name, _) => name
+    :batch(changes) => changes[0].name()
   }
 }
 
@@ -99,8 +132,8 @@ proof fn spelling_is_unique(one: [u8], other: [u8], body: Body) {
   require spells(one, body), spells(other, body)
   claim one == other
 
-  parts_rejoin(one, body.fields(), " ")    // Each is the fields joined by spaces,
-  parts_rejoin(other, body.fields(), " ")  // so they're the same text.
+  parts_rejoin(one, one.parts(' '), " ")      // Each is the fields joined by spaces,
+  parts_rejoin(other, other.parts(' '), " ")  // so they're the same text.
 }
 
 fn parse_loose_body(text: Str) -> Body fails Refusal {
@@ -108,16 +141,22 @@ fn parse_loose_body(text: Str) -> Body fails Refusal {
     if spells(text, body) { succeeds and result == body }
   }
 
-  if not text.starts_with("label ") {
-    :change(change) = parse_operation(text) else fail :malformed
-    return :change(change)
+  if text.strip_prefix("batch ") is some(lines) {
+    return :batch(Changes.of(lines.split(';').map(parse_change)) else fail :malformed)
   }
+
+  if not text.starts_with("label ") { return :change(parse_change(text)) }
 
   match text.split(' ').list() {
     [_, name, "impossible"] => :label(parse_name(name), :impossible)
     [_, name, e, f, s, n] => :label(parse_name(name), :values(parse_values(e, f, s, n)))
     else => fail :malformed
   }
+}
+
+fn parse_change(line: Str) -> Change fails Refusal {
+  :change(change) = parse_operation(line) else fail :malformed
+  change
 }
 
 fn parse_name(field: Str) -> Name fails Refusal { Name.of(field) else fail :malformed }
@@ -200,6 +239,7 @@ pub fn Body.text(self) -> Text {
     :change(change) => change.text()
     :label(name, :values(values)) => "label {name} {values_text(values)}"
     :label(name, :impossible) => "label {name} impossible"
+    :batch(changes) => "batch {changes.map(change => change.text()).join(";")}"
   }
 }
 

@@ -122,3 +122,29 @@ test "a label's body reads back" (label: Label) {
   body = Body.label("a", label)
   expect parse_body(body.text()) == body
 }
+
+test "a batch's body is its changes in name order, however long that is" {
+  text = "batch remove a;{recipe_line(200, 63)};{recipe_line(200, 64)};ingredient z 1 2 3 4"
+  expect text.size > max_line_bytes
+  expect parse_body(text) is some(:batch(changes)) and changes.size == 4
+  expect parse_body("batch remove a") == :batch([:remove("a")])
+  expect parse_operation("batch remove a") fails :malformed
+}
+
+test "a batch's body has no other form" {
+  expect parse_body(
+    each(
+      "batch",
+      "batch ",
+      "batch remove a;",
+      "batch ;remove a",
+      "batch remove a; remove b",
+      "batch remove b;remove a",
+      "batch remove a;ingredient a 1 2 3 4",
+      "batch recipe r 1 b=1 a=1",
+      "batch label a impossible",
+      "batch batch remove a",
+      "remove a;remove b",
+    )
+  ) is none
+}
