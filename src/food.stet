@@ -67,4 +67,4 @@ pub spec fn Recipe.has_part(self, name: Text) -> Bool {
 }
 
 // Why an operation was refused, in the order that R5 and R15 check them.
-pub type Refusal = malformed | repeat | batch | kind | cycle | missing | used
+pub type Refusal = malformed | repeat | batch | count | kind | cycle | missing | used

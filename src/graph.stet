@@ -97,6 +97,16 @@ pub fn Graph.affected_by_any(self, names: [Text]) -> Set<Text> {
   found
 }
 
+// Returns the recipes that a change of all of `names` covers: those among them, and those above.
+pub fn Graph.covered_by(self, names: [Text]) -> Set<Text> {
+  var covered = @affected_by_any(names)
+  for name in names {
+    if @recipes.has(name) { covered.add(name) }
+  }
+
+  covered
+}
+
 // The cycle check: returns whether `name` may have the parts of `recipe`.
 pub fn Graph.allows(self, name: Text, recipe: Recipe) -> Bool {
   // P3.

@@ -9,7 +9,7 @@ import ./food { Label, Name, Recipe, Refusal, Values, is_ascending }
 import ./graph { Graph }
 import ./nutrition { Portion }
 import ./schedule { Schedule }
-import ./syntax { Body, Change }
+import ./syntax { Body, Change, Changes }
 
 pub type Index {
   pub readonly ingredients: Map<Text, Values>,

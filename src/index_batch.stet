@@ -119,6 +119,16 @@ pub fn Index.is_stored(self, change: Change) -> Bool {
   }
 }
 
+// Stores a batch that `judge` allows. Returns its record's changes, or none if it changed nothing.
+pub fn Index.commit(edit self, batch: Batch) -> Changes? {
+  names = batch.names().filter(name => not @is_stored(batch.changes[name]))
+  if names.is_empty() { return none }
+
+  changes: Changes = names.map(name => batch.changes[name])
+  @apply(Batch.of(changes))
+  changes
+}
+
 // Stores a batch that `judge` allows, and that has nothing that's already stored.
 fn Index.apply(edit self, batch: Batch) {
   for name, change in batch.changes {

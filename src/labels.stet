@@ -1,15 +1,16 @@
 // The library: a folder of ingredients, recipes and their labels.
 //
-// A call that's refused fails with a `Refusal`, and changes nothing. One that fails with a
-// `Failure` may or may not have been stored, so every later call fails too, until the folder is
-// opened again. That includes a change or a `compute` in a query-only run (R13).
+// A call that's refused fails with a `Refusal`, or a `Fault` if it names one of a batch's changes,
+// and changes nothing. One that fails with a `Failure` may or may not have been stored, so every
+// later call fails too, until the folder is opened again. That includes a change, a `compute` or a
+// `commit` in a query-only run (R13).
 //
 // While a batch is open, `set_ingredient`, `set_recipe` and `remove` only stage their change (R14).
 import file_details
 import io
 import unix { FileInfo }
 import ./base
-import ./batch { Batch }
+import ./batch { Batch, Fault }
 import ./chains { reaches }
 import ./food { Name, Recipe, Refusal, Values, is_ascending }
 import ./graph { Graph }
@@ -234,6 +235,22 @@ pub fn Store.begin(edit self) fails Refusal | Failure {
   @fail_if_broken()
   if @batch is not none { fail Refusal.batch }
   @batch = Batch.new()
+}
+
+// Stores the open batch as one record, and closes it. `count` has to be the number of its changes.
+pub fn Store.commit(edit self, count: Count) -> Outcome fails Refusal | Fault | Failure {
+  @fail_if_broken()
+  staged = @batch else fail Refusal.batch
+  if staged.changes.size != count { fail Refusal.count }
+  @index.judge(staged)
+  @fail_if_query_only()
+
+  remaining = @index.commit(staged)
+  @batch = none
+  changes = remaining else return :unchanged
+  names = changes.map(change => Text(change.name()))
+  @append(:batch(changes))
+  :changed(@index.graph.covered_by(names).size)
 }
 
 // Discards the open batch.

@@ -32,6 +32,30 @@ test "each change and each label is one record, and nothing else is written" {
   ])
 }
 
+test "a commit is one record, of the changes that remain, in name order" {
+  var store = bakery()
+  expect store.set_recipe("brine", recipe_of(["egg"])) == :changed(1)
+  store.checkpoint()
+
+  store.begin()
+  expect store.set_ingredient("yolk", egg) == :staged
+  expect store.set_recipe("cake", recipe_of(["mix"])) == :staged
+  expect store.set_recipe("mix", recipe_of(["yolk"])) == :staged
+  expect store.remove("egg") == :staged
+  expect store.commit(5) fails Refusal.count
+  expect store.commit(4) fails Fault { refusal: :used, name: "egg" }
+  expect store.remove("brine") == :staged
+  expect io.read_text("d/log") == ""
+  expect store.commit(5) == :changed(2)
+
+  store.begin()
+  expect store.set_ingredient("yolk", egg) == :staged
+  expect store.commit(1) == :unchanged
+  expect store.commit(1) fails Refusal.batch
+  expect io.read_text("d/log")
+    == file_of(5, ["batch remove brine;remove egg;recipe mix 1 yolk=1;ingredient yolk 1 2 3 4"])
+}
+
 test "after a failed write, every call fails until the folder is opened again" {
   var store = bakery()
   Fs.failing_syncs = 1
@@ -47,6 +71,7 @@ test "after a failed write, every call fails until the folder is opened again" {
   expect store.show("mix") fails Failure.storage(_)
   expect store.checkpoint() fails :storage(_)
   expect store.begin() fails Failure.storage(_)
+  expect store.commit(0) fails Failure.storage(_)
   expect store.abort() fails Failure.storage(_)
   store.close()
 
@@ -265,6 +290,30 @@ test "a folder with no place for a copy of its log opens, and takes changes afte
   store.checkpoint()
   store.remove("cake")
   expect io.read_text("d/log") == file_of(4, ["remove cake"])
+}
+
+test "a query-only run stages and refuses as usual, and commits only after a checkpoint" {
+  bakery().close()
+  log = io.read_text("d/log")
+  file_details.chmod("d", 0o555)
+  var store = open("d")
+  store.begin()
+  expect store.remove("egg") == :staged
+  expect store.commit(2) fails Refusal.count
+  expect store.commit(1) fails Fault { refusal: :used, name: "egg" }
+  store.abort()
+
+  store.begin()
+  values = each(egg, saltier_egg)
+  expect store.set_ingredient("egg", values) == :staged
+  if each(true, false) {
+    expect store.commit(1) fails Failure.storage(:query_only(_))
+    expect io.read_text("d/log") == log
+  } else {
+    end_troubles()
+    store.checkpoint()
+    expect store.commit(1) == if values == egg { :unchanged } else { :changed(2) }
+  }
 }
 
 test "a copy that mayn't be renamed, as in a sticky folder, makes the run query-only too" {

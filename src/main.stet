@@ -1,6 +1,7 @@
 // The driver: opens the folder DIR, and answers the operations on standard input, one a line.
 import io
 import streams
+import ./batch { Fault }
 import ./food { Refusal }
 import ./labels { Outcome, Store }
 import ./records { Failure }
@@ -37,7 +38,14 @@ fn run(folder: Path) fails Failure | io.Error {
     line = lines.line_with_ending().strip_suffix("\n") else lines.line_with_ending()
     if line.is_empty() { continue }
 
-    reply = answer(edit store, syntax.parse_operation(line)) catch Refusal(word) { "error {word}" }
+    reply = answer(edit store, syntax.parse_operation(line)) catch e {
+      match e {
+        Refusal(word) => "error {word}"
+        Fault(fault) => "error {fault.refusal} {fault.name}"
+        Failure(failure) => fail failure
+      }
+    }
+
     io.write_stdout("{reply else return}\n")
   }
 
@@ -45,7 +53,7 @@ fn run(folder: Path) fails Failure | io.Error {
 }
 
 // Returns none for `halt`.
-fn answer(edit store: Store, operation: Operation) -> Text? fails Refusal | Failure {
+fn answer(edit store: Store, operation: Operation) -> Text? fails Refusal | Fault | Failure {
   match operation {
     :change(:ingredient(name, values)) => outcome_text(store.set_ingredient(name, values))
     :change(:recipe(name, recipe)) => outcome_text(store.set_recipe(name, recipe))
@@ -73,6 +81,7 @@ fn answer(edit store: Store, operation: Operation) -> Text? fails Refusal | Fail
       store.begin()
       "begun"
     }
+    :commit(count) => outcome_text(store.commit(count))
     :abort => {
       store.abort()
       "aborted"

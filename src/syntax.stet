@@ -26,6 +26,7 @@ pub type Operation =
   | show(Name)
   | checkpoint
   | begin
+  | commit(Count)
   | abort
   | halt
 
@@ -107,12 +108,13 @@ pub fn parse_operation(line: [u8]) -> Operation fails Refusal {
       :change(:recipe(parse_name(name), parse_recipe(yield, fields[3..])))
     ["remove", name] => :change(:remove(parse_name(name)))
     ["label", name] => :label(parse_name(name))
-    ["compute", count] => :compute(Count.of(parse_number(count)) else fail :malformed)
+    ["compute", count] => :compute(parse_count(count))
     ["pending"] => :pending
     ["users", name] => :users(parse_name(name))
     ["show", name] => :show(parse_name(name))
     ["checkpoint"] => :checkpoint
     ["begin"] => :begin
+    ["commit", count] => :commit(parse_count(count))
     ["abort"] => :abort
     ["halt"] => :halt
     else => fail :malformed
@@ -160,6 +162,10 @@ fn parse_change(line: Str) -> Change fails Refusal {
 }
 
 fn parse_name(field: Str) -> Name fails Refusal { Name.of(field) else fail :malformed }
+
+fn parse_count(field: Str) -> Count fails Refusal {
+  Count.of(parse_number(field)) else fail :malformed
+}
 
 // Accepts digits with no sign and no leading zero.
 pub fn parse_number(field: Str) -> Int fails Refusal {

@@ -15,6 +15,7 @@ test "each limit is allowed" {
   expect parse_operation(line) is :change(change) and change.text() == line
   expect parse_operation("compute 0") == :compute(0)
   expect parse_operation("compute 1000000") == :compute(1_000_000)
+  expect parse_operation("commit 1000000") == :commit(1_000_000)
 }
 
 test "anything past a limit is malformed" {
@@ -29,6 +30,7 @@ test "anything past a limit is malformed" {
     "recipe a 1 b=0",
     "recipe a 1 b=1000001",
     "compute 1000001",
+    "commit 1000001",
     recipe_line(0),
     recipe_line(201),
     recipe_line(1, 65),
@@ -92,6 +94,7 @@ test "each operation is malformed with a field more or a field less" {
     "show a",
     "checkpoint",
     "begin",
+    "commit 1",
     "abort",
     "halt",
   )
