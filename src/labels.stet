@@ -16,6 +16,7 @@ import ./food { Name, Recipe, Refusal, Values, is_ascending }
 import ./graph { Graph }
 import ./index { Index, Status }
 import ./journal { Journal }
+import ./preview { Entry }
 import ./records { Failure, StorageError }
 import ./syntax { Body, Change, Count }
 
@@ -235,6 +236,14 @@ pub fn Store.begin(edit self) fails Refusal | Failure {
   @fail_if_broken()
   if @batch is not none { fail Refusal.batch }
   @batch = Batch.new()
+}
+
+// Returns each label that committing the open batch would alter or add, in name order (R18).
+pub fn Store.preview(self) -> List<Entry> fails Refusal | Fault | Failure {
+  @fail_if_broken()
+  staged = @batch else fail Refusal.batch
+  @index.judge(staged)
+  preview.entries(@index, staged)
 }
 
 // Stores the open batch as one record, and closes it. `count` has to be the number of its changes.

@@ -1,5 +1,6 @@
 import random
 import system { FakeDisk }
+import ./food { Label }
 import ./samples { file_of, recipe_of }
 
 with Fs, Disk, FileInfo, FileControl = FakeDisk.new()
@@ -71,6 +72,7 @@ test "after a failed write, every call fails until the folder is opened again" {
   expect store.show("mix") fails Failure.storage(_)
   expect store.checkpoint() fails :storage(_)
   expect store.begin() fails Failure.storage(_)
+  expect store.preview() fails Failure.storage(_)
   expect store.commit(0) fails Failure.storage(_)
   expect store.abort() fails Failure.storage(_)
   store.close()
@@ -292,7 +294,7 @@ test "a folder with no place for a copy of its log opens, and takes changes afte
   expect io.read_text("d/log") == file_of(4, ["remove cake"])
 }
 
-test "a query-only run stages and refuses as usual, and commits only after a checkpoint" {
+test "a query-only run stages, previews and refuses as usual, and commits only after a checkpoint" {
   bakery().close()
   log = io.read_text("d/log")
   file_details.chmod("d", 0o555)
@@ -306,6 +308,8 @@ test "a query-only run stages and refuses as usual, and commits only after a che
   store.begin()
   values = each(egg, saltier_egg)
   expect store.set_ingredient("egg", values) == :staged
+  expect store.preview().map(entry => entry.label)
+    == List.filled(if values == egg { 0 } else { 2 }, Label.values(values))
   if each(true, false) {
     expect store.commit(1) fails Failure.storage(:query_only(_))
     expect io.read_text("d/log") == log

@@ -4,6 +4,7 @@ import streams
 import ./batch { Fault }
 import ./food { Refusal }
 import ./labels { Outcome, Store }
+import ./preview { Entry }
 import ./records { Failure }
 import ./syntax { Operation, max_line_bytes }
 
@@ -81,6 +82,7 @@ fn answer(edit store: Store, operation: Operation) -> Text? fails Refusal | Faul
       store.begin()
       "begun"
     }
+    :preview => listing("preview", store.preview().map(entry_text))
     :commit(count) => outcome_text(store.commit(count))
     :abort => {
       store.abort()
@@ -95,6 +97,13 @@ fn outcome_text(outcome: Outcome) -> Text {
     :changed(covered) => "changed {covered}"
     :unchanged => "unchanged"
     :staged => "staged"
+  }
+}
+
+fn entry_text(entry: Entry) -> Text {
+  match entry.label {
+    :values(values) => "{entry.name}={values.energy},{values.fat},{values.sugars},{values.salt}"
+    :impossible => "{entry.name}=impossible"
   }
 }
 

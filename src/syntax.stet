@@ -26,6 +26,7 @@ pub type Operation =
   | show(Name)
   | checkpoint
   | begin
+  | preview
   | commit(Count)
   | abort
   | halt
@@ -114,6 +115,7 @@ pub fn parse_operation(line: [u8]) -> Operation fails Refusal {
     ["show", name] => :show(parse_name(name))
     ["checkpoint"] => :checkpoint
     ["begin"] => :begin
+    ["preview"] => :preview
     ["commit", count] => :commit(parse_count(count))
     ["abort"] => :abort
     ["halt"] => :halt

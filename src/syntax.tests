@@ -94,6 +94,7 @@ test "each operation is malformed with a field more or a field less" {
     "show a",
     "checkpoint",
     "begin",
+    "preview",
     "commit 1",
     "abort",
     "halt",
