@@ -230,8 +230,16 @@ fn end_troubles() {
 // The names that have been sent are 1 to `sent`.
 data History { sent: Int = 1, answered: Set<Text> = Set() }
 
+// The recipe sorts after the ingredient, so a part of the record would be valid without it.
+fn commit_with_user(edit store: Store, name: Name) {
+  store.begin()
+  _ = store.set_ingredient(name, egg)
+  _ = store.set_recipe("user-{name}", recipe_of([name]))
+  _ = store.commit(2)
+}
+
 // Sends a few new names, or the last one again, until something fails.
-fn run_at_random(edit rng: random.Rng, edit history: History) {
+fn run_at_random(edit rng: random.Rng, edit history: History, in_batches: Bool) {
   var store = open("d")
   for _ in 0..rng.below(6) {
     if rng.below(6) == 0 { end_troubles() }
@@ -243,20 +251,26 @@ fn run_at_random(edit rng: random.Rng, edit history: History) {
     if rng.below(4) == 0 { Fs.failing_syncs = 1 }
     history.sent += rng.below(2)
     name = "{history.sent}"
-    _ = store.set_ingredient(name, egg)
+    if in_batches {
+      commit_with_user(edit store, name)
+    } else {
+      _ = store.set_ingredient(name, egg)
+    }
+
     history.answered.add(name)
   }
 }
 
 test "an answered change outlasts any history of failed flushes, full disks and missing rights" {
   var rng = random.new(each(0..1000)), history = History {}
+  in_batches = each(false, true)
   Fs.truncate_always_writes = rng.below(2) == 0
   can_cut = rng.below(3) == 0
   open("d").close()
   for _ in 0..8 {
     draw_troubles(edit rng)
     if not can_cut { Disk.truncate_and_reopen.answer_next(:failed(:other)) }
-    run_at_random(edit rng, edit history) catch Failure(:storage(_) | :folder(_)) {}
+    run_at_random(edit rng, edit history, in_batches) catch Failure(:storage(_) | :folder(_)) {}
     match rng.below(8) {
       0 => Fs.lose_added_bytes()
       1 => Fs.drop_cache()
@@ -271,6 +285,9 @@ test "an answered change outlasts any history of failed flushes, full disks and 
   end_troubles()  // A power cut can undo a chmod.
   store = open("d")
   expect history.answered.keys().filter(name => not store.index.has(name)) == []
+  if in_batches {
+    expect store.pending() == store.index.ingredients.keys().map(name => "user-{name}").sorted()
+  }
 }
 
 test "a folder with no place for a copy of its log opens, and takes changes after a checkpoint" {

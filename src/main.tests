@@ -6,7 +6,7 @@ import server/scenarios {
   CommandResult, becomes_true, main_host, power_loss, read_file, read_file_bytes, set_disk_fault,
   run_command, start_command, write_file,
 }
-import ./model { Files, Model, Step, likely_step, questions }
+import ./model { Files, Model, Step, likely_batch, likely_step, questions }
 
 fn with_tool(scene: fn()) { scenarios.run(main, autostart: false, scene) }
 
@@ -500,6 +500,7 @@ fn files_on_disk() -> Files {
 fn expect_like_model(edit model: Model, steps: [Step], halts: Bool) {
   input = input_of(steps) + if halts { "halt\nremove f\n" } else { "" }
   expect run_command("d", input) == CommandResult { stdout: answers_of(edit model, steps) }
+  model.end_run()
   expect files_on_disk() == model.files
 }
 
@@ -523,6 +524,22 @@ test "P6: so do long histories with nested recipes" with scenarios {
   })
 }
 
+test "P6: and histories of batches" with scenarios {
+  var rng = random.new(each(0..100))
+  with_tool(() => {
+    var model = Model.new()
+    for _ in 0..6 {
+      var steps = questions()
+      for _ in 0..rng.below(20) {
+        steps.append(likely_batch(edit rng) + [likely_step(edit rng)] + questions())
+      }
+
+      left_open = likely_batch(edit rng).filter(step => step is not :commit(_) | :abort)
+      expect_like_model(edit model, steps + left_open, rng.below(2) == 0)
+    }
+  })
+}
+
 // Its labels are current, and some are in `base` and some in `log`.
 const bakery: List<Step> = [
   :ingredient(:a, :odd, :one),
@@ -535,6 +552,18 @@ const bakery: List<Step> = [
 ]
 
 const change_of_a = Step.ingredient(:a, :one, :odd)
+
+// It turns `b` and `c` inside out, so it has a cycle or a missing part if only some of it is
+// stored.
+const reformulation: List<Step> = [
+  :begin,
+  :recipe(:c, 1, [(:b, 1), (:e, 1)]),
+  :remove(:a),
+  :recipe(:b, 2, [(:e, 1)]),
+  :ingredient(:e, :one, :odd),
+  :preview,
+  :commit(4),
+]
 
 fn visible_state(take model: Model) -> Text { answers_of(edit model, questions()) }
 
@@ -566,6 +595,7 @@ table Work   | is_first_run: Bool | steps: List<Step> {
   change     | false              | [change_of_a, :recipe(:b, 1, [(:c, 1)]), :remove(:d)]
   recompute  | false              | [change_of_a, :compute(3)]
   checkpoint | false              | [change_of_a, :compute(1), :checkpoint, :compute(1)]
+  batch      | false              | reformulation + [:compute(1)]
 }
 
 test "P5: after a kill, a power cut or a failing disk, nothing is lost or out of date"
@@ -596,13 +626,19 @@ test "P5: after a kill, a power cut or a failing disk, nothing is lost or out of
 }
 
 test "P7: a last record that's cut anywhere before its LF never happened" with scenarios {
-  last = each(change_of_a, :recipe(:b, 1, [(:c, 1)]), :remove(:e), :compute(1))
+  last: List<Step> = each(
+    [change_of_a],
+    [:recipe(:b, 1, [(:c, 1)])],
+    [:remove(:e)],
+    [:compute(1)],
+    [:begin, change_of_a, :remove(:e), :recipe(:f, 1, [(:d, 1)]), :commit(3)],
+  )
   with_tool(() => {
     var model = Model.new()
     expect_like_model(edit model, bakery + [:recipe(:e, 1, [(:d, 1)])], false)
     before = read_file("d/log") else panic("it was just written")
     state = visible_state(model)
-    expect_like_model(edit model, [last], false)
+    expect_like_model(edit model, last, false)
     after = read_file("d/log") else panic("it was just written")
     expect visible_state(model) != state
 

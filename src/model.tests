@@ -6,6 +6,7 @@ import random
 pub type Id = a | b | c | d | e | f
 pub type Amount = zero | one | odd | cap
 pub type Weight = Int where 1 <= it <= 4
+pub type Tally = Int where 0 <= it <= 6
 
 pub type Step =
   | ingredient(Id, Amount, Amount)
@@ -17,15 +18,23 @@ pub type Step =
   | users(Id)
   | show(Id)
   | checkpoint
+  | begin
+  | preview
+  | commit(Tally)
+  | abort
 
 // An ingredient has `values`, and a recipe has the other two.
 data Item { values: List<Int> = [], yield: Int = 0, parts: List<(Text, Int)> = [] }
+
+// A name that's to be removed has none.
+type Staged = Map<Text, Item?>
 
 pub data Files { base: Text? = none, log: Text = "" }
 
 pub type Model {
   items: Map<Text, Item> = Map(),
   stale: Set<Text> = Set(),
+  batch: Staged? = none,
   last_seq: Int = 0,
   pub readonly files: Files = Files {},
 }
@@ -33,6 +42,8 @@ pub type Model {
 const caps = [3_700_000, 100_000, 100_000, 100_000]
 
 pub fn Model.new() -> Model { Model {} }
+
+pub fn Model.end_run(edit self) { @batch = none }
 
 // Undoes a checkpoint's truncation.
 pub fn Model.put_back_log(edit self, take log: Text) { @files.log = log }
@@ -48,6 +59,10 @@ pub fn Step.line(self) -> Text {
     :users(id) => "users {id}"
     :show(id) => "show {id}"
     :checkpoint => "checkpoint"
+    :begin => "begin"
+    :preview => "preview"
+    :commit(count) => "commit {count}"
+    :abort => "abort"
   }
 }
 
@@ -75,7 +90,33 @@ pub fn likely_step(edit rng: random.Rng) -> Step {
   }
 }
 
+// A batch that's previewed as it grows, among other work. It's aborted if its commit is refused.
+pub fn likely_batch(edit rng: random.Rng) -> List<Step> {
+  var ids = Id.all.filter(_ => rng.below(2) == 0), steps: List<Step> = [:begin]
+  rng.shuffle(edit ids)
+  for id in ids {
+    parts = Id.all.filter(part => part != id and rng.below(4) == 0)
+    steps.push(
+      if rng.below(5) == 0 {
+        :remove(id)
+      } else if parts.is_empty() or id is :a {
+        :ingredient(id, Amount.all[rng.below(4)], Amount.all[rng.below(4)])
+      } else {
+        :recipe(id, 1 + rng.below(2), parts.map(part => (part, Weight(1))))
+      }
+    )
+
+    steps.push(:preview)
+    if rng.below(4) == 0 {
+      steps.push(if rng.below(4) == 0 { :checkpoint } else { :compute(1) })
+    }
+  }
+
+  steps + [:commit(ids.size), :abort]
+}
+
 pub fn Model.answer(edit self, step: Step) -> Text {
+  if step is :remove(id) and @batch is not none { return @stage(id.name, none) }
   if step is :remove(id) | :label(id) | :users(id) | :show(id) and not @items.has(id.name) {
     return "error missing"
   }
@@ -114,7 +155,91 @@ pub fn Model.answer(edit self, step: Step) -> Text {
       @files = Files { base: numbered(@base_bodies()) }
       "checkpointed"
     }
+    :begin => {
+      if @batch is not none { return "error batch" }
+      @batch = Map()
+      "begun"
+    }
+    :preview => @preview(@batch else return "error batch")
+    :commit(count) => @commit(@batch else return "error batch", count)
+    :abort => if @batch.take() is none { "error batch" } else { "aborted" }
   }
+}
+
+fn Model.stage(edit self, name: Text, take item: Item?) -> Text {
+  edit staged = @batch else panic("a batch is open")
+  if staged.has(name) { return "error repeat" }
+  staged[name] = item
+  "staged"
+}
+
+fn Model.after(self, staged: Staged) -> Model {
+  var later = copy self
+  for name, item in staged {
+    if item is some(kept) { later.items[name] = kept } else { _ = later.items.swap_remove(name) }
+  }
+
+  later
+}
+
+fn Model.refusal(self, staged: Staged) -> Text? {
+  later = @after(staged)
+  for word in ["kind", "cycle", "missing", "used"] {
+    for name in staged.keys().sorted() {
+      has_error = match (word, staged[name]) {
+        ("kind", some(item)) =>
+          @items.get(name) is some(had) and had.parts.is_empty() != item.parts.is_empty()
+        ("cycle", _) => later.contains(name, name)
+        ("missing", some(item)) => item.parts.any(part => not later.items.has(part.0))
+        ("missing", none) => not @items.has(name)
+        ("used", none) => later.users(name).size > 0
+        else => false
+      }
+
+      if has_error { return "error {word} {name}" }
+    }
+  }
+
+  none
+}
+
+fn Model.preview(self, staged: Staged) -> Text {
+  if @refusal(staged) is some(error) { return error }
+  later = @after(staged)
+  var line = "preview"
+  for name in later.items.keys().sorted() {
+    if later.items[name].parts.is_empty() { continue }
+    if @items.has(name) and @values(name) == later.values(name) { continue }
+    figures = later.values(name).map(values => values.map(value => "{value}").join(","))
+    line.add(" {name}={figures else "impossible"}")
+  }
+
+  line
+}
+
+fn Model.commit(edit self, staged: Staged, count: Int) -> Text {
+  if count != staged.size { return "error count" }
+  if @refusal(staged) is some(error) { return error }
+  @batch = none
+  changed = staged.keys().sorted().filter(name => @items.get(name) != staged[name])
+  if changed.is_empty() { return "unchanged" }
+
+  @items = @after(staged).items
+  var lines = List<Text>(), covered = Set<Text>()
+  for name in changed {
+    covered.extend(@users(name))
+    if staged[name] is some(item) {
+      lines.push(item_line(name, item))
+      if item.parts.size > 0 { covered.add(name) }
+    } else {
+      lines.push("remove {name}")
+      @stale.swap_remove(name)
+    }
+  }
+
+  @append("batch {lines.join(";")}")
+  @stale.add_all(covered)
+  "changed {covered.size}"
 }
 
 fn Model.store(edit self, name: Text, take item: Item) -> Text {
@@ -122,11 +247,13 @@ fn Model.store(edit self, name: Text, take item: Item) -> Text {
   is_recipe = parts.size > 0
   if parts.size > 200 { return "error malformed" }
   if Set.of(parts).size < parts.size { return "error repeat" }
+  item.parts.sort()
+  if @batch is not none { return @stage(name, item) }
+
   if @items.get(name) is some(had) and (had.parts.size > 0) != is_recipe { return "error kind" }
   if parts.any(part => part == name or @contains(part, name)) { return "error cycle" }
   if parts.any(part => not @items.has(part)) { return "error missing" }
 
-  item.parts.sort()
   if @items.get(name) == item { return "unchanged" }
   @append(item_line(name, item))
   @items[name] = item
@@ -183,9 +310,11 @@ fn record_line(seq: Int, body: Str) -> Text {
   "{(crc ^ 0xffff_ffff).hex(8)} {covered}\n"
 }
 
-fn Model.contains(self, outer: Text, inner: Text) -> Bool {
-  @items.get(outer) is some(item)
-    and item.parts.any(part => part.0 == inner or @contains(part.0, inner))
+// A batch may make a cycle, but the shortest way has no more links than there are names.
+fn Model.contains(self, outer: Text, inner: Text, links: Int = 6) -> Bool {
+  links > 0
+    and @items.get(outer) is some(item)
+    and item.parts.any(part => part.0 == inner or @contains(part.0, inner, links - 1))
 }
 
 fn Model.users(self, name: Text) -> List<Text> {
