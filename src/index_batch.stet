@@ -124,6 +124,7 @@ pub fn Index.commit(edit self, batch: Batch) -> Changes? {
   names = batch.names().filter(name => not @is_stored(batch.changes[name]))
   if names.is_empty() { return none }
 
+  // allow(slow-guard): it compares each name once, which is little beside storing it.
   changes: Changes = names.map(name => batch.changes[name])
   @apply(Batch.of(changes))
   changes
