@@ -141,6 +141,42 @@ pub spec fn is_acyclic(recipes: Recipes) -> Bool {
   every name: Text { not reaches(recipes, name, name) }
 }
 
+// Adding links breaks no chain.
+pub proof fn keeps_chains(fewer: Recipes, more: Recipes) {
+  require every outer: Text {
+    every inner: Text {
+      if links(fewer, outer, inner) { links(more, outer, inner) }
+    }
+  }
+
+  claim every outer: Text {
+    every inner: Text {
+      if reaches(fewer, outer, inner) { reaches(more, outer, inner) }
+    }
+  }
+
+  prove every inner: Text {
+    every outer: Text {
+      if reaches(fewer, outer, inner) { reaches(more, outer, inner) }
+    }
+  } by {
+    affected_is_closed(more, inner)
+    closed_has_all(fewer, inner, each => reaches(more, each, inner))
+  }
+}
+
+pub proof fn affected_is_closed(recipes: Recipes, name: Text) {
+  claim every outer: Text {
+    every inner: Text {
+      if links(recipes, outer, inner) and is_above(recipes, inner, name) {
+        reaches(recipes, outer, name)
+      }
+    }
+  } by {
+    link_extends(recipes, outer, inner, name)
+  }
+}
+
 // `after` is `before` with other parts for `name`, or with no recipe of that name.
 pub spec fn differs_only_at(before: Recipes, after: Recipes, name: Text) -> Bool {
   every other: Text { other == name or after.get(other) == before.get(other) }

@@ -1,16 +1,36 @@
 // Looks for the cycles that a batch would make, without changing the graph (R15).
 import graph as numbered
-import ./batch { Batch }
-import ./graph { Graph, Users }
+import ./batch { Batch, recipes_after }
+import ./chains { Recipes, is_acyclic, links, reaches }
+import ./graph { Graph, Users, lists }
 
 // A name is left once all of its users have been.
 type Visit = enter(Text) | leave(Text)
 
+// A name that's been entered is false here until it's left.
+type Progress = Map<Text, Bool>
+
 // Returns whether no recipe would contain itself. Like the check of a single change, it only looks
 // above the recipes that gain another as a part. It visits each of those names once.
 pub fn stays_acyclic(stored: Graph, batch: Batch) -> Bool {
+  spec after = recipes_after(stored.view(), batch.view())
+
+  claim result == is_acyclic(after)
+
   var staged_users: Users = Map(), work = List<Visit>()
   for name, change in batch.changes {
+    invariant every visit in work { visit is :enter(_) }
+    invariant every outer: Text {
+      _rest.has(outer) or not gains_recipe(stored.view(), after, outer) or work.has(:enter(outer))
+    }
+
+    invariant every outer: Text {
+      every inner: Text {
+        lists(staged_users, outer, inner)
+          == (batch.changes.has(outer) and not _rest.has(outer) and links(after, outer, inner))
+      }
+    }
+
     :recipe(_, recipe) = change else continue
     graph.list(edit staged_users, name, recipe)
     if recipe.parts.any(part => is_gained_recipe(stored, batch, name, part.name)) {
@@ -18,33 +38,100 @@ pub fn stays_acyclic(stored: Graph, batch: Batch) -> Bool {
     }
   }
 
-  var is_left = Map<Text, Bool>()
+  var is_left: Progress = Map()
   while work.pop() is some(visit) {
-    match take visit {
+    invariant left_are_safe(after, is_left)
+      and is_nested(after, work)
+      and awaits_users(after, work, is_left)
+    invariant every name: Text {
+      if is_left.get(name) == false { work.has(:leave(name)) }
+    }
+
+    invariant every name: Text {
+      if gains_recipe(stored.view(), after, name) { is_left.has(name) or work.has(:enter(name)) }
+    }
+
+    match visit {
       :enter(name) => match is_left.get(name) {
         some(true) => {}
         some(false) => return false  // It's on the way that led here.
         none => {
+          spec earlier = work
           is_left[name] = false
           work.push(:leave(name))
-          for user in stored.direct_users(name) {
-            if not batch.changes.has(user) { work.push(:enter(user)) }
-          }
-
-          if staged_users.get(name) is some(users) {
-            for user in users { work.push(:enter(user)) }
-          }
+          push_users(edit work, stored, batch, staged_users, name)
+          proof entering_nests(after, earlier, work, name)
         }
       }
-      :leave(name) => is_left[name] = true
+      :leave(name) => {
+        proof chains.closed_has_all(after, name, outer => is_left.get(outer) == true)
+        is_left[name] = true
+      }
     }
   }
 
+  proof no_other_cycle(stored.view(), after, is_left)
   true
 }
 
 fn is_gained_recipe(stored: Graph, batch: Batch, name: Text, part: Text) -> Bool {
+  claim result
+    == (recipes_after(stored.view(), batch.view()).has(part)
+      and not links(stored.view(), name, part))
+
   batch.recipe_after(stored.recipes, part) is not none and not stored.direct_users(part).has(name)
+}
+
+// Adds a visit to each recipe that would have `name` as a direct part.
+fn push_users(
+  edit work: List<Visit>,
+  stored: Graph,
+  batch: Batch,
+  staged_users: Users,
+  name: Text,
+) {
+  spec start = (old work).size
+
+  claim (old work).is_prefix_of(work)
+  claim every at in start..work.size {
+    work[at] is :enter(user) and would_use(stored, batch, staged_users, user, name)
+  }
+
+  claim every user: Text {
+    if would_use(stored, batch, staged_users, user, name) { work[start..].has(:enter(user)) }
+  }
+
+  old_users = stored.direct_users(name)
+  for user in old_users {
+    invariant (old work).is_prefix_of(work)
+    invariant every at in start..work.size {
+      work[at] is :enter(outer) and would_use(stored, batch, staged_users, outer, name)
+    }
+
+    invariant every outer: Text {
+      if links(stored.view(), outer, name) and not batch.changes.has(outer) {
+        _rest.has(outer) or work[start..].has(:enter(outer))
+      }
+    }
+
+    if not batch.changes.has(user) { work.push(:enter(user)) }
+  }
+
+  new_users = staged_users.get(name) else return
+  for user in new_users {
+    invariant (old work).is_prefix_of(work)
+    invariant every at in start..work.size {
+      work[at] is :enter(outer) and would_use(stored, batch, staged_users, outer, name)
+    }
+
+    invariant every outer: Text {
+      if would_use(stored, batch, staged_users, outer, name) {
+        _rest.has(outer) or work[start..].has(:enter(outer))
+      }
+    }
+
+    work.push(:enter(user))
+  }
 }
 
 // Returns the least staged name that would contain itself. There has to be one.
@@ -64,4 +151,94 @@ pub fn least_on_cycle(stored: Graph, batch: Batch) -> Text {
 
   guilty = names.filter(name => batch.changes.has(name) and cycles[numbers[name]] is not none)
   guilty.min() else panic("a new cycle has a staged recipe")
+}
+
+spec fn would_use(
+  stored: Graph,
+  batch: Batch,
+  staged_users: Users,
+  outer: Text,
+  inner: Text,
+) -> Bool {
+  lists(staged_users, outer, inner)
+    or (links(stored.view(), outer, inner) and not batch.changes.has(outer))
+}
+
+spec fn gains_recipe(before: Recipes, after: Recipes, name: Text) -> Bool {
+  after.get(name) is some(recipe)
+    and any part in recipe.parts { after.has(part.name) and not links(before, name, part.name) }
+}
+
+spec fn Visit.name(self) -> Text {
+  match self {
+    :enter(name) | :leave(name) => name
+  }
+}
+
+// A name that's been left isn't on a cycle, and its users have been left too.
+spec fn left_are_safe(after: Recipes, is_left: Progress) -> Bool {
+  every name: Text {
+    if is_left.get(name) == true {
+      not reaches(after, name, name) and every outer: Text {
+        if links(after, outer, name) { is_left.get(outer) == true }
+      }
+    }
+  }
+}
+
+// All that's to be visited before a name is left contains that name.
+spec fn is_nested(after: Recipes, work: [Visit]) -> Bool {
+  every later in 0..work.size {
+    every at in 0..later {
+      if work[at] is :leave(name) { reaches(after, work[later].name(), name) }
+    }
+  }
+}
+
+// Each user of a name has been left, or is to be visited before that name is left.
+spec fn awaits_users(after: Recipes, work: [Visit], is_left: Progress) -> Bool {
+  every at in 0..work.size {
+    every outer: Text {
+      if work[at] is :leave(name) and links(after, outer, name) {
+        is_left.get(outer) == true or any later in at + 1..work.size { work[later].name() == outer }
+      }
+    }
+  }
+}
+
+proof fn entering_nests(after: Recipes, earlier: [Visit], work: [Visit], name: Text) {
+  require is_nested(after, earlier + [:enter(name)]), (earlier + [:leave(name)]).is_prefix_of(work)
+  require every at in earlier.size + 1..work.size {
+    work[at] is :enter(user) and links(after, user, name)
+  }
+
+  claim every later in 0..work.size {
+    every at in 0..later {
+      if work[at] is :leave(inner) { reaches(after, work[later].name(), inner) }
+    }
+  } by {
+    prove (earlier + [:enter(name)])[earlier.size].name() == name
+    if later > earlier.size {
+      chains.link_extends(after, work[later].name(), name, work[at].name())
+    }
+  }
+}
+
+// Outside the names that were left, a chain between recipes has only links that it had before.
+proof fn no_other_cycle(before: Recipes, after: Recipes, is_left: Progress) {
+  require is_acyclic(before), left_are_safe(after, is_left)
+  require every name: Text {
+    if gains_recipe(before, after, name) { is_left.get(name) == true }
+  }
+
+  claim every name: Text { not reaches(after, name, name) } by {
+    if after.has(name) {
+      chains.affected_is_closed(before, name)
+      chains.closed_has_all(
+        after,
+        name,
+        outer => after.has(outer) and (is_left.get(outer) == true or reaches(before, outer, name)),
+      )
+    }
+  }
 }

@@ -1,5 +1,5 @@
 // The recipes, with an index from each name to the recipes that have it as a part.
-import ./batch { Batch }
+import ./batch { Batch, recipes_after }
 import ./chains { Recipes, is_acyclic, links, reaches, reaches_any }
 import ./food { Recipe, is_ascending }
 
@@ -15,7 +15,7 @@ pub type Graph { pub readonly recipes: Map<Text, Recipe>, users: Users }
 
 pub type Users = Map<Text, Set<Text>>
 
-spec fn lists(users: Users, outer: Text, inner: Text) -> Bool {
+pub spec fn lists(users: Users, outer: Text, inner: Text) -> Bool {
   users.get(inner) is some(outers) and outers.has(outer)
 }
 
@@ -99,6 +99,11 @@ pub fn Graph.affected_by_any(self, names: [Text]) -> Set<Text> {
 
 // Returns the recipes that a change of all of `names` covers: those among them, and those above.
 pub fn Graph.covered_by(self, names: [Text]) -> Set<Text> {
+  claim every name: Text {
+    result.has(name)
+      == ((names.has(name) and @recipes.has(name)) or reaches_any(@view(), name, names))
+  }
+
   var covered = @affected_by_any(names)
   for name in names {
     if @recipes.has(name) { covered.add(name) }
@@ -157,13 +162,31 @@ pub fn Graph.remove(edit self, name: Text) {
 
 // Makes all of a batch's changes to recipes at once, as there may be a cycle partway through.
 pub fn Graph.apply(edit self, batch: Batch) {
+  spec after = recipes_after((old self).view(), batch.view())
+
+  proved require is_acyclic(recipes_after(@view(), batch.view()))
+  claim every name: Text { @recipes.get(name) == after.get(name) }
+
   for name, change in batch.changes {
+    invariant every other: Text {
+      @recipes.get(other)
+        == if _rest.has(other) { (old @recipes).get(other) } else { after.get(other) }
+    }
+
+    invariant every outer: Text {
+      every inner: Text {
+        lists(@users, outer, inner) == links(SpecMap.of(@recipes), outer, inner)
+      }
+    }
+
     if @recipes.swap_remove(name) is some(replaced) { unlist(edit @users, name, replaced) }
     if change is :recipe(_, recipe) {
       list(edit @users, name, recipe)
       @recipes[name] = recipe
     }
   }
+
+  proof chains.keeps_chains(SpecMap.of(@recipes), after)
 }
 
 // Records `name` as a user of each of the recipe's parts.

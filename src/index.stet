@@ -2,7 +2,7 @@
 // a caller's changes and those that are replayed go through it.
 part index_batch
 
-import ./batch { Batch, Fault, Staged, by_name, recipes_after }
+import ./batch { Batch, Fault, Staged, by_name, is_covered, recipes_after }
 import ./chains { Recipes, links, reaches }
 import ./cycles
 import ./food { Label, Name, Recipe, Refusal, Values, is_ascending }

@@ -1,6 +1,6 @@
 // The stale recipes, and the order in which they're computed (R8).
 import sorted
-import ./batch { Batch }
+import ./batch { Batch, is_covered }
 import ./chains { Recipes, links, reaches_any }
 import ./food { Part, Recipe }
 import ./graph { Graph }
@@ -22,6 +22,16 @@ pub spec fn Schedule.fits(self, recipes: Recipes) -> Bool {
   every name: Text {
     if @stale.get(name) is some(count) {
       recipes.get(name) is some(recipe) and count == stale_count(recipe.parts, @stale)
+    }
+  }
+}
+
+// The same, but for the counts of recipes whose parts have just changed.
+spec fn Schedule.fits_except(self, recipes: Recipes, has_changed: fn(Text) -> Bool) -> Bool {
+  every name: Text {
+    if @stale.get(name) is some(count) {
+      recipes.get(name) is some(recipe)
+        and (has_changed(name) or count == stale_count(recipe.parts, @stale))
     }
   }
 }
@@ -201,17 +211,45 @@ pub fn Schedule.add_affected(edit self, graph: Graph, names: [Text]) {
 
 // Makes stale what R16 says, once `graph` has the batch's changes and its removals aren't stale.
 pub fn Schedule.add_batch(edit self, graph: Graph, batch: Batch) {
+  proved require @fits_except(graph.view(), name => batch.changes.has(name))
+  proved require every outer: Text {
+    every inner: Text {
+      if links(graph.view(), outer, inner) and @stale.has(inner) {
+        @stale.has(outer) or batch.changes.has(outer)
+      }
+    }
+  }
+
+  claim @fits(graph.view()) and @has_spread(graph.view(), [])
+  claim every name: Text {
+    @stale.has(name) == ((old @stale).has(name) or is_covered(graph.view(), batch.view(), name))
+  }
+
   // All that's above a stale recipe is stale already, or else is in the batch too.
   var sources = List<Text>()
   for name, _ in batch.changes {
+    invariant @fits_except(graph.view(), other => _rest.has(other))
+    invariant every other: Text { @stale.has(other) == (old @stale).has(other) }
+    invariant every other: Text {
+      sources.has(other)
+        == (batch.changes.has(other) and not _rest.has(other) and not @stale.has(other))
+    }
+
     if @stale.has(name) { @recount(graph, name) } else { sources.push(name) }
   }
 
-  for name in sources {
+  for at, name in sources {
+    invariant @fits(graph.view())
+    invariant every other: Text {
+      @stale.has(other)
+        == ((old @stale).has(other) or (sources[..at].has(other) and graph.recipes.has(other)))
+    }
+
     if graph.recipes.has(name) { @add(graph, name) }
   }
 
   @add_affected(graph, sources)
+  proof chains.closed_has_all_above(graph.view(), batch.view().keys(), outer => @stale.has(outer))
 }
 
 // Makes one recipe not stale, if it is.

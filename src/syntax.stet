@@ -136,8 +136,25 @@ proof fn spelling_is_unique(one: [u8], other: [u8], body: Body) {
   require spells(one, body), spells(other, body)
   claim one == other
 
-  parts_rejoin(one, one.parts(' '), " ")      // Each is the fields joined by spaces,
-  parts_rejoin(other, other.parts(' '), " ")  // so they're the same text.
+  if body is :batch(_) {
+    lines = one[6..].parts(';')
+    other_lines = other[6..].parts(';')
+    prove every at in 0..lines.size { lines[at] == other_lines[at] } by {
+      same_parts(lines[at], other_lines[at], ' ')
+    }
+
+    same_parts(one[6..], other[6..], ';')
+  } else {
+    same_parts(one, other, ' ')
+  }
+}
+
+proof fn same_parts(one: [u8], other: [u8], separator: u8) {
+  require one.parts(separator) == other.parts(separator)
+  claim one == other
+
+  parts_rejoin(one, one.parts(separator), [separator])    // Each is those parts joined again,
+  parts_rejoin(other, one.parts(separator), [separator])  // so they're the same text.
 }
 
 fn parse_loose_body(text: Str) -> Body fails Refusal {
@@ -159,6 +176,10 @@ fn parse_loose_body(text: Str) -> Body fails Refusal {
 }
 
 fn parse_change(line: Str) -> Change fails Refusal {
+  claim every change: Change {
+    if is_line_of(line, change.fields()) { succeeds and result == change }
+  }
+
   :change(change) = parse_operation(line) else fail :malformed
   change
 }
@@ -218,7 +239,8 @@ fn parse_part(field: Str) -> Part fails Refusal {
 }
 
 pub fn Change.text(self) -> Text {
-  claim spells(result, :change(self))
+  claim is_line_of(result, @fields())
+  claim not result.has(';')
 
   match self {
     :ingredient(name, values) => "ingredient {name} {values_text(values)}"
@@ -228,7 +250,8 @@ pub fn Change.text(self) -> Text {
       for at, part in recipe.parts {
         invariant line.bytes.parts(' ')
           == head.parts(' ') + recipe.parts[..at].map(done => part_field(done))
-        invariant not line.has('\n') and line.size <= 82 + 73 * at
+        invariant not line.has('\n') and not line.has(';')
+        invariant line.size <= 82 + 73 * at
 
         proof parts_join(line, ' ', part_field(part))
         line.add(" {part.name}={part.grams}")
@@ -247,13 +270,29 @@ pub fn Body.text(self) -> Text {
     :change(change) => change.text()
     :label(name, :values(values)) => "label {name} {values_text(values)}"
     :label(name, :impossible) => "label {name} impossible"
-    :batch(changes) => "batch {changes.map(change => change.text()).join(";")}"
+    :batch(changes) => "batch {joined_text(changes)}"
   }
+}
+
+fn joined_text(changes: Changes) -> Text {
+  claim joins(result, changes) and not result.has('\n')
+
+  var text = changes[0].text()
+  for at in 1..changes.size {
+    invariant joins(text, changes[..at]) and not text.has('\n')
+
+    line = changes[at].text()
+    proof parts_join(text, ';', line)
+    text.add(";{line}")
+  }
+
+  text
 }
 
 pub fn values_text(values: Values) -> Text {
   claim result.bytes.parts(' ') == values_fields(values)
     and not result.has('\n')
+    and not result.has(';')
     and result.size <= 80
 
   "{values.energy} {values.fat} {values.sugars} {values.salt}"
