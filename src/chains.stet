@@ -123,18 +123,26 @@ pub proof fn closed_has_all_above(recipes: Recipes, names: [Text], is_member: fn
   }
 }
 
-// A list that has each affected recipe once is as long as their count.
-pub proof fn counts_affected(recipes: Recipes, name: Text, found: [Text]) {
+// A list that has each of some recipes once is as long as their count.
+pub proof fn counts_recipes(recipes: Recipes, is_member: fn(Text) -> Bool, found: [Text]) {
   require found.all_distinct(outer => outer)
-  require every outer: Text { found.has(outer) == reaches(recipes, outer, name) }
-  claim found.size == recipes.keys().count(outer => reaches(recipes, outer, name))
+  require every outer: Text {
+    found.has(outer) == (recipes.has(outer) and is_member(outer))
+  }
 
-  affected = recipes.keys().filter(outer => reaches(recipes, outer, name))
+  claim found.size == recipes.keys().count(outer => is_member(outer))
 
-  // Only a recipe reaches anything, so each of the two lists has all of the other's names.
-  prove every outer in found { recipes.has(outer) }
-  pigeonhole(found, outer => outer, affected)
-  pigeonhole(affected, outer => outer, found)
+  members = recipes.keys().filter(outer => is_member(outer))
+
+  // Each of the two lists has all of the other's names.
+  pigeonhole(found, outer => outer, members)
+  pigeonhole(members, outer => outer, found)
+}
+
+pub proof fn only_recipes_reach(recipes: Recipes) {
+  claim every outer: Text {
+    every inner: Text { recipes.has(outer) or not reaches(recipes, outer, inner) }
+  }
 }
 
 pub spec fn is_acyclic(recipes: Recipes) -> Bool {

@@ -1,7 +1,8 @@
 // The recipes, with an index from each name to the recipes that have it as a part.
-import ./batch { Batch, recipes_after }
+import ./batch { Batch, by_name, is_covered, recipes_after }
 import ./chains { Recipes, is_acyclic, links, reaches, reaches_any }
 import ./food { Recipe, is_ascending }
+import ./syntax { Change }
 
 pub type Graph { pub readonly recipes: Map<Text, Recipe>, users: Users }
   // No recipe contains itself.
@@ -57,7 +58,8 @@ pub fn Graph.affected_set(self, name: Text) -> Set<Text> {
   claim result.size == @affected_count(name)
 
   found = @affected_by_any([name])
-  proof chains.counts_affected(@view(), name, found.keys())
+  proof chains.only_recipes_reach(@view())
+  proof chains.counts_recipes(@view(), outer => reaches(@view(), outer, name), found.keys())
   found
 }
 
@@ -97,19 +99,33 @@ pub fn Graph.affected_by_any(self, names: [Text]) -> Set<Text> {
   found
 }
 
-// Returns the recipes that a change of all of `names` covers: those among them, and those above.
-pub fn Graph.covered_by(self, names: [Text]) -> Set<Text> {
-  claim every name: Text {
-    result.has(name)
-      == ((names.has(name) and @recipes.has(name)) or reaches_any(@view(), name, names))
-  }
+// Returns R16's K: how many recipes are among these changes, or above any of them.
+pub fn Graph.covered_count(self, changes: [Change]) -> Size {
+  claim result == @view().keys().count(name => is_covered(@view(), by_name(changes), name))
 
+  names = changes.map(change => Text(change.name()))
   var covered = @affected_by_any(names)
-  for name in names {
+  for at, name in names {
+    invariant every other: Text {
+      covered.has(other)
+        == ((names[..at].has(other) and @recipes.has(other)) or reaches_any(@view(), other, names))
+    }
+
     if @recipes.has(name) { covered.add(name) }
   }
 
-  covered
+  prove every name: Text { names.has(name) == by_name(changes).has(name) }
+  prove every name: Text {
+    covered.has(name) == is_covered(@view(), by_name(changes), name)
+  }
+
+  proof chains.only_recipes_reach(@view())
+  proof chains.counts_recipes(
+    @view(),
+    name => is_covered(@view(), by_name(changes), name),
+    covered.keys(),
+  )
+  covered.size
 }
 
 // The cycle check: returns whether `name` may have the parts of `recipe`.

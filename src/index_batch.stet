@@ -6,25 +6,17 @@ pub spec fn Index.keeps(self, staged: Staged, name: Text) -> Bool {
   if staged.get(name) is some(change) { change is not :remove(_) } else { @has(name) }
 }
 
-// Whether `name` is staged, and has this one of R15's errors.
+// Whether `name` is staged, and has this one of R15's errors. `batch_refusal` has the cycles.
 pub spec fn Index.has_fault(self, staged: Staged, refusal: Refusal, name: Text) -> Bool {
   change = staged.get(name) else return false
   after = recipes_after(@graph.view(), staged)
   match (refusal, change) {
     (:kind, :ingredient(_, _)) => @graph.recipes.has(name)
     (:kind, :recipe(_, _)) => @ingredients.has(name)
-    (:cycle, _) => reaches(after, name, name)
     (:missing, :recipe(_, recipe)) => any part in recipe.parts { not @keeps(staged, part.name) }
     (:missing, :remove(_)) => not @has(name)
     (:used, :remove(_)) => any outer: Text { links(after, outer, name) }
     else => false
-  }
-}
-
-// The fault's name is the least one that has its error.
-pub spec fn Index.is_least_with(self, staged: Staged, fault: Fault) -> Bool {
-  @has_fault(staged, fault.refusal, fault.name) and every other: Text {
-    if @has_fault(staged, fault.refusal, other) { fault.name <= other }
   }
 }
 
@@ -34,6 +26,16 @@ pub spec fn Index.batch_refusal(self, staged: Staged) -> Refusal? {
   if not chains.is_acyclic(recipes_after(@graph.view(), staged)) { return :cycle }
   if any name: Text { @has_fault(staged, :missing, name) } { return :missing }
   if any name: Text { @has_fault(staged, :used, name) } { :used } else { none }
+}
+
+// The fault has that error, and the least name that has it. A cycle's name is left to the tests.
+pub spec fn Index.is_first_fault(self, staged: Staged, fault: Fault) -> Bool {
+  @batch_refusal(staged) == fault.refusal
+    and if fault.refusal != :cycle {
+      @has_fault(staged, fault.refusal, fault.name) and every other: Text {
+        if @has_fault(staged, fault.refusal, other) { fault.name <= other }
+      }
+    }
 }
 
 // Whether a commit could write just these changes now (R12).
@@ -77,21 +79,28 @@ pub spec fn Index.follows_batch(self, before: Index, staged: Staged) -> Bool {
 
 // Fails with the first of R15's errors that names a change.
 pub fn Index.judge(self, batch: Batch) fails Fault {
-  claim if @batch_refusal(batch.view()) is some(why) {
-    fails fault and fault.refusal == why
-  } else {
+  claim if @batch_refusal(batch.view()) is none {
     succeeds
+  } else {
+    fails fault and @is_first_fault(batch.view(), fault)
   }
 
-  claim if fails fault and fault.refusal != :cycle { @is_least_with(batch.view(), fault) }
-
   names = batch.names()
+  prove every name in names {
+    @is_other_kind(batch.changes[name]) == @has_fault(batch.view(), :kind, name)
+  }
+
   if names.first_where(name => @is_other_kind(batch.changes[name])) is some(name) {
     fail Fault { refusal: :kind, name }
   }
 
   if not cycles.stays_acyclic(@graph, batch) {
     fail Fault { refusal: :cycle, name: cycles.least_on_cycle(@graph, batch) }
+  }
+
+  prove every name: Text { not @has_fault(batch.view(), :kind, name) }
+  prove every name in names {
+    @lacks_a_name(batch, batch.changes[name]) == @has_fault(batch.view(), :missing, name)
   }
 
   if names.first_where(name => @lacks_a_name(batch, batch.changes[name])) is some(name) {

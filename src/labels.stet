@@ -10,7 +10,7 @@ import file_details
 import io
 import unix { FileInfo }
 import ./base
-import ./batch { Batch, Fault }
+import ./batch { Batch, Fault, by_name, is_covered }
 import ./chains { reaches }
 import ./food { Name, Recipe, Refusal, Values, is_ascending }
 import ./graph { Graph }
@@ -42,6 +42,24 @@ spec fn Store.has_made(self, before: Store, change: Change) -> Bool {
   @journal.flushed == before.journal.flushed + [:change(change)]
     and before.index.accepts(:change(change))
     and @index.follows(before.index, :change(change))
+    and @batch is none
+    and @failure is none
+    and @journal.obstacle() is none
+}
+
+// R16 and R17: since `before`, the log has flushed one record, of all that remains of the batch.
+// The index is what its replay gives, and `covered` is K.
+spec fn Store.has_committed(self, before: Store, staged: Batch, covered: Int) -> Bool {
+  recipes = @index.graph.view()
+  @journal.flushed.last() is some(body)
+    and @journal.flushed == before.journal.flushed + [body]
+    and body is :batch(changes)
+    and before.index.is_what_remains(by_name(changes), staged.view())
+    and before.index.accepts(body)
+    and @index.follows(before.index, body)
+    and @index.stores_result(before.index, staged.view())
+    and covered == recipes.keys().count(name => is_covered(recipes, by_name(changes), name))
+    and @batch is none
     and @failure is none
     and @journal.obstacle() is none
 }
@@ -233,6 +251,19 @@ pub fn Store.remove(edit self, name: Name) -> ignorable Removal fails Refusal | 
 
 // Opens an empty batch.
 pub fn Store.begin(edit self) fails Refusal | Failure {
+  claim if old @failure is not none {
+    fails Failure and is_untouched(old self, self)
+  } else if old @batch is not none {
+    fails Refusal.batch and is_untouched(old self, self)
+  } else {
+    succeeds
+      and @batch is some(opened)
+      and opened.changes.is_empty()
+      and stores_nothing(old self, self)
+  }
+
+  claim never uses files
+
   @fail_if_broken()
   if @batch is not none { fail Refusal.batch }
   @batch = Batch.new()
@@ -248,6 +279,38 @@ pub fn Store.preview(self) -> List<Entry> fails Refusal | Fault | Failure {
 
 // Stores the open batch as one record, and closes it. `count` has to be the number of its changes.
 pub fn Store.commit(edit self, count: Count) -> Outcome fails Refusal | Fault | Failure {
+  claim if old @failure is not none {
+    fails Failure and is_untouched(old self, self)
+  } else if old @batch is some(had) {
+    if had.changes.size != count {
+      fails Refusal.count and is_untouched(old self, self)
+    } else if (old @index).batch_refusal(had.view()) is not none {
+      fails Fault(fault)
+        and (old @index).is_first_fault(had.view(), fault)
+        and is_untouched(old self, self)
+    } else if (old @journal).obstacle() is some(cause) {
+      fails Failure(given) and given == :storage(:query_only(cause)) and @has_declined(old self)
+    } else if every _, change in had.changes { (old @index).is_stored(change) } {
+      succeeds and result == :unchanged and @batch is none and stores_nothing(old self, self)
+    } else if succeeds {
+      result is :changed(covered) and @has_committed(old self, had, covered)
+    } else {
+      fails Failure and @failure is not none and Journal.append failed _
+    }
+  } else {
+    fails Refusal.batch and is_untouched(old self, self)
+  }
+
+  // No part of a batch is ever written by itself, even by a call that then fails.
+  claim Journal.append.calls.size <= 1
+  claim before Journal.append(_, body) {
+    old @batch is some(had)
+      and body is :batch(changes)
+      and (old @index).is_what_remains(by_name(changes), had.view())
+  }
+
+  claim never uses files except [Journal.append]
+
   @fail_if_broken()
   staged = @batch else fail Refusal.batch
   if staged.changes.size != count { fail Refusal.count }
@@ -257,13 +320,22 @@ pub fn Store.commit(edit self, count: Count) -> Outcome fails Refusal | Fault | 
   remaining = @index.commit(staged)
   @batch = none
   changes = remaining else return :unchanged
-  names = changes.map(change => Text(change.name()))
   @append(:batch(changes))
-  :changed(@index.graph.covered_by(names).size)
+  :changed(@index.graph.covered_count(changes))
 }
 
 // Discards the open batch.
 pub fn Store.abort(edit self) fails Refusal | Failure {
+  claim if old @failure is not none {
+    fails Failure and is_untouched(old self, self)
+  } else if old @batch is none {
+    fails Refusal.batch and is_untouched(old self, self)
+  } else {
+    succeeds and @batch is none and stores_nothing(old self, self)
+  }
+
+  claim never uses files
+
   @fail_if_broken()
   if @batch is none { fail Refusal.batch }
   @batch = none
@@ -286,6 +358,7 @@ pub fn Store.compute(edit self, count: Count) -> Progress fails Failure {
     @failure is not none and Journal.append failed _
   }
 
+  claim identical(@batch, old @batch)
   claim never uses files except [Journal.append]
 
   @fail_if_broken()
@@ -382,6 +455,7 @@ pub fn Store.checkpoint(edit self) fails Failure {
   }
 
   claim identical(@index, old @index) and @journal.last_seq == (old @journal).last_seq
+  claim identical(@batch, old @batch)
   claim fails == (@failure is not none)
 
   // R13: it's tried even in a query-only run, which is ordinary once it has succeeded.
