@@ -61,6 +61,11 @@ spec fn portions_of(
   })
 }
 
+// A recipe's parts, with the labels that were last computed for them.
+pub spec fn Index.shown_portions(self, recipe: Recipe) -> [Portion] {
+  portions_of(recipe, @ingredients, @labels)
+}
+
 spec fn label_of(ingredients: Map<Text, Values>, labels: Map<Text, Label>, name: Text) -> Label? {
   if ingredients.get(name) is some(values) { :values(values) } else { labels.get(name) }
 }

@@ -271,6 +271,20 @@ pub fn Store.begin(edit self) fails Refusal | Failure {
 
 // Returns each label that committing the open batch would alter or add, in name order (R18).
 pub fn Store.preview(self) -> List<Entry> fails Refusal | Fault | Failure {
+  claim if @failure is not none {
+    fails Failure
+  } else if @batch is some(had) {
+    if @index.batch_refusal(had.view()) is not none {
+      fails Fault(fault) and @index.is_first_fault(had.view(), fault)
+    } else {
+      succeeds and preview.is_preview(result, @index, had.view())
+    }
+  } else {
+    fails Refusal.batch
+  }
+
+  claim never uses files
+
   @fail_if_broken()
   staged = @batch else fail Refusal.batch
   @index.judge(staged)
