@@ -73,7 +73,6 @@ pub fn Batch.of(changes: Changes) -> Batch {
   var staged = Map<Text, Change>()
   for at, change in changes {
     invariant identical(SpecMap.of(staged), by_name(changes[..at]))
-    invariant every done in changes[..at] { staged.get(done.name()) == done }
 
     staged[change.name()] = change
   }

@@ -242,8 +242,6 @@ proof fn only_unstaged_keep_using(index: Index, batch: Batch, name: Text) {
       links(recipes_after(index.graph.view(), batch.view()), outer, name)
         == (links(index.graph.view(), outer, name) and not batch.changes.has(outer))
     }
-  } by {
-    prove not index.has_fault(batch.view(), :missing, outer)
   }
 }
 
@@ -261,10 +259,6 @@ pub proof fn leaves_no_gap(index: Index, staged: Staged) {
       }
     }
   }
-
-  prove every name: Text { not index.has_fault(staged, :kind, name) }
-  prove every name: Text { not index.has_fault(staged, :missing, name) }
-  prove every name: Text { not index.has_fault(staged, :used, name) }
 }
 
 proof fn remainder_is_accepted(index: Index, remaining: Staged, staged: Staged) {
@@ -276,19 +270,8 @@ proof fn remainder_is_accepted(index: Index, remaining: Staged, staged: Staged) 
   claim index.accepts_batch(remaining)
 
   after = recipes_after(index.graph.view(), staged)
-  prove every name: Text {
-    recipes_after(index.graph.view(), remaining).get(name) == after.get(name)
-  }
-
   chains.keeps_chains(recipes_after(index.graph.view(), remaining), after)
   prove every name: Text { index.keeps(remaining, name) == index.keeps(staged, name) }
-  prove every name: Text {
-    not index.has_fault(staged, :kind, name) and not index.has_fault(remaining, :kind, name)
-  }
-
-  prove every name: Text {
-    not index.has_fault(staged, :missing, name) and not index.has_fault(remaining, :missing, name)
-  }
 
   prove every name: Text {
     not index.has_fault(staged, :used, name) and not index.has_fault(remaining, :used, name)

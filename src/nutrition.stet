@@ -54,12 +54,6 @@ pub spec fn is_label_of(label: Label, yield: Yield, portions: [Portion]) -> Bool
 pub proof fn has_one_label(one: Label, other: Label, yield: Yield, portions: [Portion]) {
   require is_label_of(one, yield, portions), is_label_of(other, yield, portions)
   claim one == other
-
-  if one is :values(these) and other is :values(those) {
-    prove every nutrient in [Nutrient.energy, :fat, :sugars, :salt] {
-      amount(these, nutrient) == amount(those, nutrient)
-    }
-  }
 }
 
 pub fn label(yield: Yield, portions: [Portion]) -> Label {

@@ -282,7 +282,6 @@ fn joined_text(changes: Changes) -> Text {
     invariant joins(text, changes[..at]) and not text.has('\n')
 
     line = changes[at].text()
-    proof parts_join(text, ';', line)
     text.add(";{line}")
   }
 

@@ -65,7 +65,6 @@ proof fn entering_nests(after: Recipes, earlier: [Visit], work: [Visit], name: T
       if work[at] is :leave(inner) { reaches(after, work[later].name(), inner) }
     }
   } by {
-    prove (earlier + [:enter(name)])[earlier.size].name() == name
     if later > earlier.size {
       chains.link_extends(after, work[later].name(), name, work[at].name())
     }

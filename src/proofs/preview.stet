@@ -151,9 +151,4 @@ proof fn others_are_unaltered(draft: Draft, plain: Index, changed: Index) {
   settled = Draft { ..draft, index: plain }
   stored_labels_are_right(settled, Map())
   labels_are_final(settled, Map(), changed)
-  prove every name: Text {
-    if changed.graph.recipes.has(name) and not draft.doubted.has(name) {
-      settled.label(Map(), name) is some(label) and plain.status(name) == :computed(label)
-    }
-  }
 }
