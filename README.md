@@ -18,10 +18,32 @@ A library that keeps ingredients, nested recipes and their nutrition labels in a
     computed 1 left 0
     current mix 300000 5000 0 150
 
+## Batches
+Changes that belong together go between `begin` and `commit`, and are stored all at once or not at all. `preview` shows which labels they would alter or add. `commit` takes the number of changes, so that a mistyped line can't go unnoticed.
+
+    $ tmp/main tmp/pantry <<END
+    begin
+    remove egg
+    recipe mix 200 yolk=100
+    ingredient yolk 1400000 27000 0 100
+    preview
+    commit 3
+    END
+    begun
+    staged
+    staged
+    staged
+    preview mix=700000,13500,0,50
+    changed 1
+
+The order of the changes doesn't matter. A refused batch stays open, so you can stage what it lacks. To replace a change that's staged, `abort` and begin again.
+
+An older version of the program reports a log that has a batch as damaged. Send `checkpoint` before you go back to one.
+
 ## Query-only runs
 Opening copies a log that has records, in case an earlier run's flush failed. A run is query-only if there's no room or no right to make that copy, or no right to write or create `log`, as in an archived folder or on a read-only disk.
 
-`label`, `pending`, `users` and `show` then work as usual, and so do refusals. Any other change or `compute` fails with `storage`, even one that would answer `unchanged`. The queries may show a change that was never answered, and that a power cut can still take away.
+`label`, `pending`, `users` and `show` then work as usual, and so do refusals, `begin`, staging, `preview` and `abort`. Any other change, `compute` or `commit` fails with `storage`, even one that would answer `unchanged`. The queries may show a change that was never answered, and that a power cut can still take away.
 
 To get out of it, reopen and send `checkpoint`. That needs the right to write the folder and `log`, but only room for what's stored now. Once it succeeds, the run is ordinary. Reopening is enough if you've made room for the copy, or given the missing rights.
 
@@ -44,6 +66,8 @@ fn main() {
 }
 ```
 
+The calls for a batch are `begin()`, `preview()`, `commit(count)` and `abort()`. While one is open, `set_ingredient`, `set_recipe` and `remove` return `:staged`. A refusal that names a change is a `Fault { refusal, name }`, from src/batch.stet.
+
 In a query-only run, a change fails with `:storage(:query_only(cause))`. As after any `storage`, open the folder again before the next call.
 
 The spec's limits are in the types, so check outside data with `Name.of`, `Grams.of` and the like.
@@ -60,7 +84,7 @@ These hold for every call that returns. That a call ends, and doesn't panic, is 
 - No recipe contains itself, or a part that doesn't exist.
 - Storing a recipe in memory only looks at the recipes above it if it gains another recipe as a part, or goes stale (`Index.set_recipe`).
 
-**The library's calls** (`Store`)
+**The library's calls** (`Store`), where a change is one that's made with no batch open
 - A change is refused exactly when R5 says so, with the first error that applies. `Recipe.new` gives `repeat`, and otherwise keeps the parts that it's given.
 - A change that's refused, or answers `unchanged`, alters nothing, and uses no file.
 - Any other is answered only after its one record has been written and flushed. It makes stale exactly the recipes that R2 names, K counts those, and every other name stays as it was. A removal makes nothing stale.
@@ -68,6 +92,13 @@ These hold for every call that returns. That a call ends, and doesn't panic, is 
 - `label`, `pending`, `users` and `show` answer with what's stored, in a query-only run too.
 - In a query-only run, every `compute` and every change that isn't refused fails with `storage` and the cause, and adds no record. `checkpoint` is still tried, and the run is ordinary once one succeeds, and no sooner.
 - Otherwise a change or a `compute` only fails with `storage` if an append failed. After either failure, or a failed checkpoint, every call but `close` fails.
+
+**Batches** (`Store`)
+- `begin`, staging, `preview` and `abort` use no file, and change nothing but the open batch (P9). Staging adds just its change, and fails with `repeat` exactly when that name is staged. `compute` and `checkpoint` leave the batch as it is.
+- `commit` and `preview` are refused exactly when R15 says so, with the first error that applies, and then change nothing. For `kind`, `missing` and `used`, NAME is the least that has the error. Which NAME goes with `cycle` is only tested.
+- A commit appends at most one record, which has all the changes that aren't stored already, and no others. It answers `changed` only after that's flushed, and `unchanged` exactly when there are none. It makes stale exactly the recipes that R16 names, K counts those, and every other name stays as it was. Replaying the record does the same. That a crash leaves the record whole or absent is only tested (P8).
+- A preview lists, in name order, exactly the recipes whose labels would differ between computing everything now and computing everything after the commit, with the later figures (P10, `preview.is_preview`).
+- In a query-only run, a commit that isn't refused fails with `storage`, and adds no record.
 
 **The records**
 - Every body is written with the spec's fields, and only that text is read as that body (`syntax.parse_body`).
@@ -85,9 +116,10 @@ The proofs stop at the calls that read and write files. They don't say what a di
 - Opening checks each CRC and SEQ, and compares `base` with the one that its contents would be saved as.
 
 ## What's only tested
-- The driver: parsing its input (only a change in a record's form is proved to be read right), the text of the answers, and the exit codes. It's compared with a plain model across closes, halts and checkpoints (P6).
+- The driver: parsing its input (only a change in a record's form is proved to be read right), the text of the answers, and the exit codes. It's compared with a plain model across closes, halts, checkpoints and batches (P6).
 - The bytes of the files, including the CRC and the rest of a base's layout. They're compared with the model's after each of those runs and each simulated crash, and large bases with ones that a script writes. The model's bases are also loaded with each line moved or repeated.
-- Recovery: splitting a file into lines, the sequence of SEQs, finding the log's end, and copying the log. Kills, power cuts and failing disks are simulated, and the built program is killed on a real disk (P5). The last record is cut at every byte (P7), and each byte of both files is damaged in turn.
-- That an answered change survives whichever flushes failed before, and however full the disk was. A thousand histories of those faults, missing rights and power cuts are simulated.
+- Recovery: splitting a file into lines, the sequence of SEQs, finding the log's end, and copying the log. Kills, power cuts and failing disks are simulated, with single changes and with a batch (P8), and the built program is killed on a real disk (P5). The last record is cut at every byte, even if it's a batch (P7), and each byte of both files is damaged in turn.
+- That an answered change survives whichever flushes failed before, and however full the disk was. A thousand histories of those faults, missing rights and power cuts are simulated with single changes, and a thousand with batches.
 - Write-protected folders and logs are simulated with every state of the log, and tried on a real disk. A read-only disk is only imitated, by the errors that it gives.
 - Size. The scripts use 100,000 recipes, both deep and wide. Tried by hand, a checkpointed chain of a million opens in about 2 seconds and takes about 600 MB. Until the next checkpoint, each opening spends a few milliseconds on every change of an ingredient that 100,000 recipes have as a part, and on every new sub-recipe of a recipe that so many contain.
+- The speed of batches. A script previews, commits and reopens batches of 100,000 changes, each in about a second or less, and compares reopening 10,000 small batches with reopening their changes singly. A batch that gives a new sub-recipe to a recipe that very many contain takes up to twice as long to reopen as that change would singly. Tried by hand, a batch of a million nested recipes takes 6 to 10 seconds and about 1 GB, and one of 100,000 recipes with 200 parts each takes 13 to 21 seconds and up to 6.5 GB.
