@@ -1,7 +1,10 @@
 # Notes
 
 ## Open questions about the spec
-None.
+The ticket for `replace` doesn't cover three cases in which doing as it says would break a rule below, or write a log that can't be opened. For now each is refused whole, after the ticket's own three errors, with the word that retyping the recipes in a batch would get (SPEC.md R20).
+1. NEW contains OLD, directly or not, as when a home-made filling still has some of the bought-in one. NEW would contain itself, so it's `error cycle`. Leaving out the recipes inside NEW would break rule 12. Is a refusal what's wanted?
+2. A recipe's GRAMS of OLD and NEW add up to more than 1,000,000. It's `error malformed`, though the line is well formed. Should it have a word of its own?
+3. More than 1,000,000 recipes have OLD. A `batch` record with that many is damage, and two records would break rule 13, so it's `error count`. Should the format allow a longer record?
 
 ## Rules that must always hold
 1. A label that's shown as current is never out of date: it's what the stored ingredients and recipes give today.
@@ -15,6 +18,8 @@ None.
 9. A batch is stored wholly, with its staleness, or not at all, whenever the program is killed or the disk fails.
 10. Until it's committed, a batch changes nothing that's stored, even when previewed.
 11. A preview lists exactly the labels that committing would alter or add, with the figures that computing then gives.
+12. After `replace` answers `changed`, no recipe has OLD as a direct part, and each recipe's GRAMS add up to what they did before.
+13. A replacement is stored wholly, with its staleness, or not at all, whenever the program is killed or the disk fails.
 
 ## Other rules
 - Damage is reported as `damaged FILE: line N`, where N is the line at which it was noticed.
@@ -29,7 +34,7 @@ None.
 - A `base.new` that can't be deleted fails with `storage`.
 - A `base` or `log` that can't be read fails with `folder`, and so does one that isn't a regular file, or is a link that leads nowhere or out of DIR.
 - A SEQ has 63 bits. A larger one is damage, and a change that would need one fails with `storage`.
-- After a `storage` failure, every call to the library fails until the folder is opened again. That includes a change or a `commit` that fails for being in a query-only run. An open batch is lost with the run.
+- After a `storage` failure, every call to the library fails until the folder is opened again. That includes a change, a `replace` or a `commit` that fails for being in a query-only run. An open batch is lost with the run.
 - A run is also query-only if the copy of `log` would pass a limit on file size, or if there's no room or no right to rename it into place. Having no room to create an absent `log` is `storage`.
 - If `log` is write-protected and its folder isn't, `checkpoint` replaces `base`, and then fails with `storage` when it can't empty `log`.
 - The driver's argument is always a folder, even `--help`.
