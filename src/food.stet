@@ -66,5 +66,45 @@ pub spec fn Recipe.has_part(self, name: Text) -> Bool {
   any part in @parts { part.name == name }
 }
 
+// It's 0 for a name that isn't a part.
+pub spec fn Recipe.grams_of(self, name: Text) -> Int {
+  @parts.sum(part => if part.name == name { part.grams } else { 0 })
+}
+
+pub spec fn Recipe.total_grams(self) -> Int { @parts.sum(part => part.grams) }
+
+// R19: this is `before` with all of its grams of `old_part` moved to `new_part`.
+pub spec fn Recipe.is_rewrite_of(self, before: Recipe, old_part: Text, new_part: Text) -> Bool {
+  @yield == before.yield
+    and not @has_part(old_part)
+    and @has_part(new_part)
+    and @grams_of(new_part) == before.grams_of(old_part) + before.grams_of(new_part)
+    and every part: Part {
+      part.name == old_part or part.name == new_part or @parts.has(part) == before.parts.has(part)
+    }
+}
+
+// Returns this recipe with `new_part` in place of `old_part`, or none if that part would be too
+// heavy.
+pub fn Recipe.rewritten(self, old_part: Name, new_part: Name) -> Recipe? {
+  proved require @has_part(old_part) and old_part != new_part
+  claim (result is none) == (@grams_of(old_part) + @grams_of(new_part) > 1_000_000)
+  claim if result is some(recipe) {
+    recipe.is_rewrite_of(self, old_part, new_part) and recipe.total_grams() == @total_grams()
+  }
+
+  var parts = List<Part>(), moved = 0
+  for part in @parts {
+    if part.name == old_part or part.name == new_part {
+      moved += part.grams
+    } else {
+      parts.push(part)
+    }
+  }
+
+  parts.push(Part { name: new_part, grams: try Grams.of(moved) })
+  Recipe.new(@yield, parts) catch _ { panic("it has no more parts than before, and no repeat") }
+}
+
 // Why an operation was refused, in the order that R5 and R15 check them.
 pub type Refusal = malformed | repeat | batch | count | kind | cycle | missing | used
