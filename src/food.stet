@@ -106,5 +106,5 @@ pub fn Recipe.rewritten(self, old_part: Name, new_part: Name) -> Recipe? {
   Recipe.new(@yield, parts) catch _ { panic("it has no more parts than before, and no repeat") }
 }
 
-// Why an operation was refused, in the order that R5 and R15 check them.
+// Why an operation was refused, in the order that R5 and R15 check them. R20 has its own.
 pub type Refusal = malformed | repeat | batch | count | kind | cycle | missing | used

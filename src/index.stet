@@ -1,6 +1,6 @@
 // All that a folder stores, in memory, with the rules for changing it. It uses no files, and both
 // a caller's changes and those that are replayed go through it.
-part index_batch
+part index_batch, index_replace
 
 import ./batch { Batch, Fault, Staged, by_name, is_covered, recipes_after }
 import ./chains { Recipes, links, reaches }
@@ -9,7 +9,7 @@ import ./food { Label, Name, Recipe, Refusal, Values, is_ascending }
 import ./graph { Graph }
 import ./nutrition { Portion }
 import ./schedule { Schedule }
-import ./syntax { Body, Change, Changes }
+import ./syntax { Body, Change, Changes, Count }
 
 pub type Index {
   pub readonly ingredients: Map<Text, Values>,

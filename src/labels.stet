@@ -2,8 +2,8 @@
 //
 // A call that's refused fails with a `Refusal`, or a `Fault` if it names one of a batch's changes,
 // and changes nothing. One that fails with a `Failure` may or may not have been stored, so every
-// later call fails too, until the folder is opened again. That includes a change, a `compute` or a
-// `commit` in a query-only run (R13).
+// later call fails too, until the folder is opened again. That includes a change, a `replace`, a
+// `compute` or a `commit` in a query-only run (R13).
 //
 // While a batch is open, `set_ingredient`, `set_recipe` and `remove` only stage their change (R14).
 import file_details
@@ -247,6 +247,19 @@ pub fn Store.remove(edit self, name: Name) -> ignorable Removal fails Refusal | 
   @fail_if_query_only()
   @append(:change(:remove(name)))
   :removed
+}
+
+// Gives `new_part` to every recipe that has `old_part` as a direct part, in its place (R19). The
+// rewritten recipes are stored as one record. It's refused while a batch is open.
+pub fn Store.replace(edit self, old_part: Name, new_part: Name) -> Outcome fails Refusal | Failure {
+  @fail_if_broken()
+  if @batch is not none { fail Refusal.batch }
+  rewrites = @index.replacement(old_part, new_part)
+  @fail_if_query_only()
+
+  changes = @index.commit(rewrites) else return :unchanged
+  @append(:batch(changes))
+  :changed(@index.graph.covered_count(changes))
 }
 
 // Opens an empty batch.

@@ -1,6 +1,6 @@
 import random
 import system { FakeDisk }
-import ./food { Label }
+import ./food { Label, Part }
 import ./samples { file_of, recipe_of }
 
 with Fs, Disk, FileInfo, FileControl = FakeDisk.new()
@@ -57,6 +57,49 @@ test "a commit is one record, of the changes that remain, in name order" {
     == file_of(5, ["batch remove brine;remove egg;recipe mix 1 yolk=1;ingredient yolk 1 2 3 4"])
 }
 
+test "a replacement is one batch record, even if it rewrites one recipe" {
+  var store = bakery()
+  expect store.set_ingredient("yolk", egg) == :changed(0)
+  expect store.set_recipe("brine", recipe_of(["egg", "yolk"])) == :changed(1)
+  store.checkpoint()
+
+  expect store.replace("egg", "egg") == :unchanged
+  expect store.replace("egg", "yolk") == :changed(3)
+  expect store.replace("egg", "yolk") == :unchanged
+  expect store.replace("mix", "brine") == :changed(1)
+  expect io.read_text("d/log") == file_of(6, [
+    "batch recipe brine 1 yolk=2;recipe mix 1 yolk=1",
+    "batch recipe cake 1 brine=1",
+  ])
+}
+
+test "a replacement is refused for the first of R20's errors, and then changes nothing" {
+  var store = bakery()
+  heavy = Recipe.new(1, [Part { name: "cake", grams: 1_000_000 }, Part { name: "mix", grams: 1 }])
+  expect store.set_recipe("tier", heavy) == :changed(1)
+  _ = store.compute(9)
+  log = io.read_text("d/log")
+
+  store.begin()
+  expect store.remove("tier") == :staged
+  expect store.replace("egg", "absent") fails Refusal.batch
+  expect store.remove("tier") fails Refusal.repeat
+  store.abort()
+
+  expect store.replace("absent", "absent") fails Refusal.missing
+  expect store.replace("tier", "absent") fails Refusal.missing
+  expect store.replace("cake", "mix") fails Refusal.malformed
+  expect store.replace("mix", "cake") fails Refusal.malformed  // It would make a cycle too.
+  expect store.replace("egg", "mix") fails Refusal.cycle
+  expect store.replace("egg", "tier") fails Refusal.cycle
+  expect store.replace("tier", "cake") == :unchanged
+
+  expect store.pending() == [] and store.users("mix") == ["cake", "tier"]
+  expect store.show("cake") == :recipe("cake", recipe_of(["mix"]))
+  expect store.show("tier") == :recipe("tier", heavy)
+  expect io.read_text("d/log") == log
+}
+
 test "after a failed write, every call fails until the folder is opened again" {
   var store = bakery()
   Fs.failing_syncs = 1
@@ -65,6 +108,7 @@ test "after a failed write, every call fails until the folder is opened again" {
   expect store.set_ingredient("egg", egg) fails Failure.storage(_)
   expect store.set_recipe("mix", recipe_of(["egg"])) fails Failure.storage(_)
   expect store.remove("cake") fails Failure.storage(_)
+  expect store.replace("egg", "egg") fails Failure.storage(_)
   expect store.compute(0) fails :storage(_)
   expect store.label("mix") fails Failure.storage(_)
   expect store.pending() fails :storage(_)
@@ -335,6 +379,18 @@ test "a query-only run stages, previews and refuses as usual, and commits only a
     store.checkpoint()
     expect store.commit(1) == if values == egg { :unchanged } else { :changed(2) }
   }
+}
+
+test "a query-only run refuses a replacement as usual, and fails any other" {
+  bakery().close()
+  log = io.read_text("d/log")
+  file_details.chmod("d", 0o555)
+  var store = open("d")
+  expect store.replace("egg", "absent") fails Refusal.missing
+  expect store.replace("egg", "cake") fails Refusal.cycle
+  expect store.replace(each("mix", "egg", "cake"), "egg") fails Failure.storage(:query_only(_))
+  expect store.show("cake") fails Failure.storage(_)
+  expect io.read_text("d/log") == log
 }
 
 test "a copy that mayn't be renamed, as in a sticky folder, makes the run query-only too" {
