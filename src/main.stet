@@ -62,6 +62,7 @@ fn answer(edit store: Store, operation: Operation) -> Text? fails Refusal | Faul
       :removed => "removed"
       :staged => "staged"
     }
+    :replace(old_part, new_part) => outcome_text(store.replace(old_part, new_part))
     :label(name) => match store.label(name) {
       :computed(:values(values)) => "current {name} {syntax.values_text(values)}"
       :computed(:impossible) => "impossible {name}"

@@ -19,6 +19,7 @@ pub fn is_batch(changes: [Change]) -> Bool {
 
 pub type Operation =
   | change(Change)
+  | replace(Name, Name)
   | label(Name)
   | compute(Count)
   | pending
@@ -108,6 +109,7 @@ pub fn parse_operation(line: [u8]) -> Operation fails Refusal {
     ["recipe", name, yield, ..] =>
       :change(:recipe(parse_name(name), parse_recipe(yield, fields[3..])))
     ["remove", name] => :change(:remove(parse_name(name)))
+    ["replace", old_part, new_part] => :replace(parse_name(old_part), parse_name(new_part))
     ["label", name] => :label(parse_name(name))
     ["compute", count] => :compute(parse_count(count))
     ["pending"] => :pending

@@ -87,6 +87,7 @@ test "each operation is malformed with a field more or a field less" {
     "ingredient a 1 1 1 1",
     "recipe a 1 b=1",
     "remove a",
+    "replace a b",
     "label a",
     "compute 1",
     "pending",
