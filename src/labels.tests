@@ -305,16 +305,18 @@ fn run_at_random(edit rng: random.Rng, edit history: History, in_batches: Bool) 
   }
 }
 
-test "an answered change outlasts any history of failed flushes, full disks and missing rights" {
-  var rng = random.new(each(0..1000)), history = History {}
-  in_batches = each(false, true)
+// Makes eight runs, with troubles and power cuts among them, and then one more power cut.
+fn live_through_troubles(
+  edit rng: random.Rng,
+  run: fn(edit random.Rng) fails Refusal | Fault | Failure | io.Error,
+) {
   Fs.truncate_always_writes = rng.below(2) == 0
   can_cut = rng.below(3) == 0
   open("d").close()
   for _ in 0..8 {
     draw_troubles(edit rng)
     if not can_cut { Disk.truncate_and_reopen.answer_next(:failed(:other)) }
-    run_at_random(edit rng, edit history, in_batches) catch Failure(:storage(_) | :folder(_)) {}
+    run(edit rng) catch Failure(:storage(_) | :folder(_)) {}
     match rng.below(8) {
       0 => Fs.lose_added_bytes()
       1 => Fs.drop_cache()
@@ -327,11 +329,53 @@ test "an answered change outlasts any history of failed flushes, full disks and 
 
   Disk.restart(rng.below(4))
   end_troubles()  // A power cut can undo a chmod.
+}
+
+test "an answered change outlasts any history of failed flushes, full disks and missing rights" {
+  var rng = random.new(each(0..1000)), history = History {}
+  in_batches = each(false, true)
+  live_through_troubles(
+    edit rng,
+    (edit draws) => run_at_random(edit draws, edit history, in_batches),
+  )
   store = open("d")
   expect history.answered.keys().filter(name => not store.index.has(name)) == []
   if in_batches {
     expect store.pending() == store.index.ingredients.keys().map(name => "user-{name}").sorted()
   }
+}
+
+// Moves every recipe to the other of two ingredients, a few times. `allowed` has each ingredient
+// that they may have: the one last answered, and any that was sent since.
+fn swap_at_random(edit rng: random.Rng, edit allowed: Set<Text>) {
+  var store = open("d")
+  for _ in 0..rng.below(6) {
+    if rng.below(6) == 0 { end_troubles() }
+    if rng.below(4) == 0 { store.checkpoint() }
+    _ = store.compute(rng.below(4))
+
+    if rng.below(4) == 0 { Fs.failing_syncs = 1 }
+    (old_part, new_part) = if rng.below(2) == 0 { ("egg", "yolk") } else { ("yolk", "egg") }
+    allowed.add(new_part)
+    _ = store.replace(old_part, new_part)
+    allowed.swap_remove(old_part)
+  }
+}
+
+test "so does an answered replacement, and none is ever stored in part or without its staleness" {
+  var rng = random.new(each(0..1000)), allowed = Set<Text>.of(["egg"]), store = bakery()
+  _ = store.set_ingredient("yolk", saltier_egg)
+  _ = store.set_recipe("tart", recipe_of(["egg"]))
+  store.close()
+
+  live_through_troubles(edit rng, (edit draws) => swap_at_random(edit draws, edit allowed))
+  store = open("d")
+  (part, values) = if store.users("egg") == [] { ("yolk", saltier_egg) } else { ("egg", egg) }
+  expect allowed.has(part)
+  expect store.users("egg") + store.users("yolk") == ["cake", "mix", "tart"]
+  expect store.users(part) == ["cake", "mix", "tart"]
+  _ = store.compute(3)
+  expect store.users(part).all(name => store.label(name) == :computed(:values(values)))
 }
 
 test "a folder with no place for a copy of its log opens, and takes changes after a checkpoint" {

@@ -6,7 +6,7 @@ import server/scenarios {
   CommandResult, becomes_true, main_host, power_loss, read_file, read_file_bytes, set_disk_fault,
   run_command, start_command, write_file,
 }
-import ./model { Files, Model, Step, likely_batch, likely_step, questions }
+import ./model { Files, Model, Step, any_replacement, likely_batch, likely_step, questions }
 
 fn with_tool(scene: fn()) { scenarios.run(main, autostart: false, scene) }
 
@@ -560,6 +560,26 @@ test "example: replacements that are refused or change nothing" with scenarios {
   })
 }
 
+test "a replacement that couldn't be opened again is refused, and one at the limit isn't"
+    with scenarios {
+  with_tool(() => {
+    expect_answers([
+      ("ingredient fruit 0 0 0 0", "changed 0"),
+      ("ingredient jam 0 0 0 0", "changed 0"),
+      ("recipe own-jam 1 jam=1", "changed 1"),
+      ("recipe tart 1 jam=1", "changed 1"),
+      ("recipe vat 1 fruit=1000000 jam=1", "changed 1"),
+      ("replace jam own-jam", "error cycle"),
+      ("replace jam fruit", "error malformed"),
+      ("show tart", "recipe tart 1 jam=1"),
+      ("recipe vat 1 fruit=999999 jam=1", "changed 1"),
+      ("replace jam fruit", "changed 3"),
+    ])
+
+    expect_answers([("show vat", "recipe vat 1 fruit=1000000"), ("users jam", "users")])
+  })
+}
+
 test "staging stores nothing, and other operations leave the batch open" with scenarios {
   with_tool(() => {
     expect_answers([
@@ -672,6 +692,22 @@ test "P6: and histories of batches" with scenarios {
   })
 }
 
+test "P6: and histories of replacements" with scenarios {
+  var rng = random.new(each(0..100))
+  with_tool(() => {
+    var model = Model.new()
+    for _ in 0..6 {
+      var steps = questions()
+      for _ in 0..rng.below(20) {
+        for _ in 0..4 { steps.push(likely_step(edit rng)) }
+        steps.append([any_replacement(edit rng)] + questions())
+      }
+
+      expect_like_model(edit model, steps, rng.below(2) == 0)
+    }
+  })
+}
+
 // Its labels are current, and some are in `base` and some in `log`.
 const bakery: List<Step> = [
   :ingredient(:a, :odd, :one),
@@ -696,6 +732,9 @@ const reformulation: List<Step> = [
   :preview,
   :commit(4),
 ]
+
+// It rewrites `b` and `c`, and `d` is above them.
+const substitution: List<Step> = [:ingredient(:e, :one, :odd), :replace(:a, :e)]
 
 fn visible_state(take model: Model) -> Text { answers_of(edit model, questions()) }
 
@@ -728,6 +767,7 @@ table Work   | is_first_run: Bool | steps: List<Step> {
   recompute  | false              | [change_of_a, :compute(3)]
   checkpoint | false              | [change_of_a, :compute(1), :checkpoint, :compute(1)]
   batch      | false              | reformulation + [:compute(1)]
+  replace    | false              | substitution + [:compute(1), :replace(:c, :e)]
 }
 
 test "P5: after a kill, a power cut or a failing disk, nothing is lost or out of date"
@@ -764,6 +804,7 @@ test "P7: a last record that's cut anywhere before its LF never happened" with s
     [:remove(:e)],
     [:compute(1)],
     [:begin, change_of_a, :remove(:e), :recipe(:f, 1, [(:d, 1)]), :commit(3)],
+    [:replace(:c, :a)],
   )
   with_tool(() => {
     var model = Model.new()
@@ -800,7 +841,11 @@ test "a full disk gives no answer, and exit code 3" with scenarios {
     var model = Model.new()
     expect_like_model(edit model, bakery, false)
     set_disk_fault(:full)
-    ended = run_command("d", input_of([:pending, each(change_of_a, :checkpoint), :pending]))
+    ended = run_command("d", input_of([
+      :pending,
+      each(change_of_a, :replace(:c, :a), :checkpoint),
+      :pending,
+    ]))
     expect ended.exit_code == 3
       and ended.stdout == "pending\n"
       and ended.stderr.starts_with("storage: ")
@@ -859,7 +904,7 @@ fn folder_with(log: Log) -> Model {
   model
 }
 
-// The last two are refused.
+// The last three are refused.
 const writes: List<Step> = [
   change_of_a,
   :ingredient(:e, :one, :one),
@@ -867,6 +912,9 @@ const writes: List<Step> = [
   :recipe(:d, 2, [(:b, 1)]),
   :remove(:d),
   :compute(1),
+  :replace(:c, :a),
+  :replace(:d, :a),
+  :replace(:a, :d),
   :remove(:a),
   :ingredient(:b, :one, :one),
 ]

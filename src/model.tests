@@ -12,6 +12,7 @@ pub type Step =
   | ingredient(Id, Amount, Amount)
   | recipe(Id, Weight, List<(Id, Weight)>)
   | remove(Id)
+  | replace(Id, Id)
   | label(Id)
   | compute(Weight)
   | pending
@@ -53,6 +54,7 @@ pub fn Step.line(self) -> Text {
     :ingredient(id, x, y) => item_line(id.name, ingredient_of(x, y))
     :recipe(id, yield, parts) => item_line(id.name, recipe_of(yield, parts))
     :remove(id) => "remove {id}"
+    :replace(old_id, new_id) => "replace {old_id} {new_id}"
     :label(id) => "label {id}"
     :compute(count) => "compute {count}"
     :pending => "pending"
@@ -88,6 +90,10 @@ pub fn likely_step(edit rng: random.Rng) -> Step {
     10 => :remove(id)
     else => :checkpoint
   }
+}
+
+pub fn any_replacement(edit rng: random.Rng) -> Step {
+  :replace(Id.all[rng.below(Id.all.size)], Id.all[rng.below(Id.all.size)])
 }
 
 // A batch that's previewed as it grows, among other work. It's aborted if its commit is refused.
@@ -132,6 +138,7 @@ pub fn Model.answer(edit self, step: Step) -> Text {
       @append("remove {id}")
       "removed"
     }
+    :replace(old_id, new_id) => @replace(old_id.name, new_id.name)
     :label(id) => {
       if @stale.has(id.name) { return "stale {id}" }
       values = @values(id.name) else return "impossible {id}"
@@ -240,6 +247,26 @@ fn Model.commit(edit self, staged: Staged, count: Int) -> Text {
   @append("batch {lines.join(";")}")
   @stale.add_all(covered)
   "changed {covered.size}"
+}
+
+fn Model.replace(edit self, old_part: Text, new_part: Text) -> Text {
+  if @batch is not none { return "error batch" }
+  if not @items.has(old_part) or not @items.has(new_part) { return "error missing" }
+
+  var staged: Staged = Map()
+  for name, item in @items {
+    var grams_of = Map<Text, Int>()
+    for (part, grams) in item.parts {
+      grams_of.get_or_insert(if part == old_part { new_part } else { part }, 0) += grams
+    }
+
+    if grams_of.any((_, grams) => grams > 1_000_000) { return "error malformed" }
+    staged[name] = Item { ..item, parts: grams_of.map((part, grams) => (part, grams)).sorted() }
+  }
+
+  later = @after(staged)
+  if later.items.any((name, _) => later.contains(name, name)) { return "error cycle" }
+  @commit(staged, staged.size)  // That leaves out the items that are as they were.
 }
 
 fn Model.store(edit self, name: Text, take item: Item) -> Text {
