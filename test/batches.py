@@ -1,5 +1,5 @@
 #!/usr/bin/env python3
-"""Runs $PROGRAM on very large batches, and on many small ones in a large folder."""
+"""Runs $PROGRAM on very large batches and replacements, and on many small ones in a large folder."""
 import os
 import subprocess
 import time
@@ -108,3 +108,21 @@ pairs = []
 for number in range(300):
     pairs += [*stage([f"recipe new{number} 1 {deep[0]}=1"]), preview([f"new{number}"], "1,2,3,4"), ("commit 1", "changed 1")]
 expect("beneath", *pairs)
+
+
+def check_replacement(folder, lines):
+    """Each of the lines makes one of `deep` out of nothing but egg, directly or not."""
+    write_log(folder, ["ingredient egg 1 2 3 4", "ingredient yolk 5 6 7 8", *lines])
+    seconds = expect(folder, (f"replace egg {deep[-1]}", "error cycle"), ("replace egg yolk", f"changed {SIZE}"))
+    assert seconds < 20, folder
+    expect(folder, ("remove egg", "removed"), ("users yolk", " ".join(["users"] + deep)), ("replace yolk yolk", "unchanged"))
+
+
+check_replacement("replace-wide", [f"recipe {name} 1 egg=1" for name in deep])
+check_replacement("replace-deep", chain(deep))
+check_replacement("replace-both", chain(deep[:1]) + [f"{line} yolk=1".replace(" 1 ", " 3 egg=1 ") for line in chain(deep)[1:]])
+
+# One record holds a million recipes, and a log with more in one couldn't be opened again.
+write_log("replace-most", ["ingredient a 0 0 0 0", "ingredient b 0 0 0 0", *(f"recipe r{number} 1 a=1" for number in range(1_000_001))])
+expect("replace-most", ("replace a b", "error count"), ("users b", "users"), ("remove r0", "removed"), ("replace a b", "changed 1000000"))
+expect("replace-most", ("users a", "users"), ("show r1000000", "recipe r1000000 1 b=1"))
