@@ -315,6 +315,53 @@ proof fn chain_extends(recipes: Recipes, outer: Text, middle: Text, inner: Text,
   }
 }
 
+// `after` is `before` with each link to `old_part` turned to `new_part`.
+pub spec fn redirects(before: Recipes, after: Recipes, old_part: Text, new_part: Text) -> Bool {
+  every outer: Text {
+    every inner: Text {
+      links(after, outer, inner)
+        == ((inner != old_part and links(before, outer, inner))
+          or (inner == new_part and links(before, outer, old_part)))
+    }
+  }
+}
+
+// Replacing a part makes a cycle exactly when the new one contains the old one.
+pub proof fn replacing_needs_way_back(
+  before: Recipes,
+  after: Recipes,
+  old_part: Text,
+  new_part: Text,
+) {
+  require is_acyclic(before), old_part != new_part, redirects(before, after, old_part, new_part)
+  claim is_acyclic(after) == not reaches(before, new_part, old_part)
+
+  if reaches(before, new_part, old_part) {
+    // All that reached the old part reaches the new one, which is among them.
+    affected_is_closed(after, new_part)
+    closed_has_all(before, old_part, outer => reaches(after, outer, new_part))
+  } else {
+    // Each new link leads out of the recipes above the old part, and no link leads back in.
+    affected_is_closed(before, old_part)
+    prove every name: Text { not reaches(after, name, name) } by {
+      affected_is_closed(before, name)
+      if reaches(before, name, old_part) {
+        if reaches(before, new_part, name) {
+          reaches_is_transitive(before, new_part, name, old_part)
+        }
+
+        closed_has_all(after, name, outer => reaches(before, outer, name))
+      } else {
+        closed_has_all(
+          after,
+          name,
+          outer => reaches(before, outer, name) or reaches(before, outer, old_part),
+        )
+      }
+    }
+  }
+}
+
 // One of `names` that reaches none of the others.
 pub spec fn innermost(recipes: Recipes, names: [Text]) -> Text {
   require names.size > 0

@@ -67,8 +67,10 @@ pub spec fn Recipe.has_part(self, name: Text) -> Bool {
 }
 
 // It's 0 for a name that isn't a part.
-pub spec fn Recipe.grams_of(self, name: Text) -> Int {
-  @parts.sum(part => if part.name == name { part.grams } else { 0 })
+pub spec fn Recipe.grams_of(self, name: Text) -> Int { grams_in(@parts, name) }
+
+spec fn grams_in(parts: [Part], name: Text) -> Int {
+  parts.sum(part => if part.name == name { part.grams } else { 0 })
 }
 
 pub spec fn Recipe.total_grams(self) -> Int { @parts.sum(part => part.grams) }
@@ -79,9 +81,29 @@ pub spec fn Recipe.is_rewrite_of(self, before: Recipe, old_part: Text, new_part:
     and not @has_part(old_part)
     and @has_part(new_part)
     and @grams_of(new_part) == before.grams_of(old_part) + before.grams_of(new_part)
+    and @total_grams() == before.total_grams()
     and every part: Part {
       part.name == old_part or part.name == new_part or @parts.has(part) == before.parts.has(part)
     }
+}
+
+pub proof fn keeps_other_parts(
+  before: Recipe,
+  after: Recipe,
+  old_part: Text,
+  new_part: Text,
+  name: Text,
+) {
+  require after.is_rewrite_of(before, old_part, new_part)
+  claim name == old_part or name == new_part or after.has_part(name) == before.has_part(name)
+
+  prove every part in before.parts {
+    part.name == old_part or part.name == new_part or after.parts.has(part)
+  }
+
+  prove every part in after.parts {
+    part.name == old_part or part.name == new_part or before.parts.has(part)
+  }
 }
 
 // Returns this recipe with `new_part` in place of `old_part`, or none if that part would be too
@@ -89,12 +111,15 @@ pub spec fn Recipe.is_rewrite_of(self, before: Recipe, old_part: Text, new_part:
 pub fn Recipe.rewritten(self, old_part: Name, new_part: Name) -> Recipe? {
   proved require @has_part(old_part) and old_part != new_part
   claim (result is none) == (@grams_of(old_part) + @grams_of(new_part) > 1_000_000)
-  claim if result is some(recipe) {
-    recipe.is_rewrite_of(self, old_part, new_part) and recipe.total_grams() == @total_grams()
-  }
+  claim if result is some(recipe) { recipe.is_rewrite_of(self, old_part, new_part) }
 
   var parts = List<Part>(), moved = 0
-  for part in @parts {
+  for at, part in @parts {
+    invariant moved == grams_in(@parts[..at], old_part) + grams_in(@parts[..at], new_part)
+    invariant moved + parts.sum(kept => kept.grams) == @parts[..at].sum(done => done.grams)
+    invariant parts == @parts[..at].filter(done => done.name != old_part and done.name != new_part)
+    invariant grams_in(parts, new_part) == 0
+
     if part.name == old_part or part.name == new_part {
       moved += part.grams
     } else {
@@ -103,7 +128,17 @@ pub fn Recipe.rewritten(self, old_part: Name, new_part: Name) -> Recipe? {
   }
 
   parts.push(Part { name: new_part, grams: try Grams.of(moved) })
-  Recipe.new(@yield, parts) catch _ { panic("it has no more parts than before, and no repeat") }
+  prove every part: Part {
+    part.name == old_part or part.name == new_part or parts.has(part) == @parts.has(part)
+  }
+
+  spec unsorted = parts
+  recipe = Recipe.new(@yield, parts) catch _ {
+    panic("it has no more parts than before, and no repeat")
+  }
+
+  prove every part: Part { recipe.parts.has(part) == unsorted.has(part) }
+  recipe
 }
 
 // Why an operation was refused, in the order that R5 and R15 check them. R20 has its own.

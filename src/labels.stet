@@ -10,8 +10,8 @@ import file_details
 import io
 import unix { FileInfo }
 import ./base
-import ./batch { Batch, Fault, by_name, is_covered }
-import ./chains { reaches }
+import ./batch { Batch, Fault, Staged, by_name, is_covered }
+import ./chains { links, reaches }
 import ./food { Name, Recipe, Refusal, Values, is_ascending }
 import ./graph { Graph }
 import ./index { Index, Status }
@@ -49,19 +49,33 @@ spec fn Store.has_made(self, before: Store, change: Change) -> Bool {
 
 // R16 and R17: since `before`, the log has flushed one record, of all that remains of the batch.
 // The index is what its replay gives, and `covered` is K.
-spec fn Store.has_committed(self, before: Store, staged: Batch, covered: Int) -> Bool {
+spec fn Store.has_committed(self, before: Store, staged: Staged, covered: Int) -> Bool {
   recipes = @index.graph.view()
   @journal.flushed.last() is some(body)
     and @journal.flushed == before.journal.flushed + [body]
     and body is :batch(changes)
-    and before.index.is_what_remains(by_name(changes), staged.view())
+    and before.index.is_what_remains(by_name(changes), staged)
     and before.index.accepts(body)
     and @index.follows(before.index, body)
-    and @index.stores_result(before.index, staged.view())
+    and @index.stores_result(before.index, staged)
     and covered == recipes.keys().count(name => is_covered(recipes, by_name(changes), name))
     and @batch is none
     and @failure is none
     and @journal.obstacle() is none
+}
+
+// R19: since `before`, the log has flushed one record, of just the rewritten recipes. The index is
+// what its replay gives, and `covered` is K.
+spec fn Store.has_replaced(
+  self,
+  before: Store,
+  old_part: Text,
+  new_part: Text,
+  covered: Int,
+) -> Bool {
+  @journal.flushed.last() is some(:batch(changes))
+    and before.index.is_replacement(by_name(changes), old_part, new_part)
+    and @has_committed(before, by_name(changes), covered)
 }
 
 // R8: since `before`, the log has flushed just `count` labels, and the index has computed those.
@@ -252,12 +266,49 @@ pub fn Store.remove(edit self, name: Name) -> ignorable Removal fails Refusal | 
 // Gives `new_part` to every recipe that has `old_part` as a direct part, in its place (R19). The
 // rewritten recipes are stored as one record. It's refused while a batch is open.
 pub fn Store.replace(edit self, old_part: Name, new_part: Name) -> Outcome fails Refusal | Failure {
+  claim if old @failure is not none {
+    fails Failure and is_untouched(old self, self)
+  } else if old @batch is not none {
+    fails Refusal.batch and is_untouched(old self, self)
+  } else if (old @index).replacement_refusal(old_part, new_part) is some(why) {
+    fails Refusal(given) and given == why and is_untouched(old self, self)
+  } else if (old @journal).obstacle() is some(cause) {
+    fails Failure(given) and given == :storage(:query_only(cause)) and @has_declined(old self)
+  } else if every name: Text { not (old @index).is_rewritten(name, old_part, new_part) } {
+    succeeds and result == :unchanged and is_untouched(old self, self)
+  } else if succeeds {
+    result is :changed(covered) and @has_replaced(old self, old_part, new_part, covered)
+  } else {
+    fails Failure and @failure is not none and Journal.append failed _
+  }
+
+  // P11: nothing still has the old part, and no recipe is lost, or gains or loses a gram.
+  claim if succeeds and result is :changed(_) {
+    every name: Text {
+      not links(@index.graph.view(), name, old_part)
+        and if (old @index).graph.recipes.get(name) is some(was) {
+          @index.graph.recipes.get(name) is some(now) and now.total_grams() == was.total_grams()
+        }
+    }
+  }
+
+  // P12: no recipe is ever written without the others, even by a call that then fails.
+  claim Journal.append.calls.size <= 1
+  claim before Journal.append(_, body) {
+    body is :batch(changes) and (old @index).is_replacement(by_name(changes), old_part, new_part)
+  }
+
+  claim never uses files except [Journal.append]
+
   @fail_if_broken()
   if @batch is not none { fail Refusal.batch }
   rewrites = @index.replacement(old_part, new_part)
   @fail_if_query_only()
 
   changes = @index.commit(rewrites) else return :unchanged
+  prove every name: Text { by_name(changes).get(name) == rewrites.view().get(name) }
+  prove (old @index).is_replacement(by_name(changes), old_part, new_part)
+  prove (old @index).is_rewritten(changes[0].name(), old_part, new_part)
   @append(:batch(changes))
   :changed(@index.graph.covered_count(changes))
 }
@@ -320,7 +371,7 @@ pub fn Store.commit(edit self, count: Count) -> Outcome fails Refusal | Fault | 
     } else if every _, change in had.changes { (old @index).is_stored(change) } {
       succeeds and result == :unchanged and @batch is none and stores_nothing(old self, self)
     } else if succeeds {
-      result is :changed(covered) and @has_committed(old self, had, covered)
+      result is :changed(covered) and @has_committed(old self, had.view(), covered)
     } else {
       fails Failure and @failure is not none and Journal.append failed _
     }
