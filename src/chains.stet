@@ -344,7 +344,6 @@ pub proof fn replacing_needs_way_back(
     // Each new link leads out of the recipes above the old part, and no link leads back in.
     affected_is_closed(before, old_part)
     prove every name: Text { not reaches(after, name, name) } by {
-      affected_is_closed(before, name)
       if reaches(before, name, old_part) {
         if reaches(before, new_part, name) {
           reaches_is_transitive(before, new_part, name, old_part)

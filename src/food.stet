@@ -96,14 +96,6 @@ pub proof fn keeps_other_parts(
 ) {
   require after.is_rewrite_of(before, old_part, new_part)
   claim name == old_part or name == new_part or after.has_part(name) == before.has_part(name)
-
-  prove every part in before.parts {
-    part.name == old_part or part.name == new_part or after.parts.has(part)
-  }
-
-  prove every part in after.parts {
-    part.name == old_part or part.name == new_part or before.parts.has(part)
-  }
 }
 
 // Returns this recipe with `new_part` in place of `old_part`, or none if that part would be too
