@@ -40,10 +40,29 @@ The order of the changes doesn't matter. A refused batch stays open, so you can 
 
 An older version of the program reports a log that has a batch as damaged. Send `checkpoint` before you go back to one.
 
+## Replacing a part
+`replace OLD NEW` gives NEW to every recipe that has OLD as a direct part, with the same grams. A recipe that has both gets one part with their sum. The rewritten recipes are stored all at once, as a batch's record, and OLD stays stored until you remove it.
+
+    $ tmp/main tmp/pantry <<END
+    ingredient aquafaba 75000 200 0 400
+    replace yolk aquafaba
+    show mix
+    remove yolk
+    END
+    changed 0
+    changed 1
+    recipe mix 200 aquafaba=100
+    removed
+
+It's refused with `batch` while a batch is open, and with `missing` if either name isn't stored. It's also refused, and no recipe is rewritten, if the result couldn't be stored:
+- `malformed`: some recipe's two parts would add up to more than 1,000,000 g.
+- `count`: more than 1,000,000 recipes have OLD.
+- `cycle`: NEW contains OLD, directly or not. Take OLD out of NEW first.
+
 ## Query-only runs
 Opening copies a log that has records, in case an earlier run's flush failed. A run is query-only if there's no room or no right to make that copy, or no right to write or create `log`, as in an archived folder or on a read-only disk.
 
-`label`, `pending`, `users` and `show` then work as usual, and so do refusals, `begin`, staging, `preview` and `abort`. Any other change, `compute` or `commit` fails with `storage`, even one that would answer `unchanged`. The queries may show a change that was never answered, and that a power cut can still take away.
+`label`, `pending`, `users` and `show` then work as usual, and so do refusals, `begin`, staging, `preview` and `abort`. Any other change, `replace`, `compute` or `commit` fails with `storage`, even one that would answer `unchanged`. The queries may show a change that was never answered, and that a power cut can still take away.
 
 To get out of it, reopen and send `checkpoint`. That needs the right to write the folder and `log`, but only room for what's stored now. Once it succeeds, the run is ordinary. Reopening is enough if you've made room for the copy, or given the missing rights.
 
@@ -67,6 +86,8 @@ fn main() {
 ```
 
 The calls for a batch are `begin()`, `preview()`, `commit(count)` and `abort()`. While one is open, `set_ingredient`, `set_recipe` and `remove` return `:staged`. A refusal that names a change is a `Fault { refusal, name }`, from src/batch.stet.
+
+`replace(old_part, new_part)` returns `:changed(k)` or `:unchanged`, and is never staged.
 
 In a query-only run, a change fails with `:storage(:query_only(cause))`. As after any `storage`, open the folder again before the next call.
 
@@ -100,6 +121,12 @@ These hold for every call that returns. That a call ends, and doesn't panic, is 
 - A preview lists, in name order, exactly the recipes whose labels would differ between computing everything now and computing everything after the commit, with the later figures (P10, `preview.is_preview`).
 - In a query-only run, a commit that isn't refused fails with `storage`, and adds no record.
 
+**Replacing a part** (`Store.replace`)
+- It's refused exactly when R20 says so, with the first error that applies, and answers `unchanged` exactly when the names are the same or no recipe has OLD. Either way it alters nothing, and uses no file.
+- After `changed`, no recipe has OLD as a direct part, and each recipe's grams add up to what they did before (P11). In each one that had OLD, NEW has gained just those grams, and the yield and the other parts are as they were. Nothing else that's stored changes.
+- It appends at most one record, which has all the rewritten recipes and no others, and answers `changed` only after that's flushed. It makes stale exactly the recipes that R19 names, and K counts those. Replaying the record is allowed, and does the same. That a crash leaves the record whole or absent is only tested (P12).
+- In a query-only run, one that isn't refused fails with `storage`, and adds no record. Otherwise it only fails with `storage` if its append failed, or an earlier call failed so.
+
 **The records**
 - Every body is written with the spec's fields, and only that text is read as that body (`syntax.parse_body`).
 - A record is one line, which reads back as the SEQ and the body that were written (`records.record_reads_back`).
@@ -116,10 +143,11 @@ The proofs stop at the calls that read and write files. They don't say what a di
 - Opening checks each CRC and SEQ, and compares `base` with the one that its contents would be saved as.
 
 ## What's only tested
-- The driver: parsing its input (only a change in a record's form is proved to be read right), the text of the answers, and the exit codes. It's compared with a plain model across closes, halts, checkpoints and batches (P6).
+- The driver: parsing its input (only a change in a record's form is proved to be read right), the text of the answers, and the exit codes. It's compared with a plain model across closes, halts, checkpoints, batches and replacements (P6).
 - The bytes of the files, including the CRC and the rest of a base's layout. They're compared with the model's after each of those runs and each simulated crash, and large bases with ones that a script writes. The model's bases are also loaded with each line moved or repeated.
-- Recovery: splitting a file into lines, the sequence of SEQs, finding the log's end, and copying the log. Kills, power cuts and failing disks are simulated, with single changes and with a batch (P8), and the built program is killed on a real disk (P5). The last record is cut at every byte, even if it's a batch (P7), and each byte of both files is damaged in turn.
-- That an answered change survives whichever flushes failed before, and however full the disk was. A thousand histories of those faults, missing rights and power cuts are simulated with single changes, and a thousand with batches.
+- Recovery: splitting a file into lines, the sequence of SEQs, finding the log's end, and copying the log. Kills, power cuts and failing disks are simulated, with single changes, a batch (P8) and replacements (P12), and the built program is killed on a real disk (P5). The last record is cut at every byte, even if it's a batch or a replacement (P7), and each byte of both files is damaged in turn.
+- That an answered change survives whichever flushes failed before, and however full the disk was. A thousand histories of those faults, missing rights and power cuts are simulated with single changes, a thousand with batches, and a thousand with replacements.
 - Write-protected folders and logs are simulated with every state of the log, and tried on a real disk. A read-only disk is only imitated, by the errors that it gives.
 - Size. The scripts use 100,000 recipes, both deep and wide. Tried by hand, a checkpointed chain of a million opens in about 2 seconds and takes about 600 MB. Until the next checkpoint, each opening spends a few milliseconds on every change of an ingredient that 100,000 recipes have as a part, and on every new sub-recipe of a recipe that so many contain.
 - The speed of batches. A script previews, commits and reopens batches of 100,000 changes, each in about a second or less, and compares reopening 10,000 small batches with reopening their changes singly. A batch that gives a new sub-recipe to a recipe that very many contain takes up to twice as long to reopen as that change would singly. Tried by hand, a batch of a million nested recipes takes 6 to 10 seconds and about 1 GB, and one of 100,000 recipes with 200 parts each takes 13 to 21 seconds and up to 6.5 GB.
+- The speed of `replace`. A script replaces a part of 100,000 small recipes, in under a second, and of a million, in a few seconds. Tried by hand, 100,000 recipes with 200 parts each take 10 to 16 seconds and 5 to 9 GB, depending on the length of the names, and reopening then takes 25 to 36 seconds until the next checkpoint.

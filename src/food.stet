@@ -87,6 +87,7 @@ pub spec fn Recipe.is_rewrite_of(self, before: Recipe, old_part: Text, new_part:
     }
 }
 
+// Any other name is a part afterward exactly if it was before.
 pub proof fn keeps_other_parts(
   before: Recipe,
   after: Recipe,
