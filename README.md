@@ -94,7 +94,9 @@ In a query-only run, a change fails with `:storage(:query_only(cause))`. As afte
 The spec's limits are in the types, so check outside data with `Name.of`, `Grams.of` and the like.
 
 ## What's proved
-These hold for every call that returns. That a call ends, and doesn't panic, is only tested.
+The R and P numbers are SPEC.md's rules and promises. All of the proofs have two limits:
+- They hold for every call that returns. That a call ends, and doesn't panic, is only tested.
+- They stop at the calls that read and write files. So it's only tested that a folder opens to the state that it was closed in, and that a crash leaves a change, a batch (P8) or a replacement (P12) whole or absent.
 
 **The rules, in memory**
 - A name's affected recipes are exactly those with a chain of parts leading to it, in ascending order without repeats (P1, `Graph.affected`).
@@ -103,10 +105,10 @@ These hold for every call that returns. That a call ends, and doesn't panic, is 
 - The next recipe is the least stale one that has no stale part, and there's one whenever anything is stale (P4, `Schedule.next`).
 - A recipe's label is shown only if none of its parts is stale, and it's then the one that their values give now (`Index.status`).
 - No recipe contains itself, or a part that doesn't exist.
-- Storing a recipe in memory only looks at the recipes above it if it gains another recipe as a part, or goes stale (`Index.set_recipe`).
+- Replaying a `recipe` record only visits the recipes that contain it if it gains another recipe as a part, or goes stale (`Index.set_recipe`). Making that change always visits them all, to count K.
 
 **The library's calls** (`Store`), where a change is one that's made with no batch open
-- A change is refused exactly when R5 says so, with the first error that applies. `Recipe.new` gives `repeat`, and otherwise keeps the parts that it's given.
+- A change is refused exactly when R5 says so, with the first error that applies. `Recipe.new` gives `malformed` for no parts or more than 200, and `repeat` for a part named twice. Otherwise it keeps the parts that it's given.
 - A change that's refused, or answers `unchanged`, alters nothing, and uses no file.
 - Any other is answered only after its one record has been written and flushed. It makes stale exactly the recipes that R2 names, K counts those, and every other name stays as it was. A removal makes nothing stale.
 - In an ordinary run, `compute` does COUNT recipes, or all that are stale if that's fewer, in R8's order, and its two counts are right. It flushes one record for each, with the label that's then shown, and changes nothing else.
@@ -117,26 +119,27 @@ These hold for every call that returns. That a call ends, and doesn't panic, is 
 **Batches** (`Store`)
 - `begin`, staging, `preview` and `abort` use no file, and change nothing but the open batch (P9). Staging adds just its change, and fails with `repeat` exactly when that name is staged. `compute` and `checkpoint` leave the batch as it is.
 - `commit` and `preview` are refused exactly when R15 says so, with the first error that applies, and then change nothing. For `kind`, `missing` and `used`, NAME is the least that has the error. Which NAME goes with `cycle` is only tested.
-- A commit appends at most one record, which has all the changes that aren't stored already, and no others. It answers `changed` only after that's flushed, and `unchanged` exactly when there are none. It makes stale exactly the recipes that R16 names, K counts those, and every other name stays as it was. Replaying the record does the same. That a crash leaves the record whole or absent is only tested (P8).
+- A commit leaves out the changes that it finds to be stored already, and answers `unchanged` exactly when none remains. Finding them is only tested.
+- Otherwise it appends one record, of just the remaining changes, and answers `changed` only after that's flushed. Every staged change is then stored.
+- It makes stale exactly the recipes that R16 names for the remaining changes, K counts those, and every other name stays as it was. Replaying the record does the same.
 - A preview lists, in name order, exactly the recipes whose labels would differ between computing everything now and computing everything after the commit, with the later figures (P10, `preview.is_preview`).
 - In a query-only run, a commit that isn't refused fails with `storage`, and adds no record.
 
 **Replacing a part** (`Store.replace`)
 - It's refused exactly when R20 says so, with the first error that applies, and answers `unchanged` exactly when the names are the same or no recipe has OLD. Either way it alters nothing, and uses no file.
 - After `changed`, no recipe has OLD as a direct part, and each recipe's grams add up to what they did before (P11). In each one that had OLD, NEW has gained just those grams, and the yield and the other parts are as they were. Nothing else that's stored changes.
-- It appends at most one record, which has all the rewritten recipes and no others, and answers `changed` only after that's flushed. It makes stale exactly the recipes that R19 names, and K counts those. Replaying the record is allowed, and does the same. That a crash leaves the record whole or absent is only tested (P12).
+- It appends at most one record, which has all the rewritten recipes and no others, and answers `changed` only after that's flushed. It makes stale exactly the recipes that R19 names, and K counts those. Replaying the record is allowed, and does the same.
 - In a query-only run, one that isn't refused fails with `storage`, and adds no record. Otherwise it only fails with `storage` if its append failed, or an earlier call failed so.
 
 **The records**
 - Every body is written with the spec's fields, and only that text is read as that body (`syntax.parse_body`).
 - A record is one line, which reads back as the SEQ and the body that were written (`records.record_reads_back`).
-- An append writes that line, with the next SEQ, at the position kept as the log's end, and then flushes it.
-- Replaying a body is allowed exactly when R12's conditions hold, and then does what the call that wrote it did (`Index.replay`). Opening fails if one isn't allowed, and opens the log for writing only after it has read both files. That it replays every record after the base is only tested.
-- Opening gives an ordinary run only if it could open the log for writing and, if that keeps any records, has renamed a flushed file over it. It doesn't replace or cut a log that it found write-protected. Which of the system's errors count as having no room or no right is only tested.
-- The order that's worked out for a base's recipes is the spec's, so each comes once, after its parts (`schedule.parts_first`). Writing them in that order is only tested.
-- A checkpoint hands all that's stored, and the last SEQ, to `base.save`. That replaces `base` only after a flush, and the log is emptied only after that.
-
-The proofs stop at the calls that read and write files. They don't say what a disk then holds, or that a whole folder opens to the state that it was closed in.
+- An append writes that line at the log's end, with the next SEQ, and then flushes it. That opening finds the right end and SEQ is only tested.
+- Replaying a body is allowed exactly when R12's conditions hold, and then does what the call that wrote it did (`Index.replay`). One condition is only tested: that a `batch` body has no change that's stored already.
+- Opening fails if a replay isn't allowed, and opens the log for writing only after it has read both files. That it replays every record after the base is only tested.
+- A run starts as ordinary only if opening could open the log for writing. If the log keeps any records, opening must also have replaced it with a flushed copy. It doesn't replace or cut a log that it found write-protected. What the copy holds is only tested, and so is which of the system's errors count as having no room or no right.
+- The order that's worked out for a base's recipes is the spec's, so each comes once, after its parts (`schedule.parts_first`).
+- A checkpoint hands all that's stored, and the last SEQ, to `base.save`. That replaces `base` only after a flush, and the log is emptied only after that. That the new `base` has all of it, in the spec's order, is only tested.
 
 ## What's checked at run time
 - A name or a number that's past the spec's limits can't be given to the library, as its type refuses it.
