@@ -3,8 +3,8 @@ import file_details
 import io
 import random
 import server/scenarios {
-  CommandResult, becomes_true, main_host, power_loss, read_file, read_file_bytes, set_disk_fault,
-  run_command, start_command, write_file,
+  CommandResult, HostProcess, becomes_true, main_host, power_loss, read_file, read_file_bytes,
+  set_disk_fault, run_command, start_command, write_file,
 }
 import ./model { Files, Model, Step, any_replacement, likely_batch, likely_step, questions }
 
@@ -970,5 +970,41 @@ test "any one wrong byte is damage, except for the log's last LF" with scenarios
         and ended.stderr.starts_with("damaged {file}")
       expect read_file_bytes("d/{file}") == damaged
     }
+  })
+}
+
+fn make_pantry() {
+  expect_answers([
+    ("ingredient egg 1 2 3 4", "changed 0"),
+    ("recipe mix 1 egg=1", "changed 1"),
+    ("compute 1", "computed 1 left 0"),
+  ])
+}
+
+// Returns a run that has opened the folder, and is waiting for input.
+fn start_open(folder: Str) -> HostProcess {
+  process = start_command(folder)
+  process.type_text("abort\n")
+  expect becomes_true(1s, () => process.stdout() == "error batch\n")
+  process
+}
+
+const busy = CommandResult { exit_code: 2, stderr: "busy: DIR is already open\n" }
+
+test "example: a second opening is busy until the first has closed" with scenarios {
+  with_tool(() => {
+    make_pantry()
+    expect_answers([("checkpoint", "checkpointed")])
+    first = start_open("d")
+    expect run_command("d", "ingredient egg 9 9 9 9\n") == busy
+
+    first.type_text("ingredient oil 5 5 5 5\n")
+    first.close_input()
+    expect first.wait_for_exit(1s) == 0
+    expect_answers([
+      ("label oil", "current oil 5 5 5 5"),
+      ("label mix", "current mix 1 2 3 4"),
+      ("ingredient egg 9 9 9 9", "changed 1"),
+    ])
   })
 }
