@@ -564,3 +564,43 @@ test "opening removes base.new, and a damaged base leaves the log alone" {
   expect open("d") fails :damaged(:base, 1)
   expect io.list_names("d") == ["base", "log"] and io.read_text("d/log") == "torn"
 }
+
+test "one process can't open a folder twice either, until it closes it or meets a storage failure" {
+  var store = bakery()
+  is_query_only = each(true, false)
+  if is_query_only {
+    store.close()
+    file_details.chmod("d", 0o555)
+    store = open("d")
+  }
+
+  expect store.remove("egg") fails Refusal.used
+  expect open("d") fails _
+  match each(0..3) {
+    0 => store.close()
+    1 => {
+      Fs.failing_syncs = Int(not is_query_only)
+      expect store.compute(1) fails :storage(_)
+      expect open("d") succeeds
+      expect store.pending() fails :storage(_)
+    }
+    else => {
+      Fs.failing_syncs = Int(not is_query_only)
+      expect store.checkpoint() fails :storage(_)
+      next = open("d")
+      store.close()
+      expect open("d") fails _
+      next.close()
+    }
+  }
+
+  expect open("d").pending() == ["cake", "mix"]
+}
+
+test "a failed opening frees the folder, whichever call failed" {
+  bakery().close()
+  Fs.failing_calls = [each(0..60)]
+  open("d").close() catch :folder(_) | :storage(_) {}
+  Fs.failing_calls = []
+  expect open("d").pending() == ["cake", "mix"]
+}

@@ -1008,3 +1008,66 @@ test "example: a second opening is busy until the first has closed" with scenari
     ])
   })
 }
+
+// All that's in a folder: each file's name, bytes, identity and time.
+fn contents_of(folder: Path) -> List<(Text, List<u8>, io.Stat?)> {
+  io.list_names(folder).map(name => (name, io.read("{folder}/{name}"), io.stat("{folder}/{name}")))
+}
+
+type Ending = close | halt | kill | power_cut | storage
+
+test "however a folder was opened, it's busy and left alone until that run ends, in any way"
+    with scenarios {
+  log = each(Log.all)
+  is_protected = not log.needs_cut and each(true, false)
+  ending = each(Ending.all)
+  with_tool(() => {
+    var model = folder_with(log)
+    file_details.make_symlink("d", "link")
+    if is_protected {
+      if log is not :absent { file_details.chmod("d/log", 0o444) }
+      file_details.chmod("d", 0o555)
+    }
+
+    first = start_open("d")
+    if not is_protected {
+      // It has replaced `base`, and seems to be halfway through doing so again.
+      first.type_text("checkpoint\n")
+      expect becomes_true(1s, () => first.stdout().ends_with("checkpointed\n"))
+      write_file("d/base.new", "half")
+    }
+
+    before = contents_of("d")
+    expect before.all(file => file.0 is "base" | "base.new" | "log")
+    for path in ["d", "d/", "./d/../d", "/here/d", "link"] {
+      expect run_command(path, input_of([change_of_a, :checkpoint])) == busy
+      expect contents_of("d") == before
+    }
+
+    match ending {
+      :close => first.close_input()
+      :halt => first.type_text("halt\n")
+      :kill => first.signal(:kill)
+      :power_cut => power_loss()
+      :storage => first.type_text("checkpoint\n")  // It can't create `base.new`.
+    }
+
+    exit_code = first.wait_for_exit(1s)
+    if ending is :storage { expect exit_code == 3 }
+    expect run_command("d", input_of(questions())) == CommandResult { stdout: visible_state(model) }
+  })
+}
+
+test "two runs at once act as if they took turns, even if both create the folder" with scenarios {
+  log: Log? = each(none, Log.empty, Log.torn)
+  with_tool(() => {
+    if log is some(kind) { _ = folder_with(kind) }
+    scenarios.check_concurrent(
+      "d",
+      "./d",
+      busy: ["busy"],
+      first_input: "ingredient x 1 1 1 1\ncheckpoint\nrecipe y 1 x=1\n",
+      second_input: "ingredient x 2 2 2 2\nusers x\n",
+    )
+  })
+}
