@@ -1,10 +1,7 @@
 # Notes
 
 ## Open questions about the spec
-The ticket for `replace` doesn't cover three cases in which doing as it says would break a rule below, or write a log that can't be opened. For now each is refused whole, after the ticket's own three errors, with the word that retyping the recipes in a batch would get (SPEC.md R20).
-1. NEW contains OLD, directly or not, as when a home-made filling still has some of the bought-in one. NEW would contain itself, so it's `error cycle`. Leaving out the recipes inside NEW would break rule 12. Is a refusal what's wanted?
-2. A recipe's GRAMS of OLD and NEW add up to more than 1,000,000. It's `error malformed`, though the line is well formed. Should it have a word of its own?
-3. More than 1,000,000 recipes have OLD. A `batch` record with that many is damage, and two records would break rule 13, so it's `error count`. Should the format allow a longer record?
+None.
 
 ## Rules that must always hold
 1. A label that's shown as current is never out of date: it's what the stored ingredients and recipes give today.
@@ -20,6 +17,7 @@ The ticket for `replace` doesn't cover three cases in which doing as it says wou
 11. A preview lists exactly the labels that committing would alter or add, with the figures that computing then gives.
 12. After `replace` answers `changed`, no recipe has OLD as a direct part, and each recipe's GRAMS add up to what they did before.
 13. A replacement is stored wholly, with its staleness, or not at all, whenever the program is killed or the disk fails.
+14. A folder has one opening at a time, and no crash keeps it from opening afterwards.
 
 ## Other rules
 - Damage is reported as `damaged FILE: line N`, where N is the line at which it was noticed.
@@ -29,7 +27,8 @@ The ticket for `replace` doesn't cover three cases in which doing as it says wou
 - A staged change that stores what's already stored still counts for COUNT, and can be the NAME of a refusal.
 - A batch of more than 1,000,000 changes can be staged and previewed, but no COUNT commits it.
 - A `batch` body is well formed only if it has 1 to 1,000,000 changes, in NAME order without repeats. So any other is damage, even in a record that's skipped.
-- When opening copies `log`, a link to the old file no longer follows it. A second opening, which the spec rules out, makes the first one fail with `storage` at its next change.
+- When opening copies `log`, a link to the old file no longer follows it.
+- A folder opens with no lock if the system has none, or refuses to give one. Any other failure to lock it, such as an I/O error, is `folder`.
 - A run that opens an empty `log` cuts and flushes it again before its first record, in case an earlier run's flush of it failed. A crash just then can leave one zero byte, which is a torn write.
 - A `base.new` that can't be deleted fails with `storage`.
 - A `base` or `log` that can't be read fails with `folder`, and so does one that isn't a regular file, or is a link that leads nowhere or out of DIR.

@@ -59,6 +59,11 @@ It's refused with `batch` while a batch is open, and with `missing` if either na
 - `count`: more than 1,000,000 recipes have OLD.
 - `cycle`: NEW contains OLD, directly or not. Take OLD out of NEW first.
 
+## One opening at a time
+While a folder is open, even in a query-only run, another opening fails at once and touches nothing. The driver says `busy` and exits 2, and `labels.open` fails with `:busy`, in the same process too. Closing, `halt`, a kill, a failed opening and a `storage` failure each free the folder, and there's no lock file to clean up.
+
+This rests on the system's lock on the folder itself (`flock`). Where a disk has none, or the system refuses it, the folder opens anyway, and on NFS or SMB it may only keep out runs on the same machine. There you have to keep a second opening out yourself, as it can lose answered changes.
+
 ## Query-only runs
 Opening copies a log that has records, in case an earlier run's flush failed. A run is query-only if there's no room or no right to make that copy, or no right to write or create `log`, as in an archived folder or on a read-only disk.
 

@@ -16,6 +16,7 @@ import ./food { Name, Recipe, Refusal, Values, is_ascending }
 import ./graph { Graph }
 import ./index { Index, Status }
 import ./journal { Journal }
+import ./lock { Lock }
 import ./preview { Entry }
 import ./records { Failure, StorageError }
 import ./syntax { Body, Change, Count }
@@ -24,11 +25,14 @@ import ./syntax { Body, Change, Count }
 // `failure` keeps anyone from seeing it.
 pub unique type Store {
   folder: Path,
+  lock: Lock?,
   index: Index,
   journal: Journal,
   batch: Batch? = none,
   failure: StorageError? = none,
 }
+  // R21: it keeps others out for just as long as it can be used.
+  claim (@lock is not none) == (@failure is none)
 
 // `changed` has the number of recipes that the change covers, even if they were already stale (R2).
 pub type Outcome = changed(Int) | unchanged | staged
@@ -111,8 +115,13 @@ spec fn Store.has_staged(self, before: Store, change: Change) -> Bool {
   }
 }
 
-// Creates the folder if it's absent, but not its parents.
+// Creates the folder if it's absent, but not its parents. Fails with `:busy` if it's already open.
 pub fn open(folder: Path) -> Store fails Failure {
+  // R21: nothing in the folder is read or touched before it's locked.
+  claim before settle_folder(_) { Lock.on(folder) returned _ }
+  claim before base.remove_draft(_) { Lock.on(folder) returned _ }
+  claim before base.load(_) { Lock.on(folder) returned _ }
+
   // The log is replayed onto what the base holds, from its Q, and isn't touched if that's damaged.
   claim before Journal.open(_, after_seq, onto) {
     last base.load returned (loaded, seq) and identical(onto, loaded) and after_seq == seq
@@ -122,18 +131,36 @@ pub fn open(folder: Path) -> Store fails Failure {
     result.failure is none and result.folder == folder and base.remove_draft returned _
   }
 
-  claim never uses files except [make_folder, base.remove_draft, base.load, Journal.open]
+  claim never uses files except [
+    make_folder,
+    Lock.on,
+    settle_folder,
+    base.remove_draft,
+    base.load,
+    Journal.open,
+  ]
 
-  make_folder(folder) catch e { fail Failure.folder(e) }
+  is_new = make_folder(folder) catch e { fail Failure.folder(e) }
+  lock = Lock.on(folder)
+  if not is_new {
+    settle_folder(folder) catch e { fail Failure.folder(e) }
+  }
+
   base.remove_draft(folder)
   var (index, base_seq) = base.load(folder)
   journal = Journal.open(folder, base_seq, edit index)
-  Store { folder, index, journal }
+  Store { folder, lock, index, journal }
 }
 
-fn make_folder(folder: Path) {
-  if not io.exists(folder) { return file_details.make_folder(folder, 0o777) }
+// Returns false if something has that name, even if another opening has only just made it.
+fn make_folder(folder: Path) -> Bool {
+  if io.exists(folder) { return false }
+  file_details.make_folder(folder, 0o777) catch io.Error { reason: :exists, .. } { return false }
+  true
+}
 
+// Checks a folder that was already there, and makes sure that its name is on the disk.
+fn settle_folder(folder: Path) {
   _ = io.list_names(folder)  // This fails unless it's a folder that can be read.
 
   // The run that made it may have been killed before it did this.
@@ -143,8 +170,8 @@ fn make_folder(folder: Path) {
   }
 }
 
-// Every change was flushed when it was made, so there's nothing left to write. An open batch is
-// discarded.
+// Frees the folder. Every change was flushed when it was made, so there's nothing left to write. An
+// open batch is discarded.
 pub fn Store.close(take self) {}
 
 pub fn Store.set_ingredient(edit self, name: Name, values: Values) -> Outcome
@@ -557,6 +584,7 @@ fn Store.append(edit self, body: Body) fails Failure {
 
 fn Store.break_down(edit self, cause: StorageError) -> Failure {
   @failure = cause
+  @lock = none
   :storage(cause)
 }
 

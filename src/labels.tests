@@ -575,7 +575,7 @@ test "one process can't open a folder twice either, until it closes it or meets 
   }
 
   expect store.remove("egg") fails Refusal.used
-  expect open("d") fails _
+  expect open("d") fails :busy
   match each(0..3) {
     0 => store.close()
     1 => {
@@ -589,7 +589,7 @@ test "one process can't open a folder twice either, until it closes it or meets 
       expect store.checkpoint() fails :storage(_)
       next = open("d")
       store.close()
-      expect open("d") fails _
+      expect open("d") fails :busy
       next.close()
     }
   }
@@ -603,4 +603,12 @@ test "a failed opening frees the folder, whichever call failed" {
   open("d").close() catch :folder(_) | :storage(_) {}
   Fs.failing_calls = []
   expect open("d").pending() == ["cake", "mix"]
+}
+
+test "a system that has no locks, or refuses this one, opens the folder without it" {
+  bakery().close()
+  FileControl.flock.answer_next(:failed(:other))
+  expect open("d") fails :folder(_)
+  FileControl.flock.answer_next(:failed(each(:unsupported, :invalid, :denied, :read_only)))
+  expect open("d").remove("cake") == :removed
 }

@@ -13,6 +13,7 @@ fn main() -> u8 {
   run("{folder}") catch e {
     return match e {
       Failure(:folder(cause)) => io.report(2, "folder: {cause}")
+      Failure(:busy) => io.report(2, "busy: DIR is already open")
       Failure(:damaged(file, line_number)) => io.report(2, "damaged {file}: line {line_number}")
       Failure(:storage(:failed(cause))) => io.report(3, "storage: {cause}")
       Failure(:storage(:query_only(cause))) =>

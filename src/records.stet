@@ -10,6 +10,7 @@ pub type FileName = base | log
 
 pub type Failure =
   | folder(io.Error)  // It can't be created or read.
+  | busy              // It's already open (R21).
   | damaged(FileName, line_number: Size)
   | storage(StorageError)
 

@@ -63,6 +63,19 @@ for file in base log; do
   check 2 '' folder "piped-$file"
 done
 
+# A folder that's open is busy by any path, and a kill frees it.
+mkfifo asked answered
+"$PROGRAM" real < asked > answered &
+exec 3> asked 4< answered
+echo pending >&3
+read -r _ <&4
+for folder in real link "$PWD/real/"; do check 2 '' busy "$folder"; done
+kill -9 $!
+wait
+exec 3>&- 4<&-
+check 0 'unchanged
+checkpointed' '' link
+
 # Input that can't be read, here a folder, isn't taken for the end of input.
 code=0
 "$PROGRAM" d < real > out 2> err || code=$?
