@@ -1071,3 +1071,43 @@ test "two runs at once act as if they took turns, even if both create the folder
     )
   })
 }
+
+const pantry_log = "bf053d56 1 ingredient egg 1 2 3 4\n"
+  + "1b9fb013 2 recipe mix 1 egg=1\n"
+  + "ea7da702 3 label mix 1 2 3 4\n"
+
+test "example: an end that no torn write could leave is damage" with scenarios {
+  (log, line_number) = each(
+    (pantry_log + "603f4033 4 ingredient egg 9 9 9 9*", 4),
+    (pantry_log.replace("\n", "\r"), 1),
+    ("oven 2 serviced", 1),
+  )
+  with_tool(() => {
+    write_file("d/log", log)
+    for input in ["label mix\n", "pending\n", "ingredient egg 1 2 3 4\n"] {
+      expect run_command("d", input)
+        == CommandResult { exit_code: 2, stderr: "damaged log: line {line_number}\n" }
+      expect read_file("d/log") == log
+    }
+  })
+}
+
+test "example: a torn write may have zero bytes" with scenarios {
+  with_tool(() => {
+    torn =
+      "\0".repeat(12) + "atch remove egg;ingredient egg-yolk 10 20 30 40;recipe mix 2 egg-yolk=1"
+    write_file("d/log", pantry_log + torn)
+    expect_answers([
+      ("label mix", "current mix 1 2 3 4"),
+      ("show egg-yolk", "error missing"),
+      ("ingredient egg 9 9 9 9", "changed 1"),
+      ("halt", ""),
+    ])
+
+    expect_answers([
+      ("label mix", "stale mix"),
+      ("compute 1", "computed 1 left 0"),
+      ("label mix", "current mix 9 9 9 9"),
+    ])
+  })
+}
