@@ -24,6 +24,26 @@ test "records are replayed, and a torn end is cut off" {
   expect io.read_text("d/log") == log
 }
 
+test "an end is torn exactly if each byte is zero, or one that a record could have there" {
+  log = each("", file_of(1, [egg]))
+  places = List.filled(8, "0123456789abcdef")
+    + [" "]
+    + List.filled(3, "abcdefghijklmnopqrstuvwxyz0123456789 -=;")
+  at = each(0..12)
+  var end = copy each("09af09af 2 r", "\0".repeat(12)).bytes[..each(at + 1, 12)]
+  for byte in 0..256 {
+    end[at] = u8(byte)
+    contents = concat([log, end])
+    if byte == 0 or places[at].bytes.has(end[at]) {
+      _ = open_with(contents)
+      expect io.read_text("d/log") == log
+    } else {
+      expect open_with(contents) fails :damaged(:log, _)
+      expect io.read("d/log") == contents
+    }
+  }
+}
+
 test "bytes that are longer than any record are torn without an LF, and damage with one" {
   log = file_of(1, [egg])
   long = "\0".repeat(100_000)

@@ -954,13 +954,13 @@ test "R13: whatever is write-protected, a run does all that it has the right to,
   })
 }
 
-test "any one wrong byte is damage, except for the log's last LF" with scenarios {
+test "any one wrong byte is damage" with scenarios {
   file = each("base", "log")
   with_tool(() => {
     var model = Model.new()
     expect_like_model(edit model, bakery, false)
     sound = read_file_bytes("d/{file}") else panic("it was just written")
-    for at in 0..sound.size - Int(file == "log") {
+    for at in 0..sound.size {
       var damaged = copy sound
       damaged[at] ^= 0x20
       write_file("d/{file}", damaged)
@@ -1109,5 +1109,24 @@ test "example: a torn write may have zero bytes" with scenarios {
       ("compute 1", "computed 1 left 0"),
       ("label mix", "current mix 9 9 9 9"),
     ])
+  })
+}
+
+test "opening alters nothing in a damaged folder, whatever else it would have tidied"
+    with scenarios {
+  log = each(Log.all)
+  file = each("base", "log")
+  end = each("*", "*\n")
+  has_draft = each(false, true)
+  with_tool(() => {
+    _ = folder_with(log)
+    write_file("d/{file}", ((read_file("d/{file}") else "").bytes) + end)
+    if has_draft { write_file("d/base.new", "half") }
+    before = contents_of("d")
+    ended = run_command("d", "checkpoint\n")
+    expect contents_of("d") == before
+    expect ended.exit_code == 2
+      and ended.stdout == ""
+      and ended.stderr.starts_with("damaged {file}")
   })
 }
