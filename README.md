@@ -64,6 +64,11 @@ While a folder is open, even in a query-only run, another opening fails at once 
 
 This rests on the system's lock on the folder itself (`flock`). Where a disk has none, or the system refuses it, the folder opens anyway, and on NFS or SMB it may only keep out runs on the same machine. There you have to keep a second opening out yourself, as it can lose answered changes.
 
+## Crashes and damage
+A crash can leave the start of a record at the end of `log`, which the next opening cuts off silently. As far as it goes, such a torn write is eight lowercase hexadecimal digits, a space, and then only `a-z`, `0-9`, space, `-`, `=` and `;`, and a zero byte may stand in any place. Anything else after the last LF is `damaged log`. A damaged folder is reported and left just as it is.
+
+Damage that fits this form, such as zeroed last records, can't be told from a torn write. It's still cut off silently, with any answered changes that were in it.
+
 ## Query-only runs
 Opening copies a log that has records, in case an earlier run's flush failed. A run is query-only if there's no room or no right to make that copy, or no right to write or create `log`, as in an archived folder or on a read-only disk.
 

@@ -1,6 +1,7 @@
 // The file `log`: replaying it, and adding to it.
 import io
 import system { Disk }
+import ./base
 import ./index { Index }
 import ./records { Failure }
 import ./syntax { Body }
@@ -24,7 +25,9 @@ type Access = writable(io.File) | query_only(io.Error)
 // Replays the records after `base_seq` into `index`. It changes no file unless they're all sound.
 pub fn Journal.open(folder: Path, base_seq: Int, edit index: Index) -> Journal fails Failure {
   claim before make_safe(_, size) { last replay returned (kept, _) and size == kept }
-  claim never uses files except [files.read, make_safe]
+  claim before base.remove_draft(_) { replay returned _ }
+  claim if succeeds { base.remove_draft returned _ }
+  claim never uses files except [files.read, base.remove_draft, make_safe]
 
   // The run is ordinary only if `make_safe` says so.
   claim if succeeds {
@@ -33,6 +36,7 @@ pub fn Journal.open(folder: Path, base_seq: Int, edit index: Index) -> Journal f
 
   path = log_in(folder)
   (size, last_seq) = replay(path, base_seq, edit index)
+  base.remove_draft(folder)
   was_there = io.exists(path) catch e { fail :folder(e) }
   access = make_safe(folder, size) catch e { fail :storage(:failed(e)) }
   Journal { path, access, size, is_cut_in_doubt: was_there and size == 0, last_seq }

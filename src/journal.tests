@@ -1,5 +1,5 @@
 import system { FakeDisk }
-import ./samples { file_of }
+import ./samples { file_of, torn_end }
 
 with Fs, Disk, FileInfo, FileControl = FakeDisk.new()
 
@@ -72,7 +72,7 @@ test "a body that couldn't have been written is damage, and the torn end stays" 
     "batch remove cake;remove egg",
     "batch remove cake;{mix}",
   )
-  log = file_of(1, [egg, mix, "recipe cake 1 mix=1", body]) + "torn"
+  log = file_of(1, [egg, mix, "recipe cake 1 mix=1", body]) + torn_end
   expect open_with(log) fails :damaged(:log, 4)
   expect io.read_text("d/log") == log
 }
@@ -83,7 +83,7 @@ test "a gap, a repeat, a blank line, a CR or a byte-order mark is damage" {
   expect open_with(first + file_of(each(1, 3), [mix]), each(0, 2)) fails :damaged(:log, 2)
   expect open_with(first + "\n") fails :damaged(:log, 2)
   expect open_with(first.replace("\n", "\r\n")) fails :damaged(:log, 1)
-  expect open_with("\u{feff}{first}") fails :damaged(:log, 1)
+  expect open_with("\u{feff}{each(first, torn_end, "")}") fails :damaged(:log, 1)
 }
 
 test "records up to the base's are skipped, if they're well formed" {

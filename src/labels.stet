@@ -119,7 +119,6 @@ spec fn Store.has_staged(self, before: Store, change: Change) -> Bool {
 pub fn open(folder: Path) -> Store fails Failure {
   // R21: nothing in the folder is read or touched before it's locked.
   claim before settle_folder(_) { Lock.on(folder) returned _ }
-  claim before base.remove_draft(_) { Lock.on(folder) returned _ }
   claim before base.load(_) { Lock.on(folder) returned _ }
 
   // The log is replayed onto what the base holds, from its Q, and isn't touched if that's damaged.
@@ -128,17 +127,10 @@ pub fn open(folder: Path) -> Store fails Failure {
   }
 
   claim if succeeds {
-    result.failure is none and result.folder == folder and base.remove_draft returned _
+    result.failure is none and result.folder == folder and Journal.open returned _
   }
 
-  claim never uses files except [
-    make_folder,
-    Lock.on,
-    settle_folder,
-    base.remove_draft,
-    base.load,
-    Journal.open,
-  ]
+  claim never uses files except [make_folder, Lock.on, settle_folder, base.load, Journal.open]
 
   is_new = make_folder(folder) catch e { fail Failure.folder(e) }
   lock = Lock.on(folder)
@@ -146,7 +138,6 @@ pub fn open(folder: Path) -> Store fails Failure {
     settle_folder(folder) catch e { fail Failure.folder(e) }
   }
 
-  base.remove_draft(folder)
   var (index, base_seq) = base.load(folder)
   journal = Journal.open(folder, base_seq, edit index)
   Store { folder, lock, index, journal }

@@ -1,7 +1,7 @@
 import random
 import system { FakeDisk }
 import ./food { Label, Part }
-import ./samples { file_of, recipe_of }
+import ./samples { file_of, recipe_of, torn_end }
 
 with Fs, Disk, FileInfo, FileControl = FakeDisk.new()
 
@@ -381,7 +381,7 @@ test "so does an answered replacement, and none is ever stored in part or withou
 test "a folder with no place for a copy of its log opens, and takes changes after a checkpoint" {
   bakery().close()
   log = io.read_text("d/log")
-  Fs.files["d/log"].extend("torn")
+  Fs.files["d/log"].extend(torn_end)
   if each(true, false) { Fs.free_bytes = log.size - 1 } else { file_details.chmod("d", 0o555) }
 
   var store = open("d")
@@ -536,7 +536,7 @@ test "a base.new that can't be deleted is a storage failure" {
 
 test "so is a log that can't be copied or cut on opening" {
   bakery().close()
-  Fs.files["d/log"].extend("torn")
+  Fs.files["d/log"].extend(torn_end)
   if each(true, false) {
     Disk.write_at.answer_next(:failed(:other))
   } else {
@@ -557,12 +557,15 @@ test "a checkpoint empties the log, and SEQ carries on" {
   expect io.read_text("d/log") == file_of(4, ["remove cake"])
 }
 
-test "opening removes base.new, and a damaged base leaves the log alone" {
+test "opening removes base.new, but a damaged base leaves that and the log alone" {
   Fs.files["d/base.new"] = copy "half".bytes
   Fs.files["d/base"] = copy "bad\n".bytes
-  Fs.files["d/log"] = copy "torn".bytes
+  Fs.files["d/log"] = copy torn_end.bytes
   expect open("d") fails :damaged(:base, 1)
-  expect io.list_names("d") == ["base", "log"] and io.read_text("d/log") == "torn"
+  expect io.list_names("d") == ["base", "base.new", "log"] and io.read_text("d/log") == torn_end
+  io.remove("d/base")
+  open("d").close()
+  expect io.list_names("d") == ["log"]
 }
 
 test "one process can't open a folder twice either, until it closes it or meets a storage failure" {

@@ -7,6 +7,7 @@ import server/scenarios {
   set_disk_fault, run_command, start_command, write_file,
 }
 import ./model { Files, Model, Step, any_replacement, likely_batch, likely_step, questions }
+import ./samples { torn_end }
 
 fn with_tool(scene: fn()) { scenarios.run(main, autostart: false, scene) }
 
@@ -897,7 +898,7 @@ fn folder_with(log: Log) -> Model {
   match log {
     :absent => io.remove("d/log")
     :empty | :whole => {}
-    :torn | :only_torn => write_file("d/log", "{model.files.log}torn")
+    :torn | :only_torn => write_file("d/log", "{model.files.log}{torn_end}")
     :short_of_q => write_file("d/log", first_line)
   }
 

@@ -40,6 +40,21 @@ fn parse(bytes: [u8]) -> Record? {
   if seq == 0 { none } else { Record { seq, body } }
 }
 
+// What a record may have before and after its first space. A power cut can leave a zero anywhere.
+const checksum_bytes = ascii_set("0123456789abcdef\0")
+const covered_bytes = ascii_set("abcdefghijklmnopqrstuvwxyz0123456789 -=;\0")
+
+// Returns whether an interrupted append could have left these bytes after the last LF (R11).
+fn is_torn_write(bytes: [u8]) -> Bool {
+  every at, byte in bytes {
+    match at {
+      0..=7 => checksum_bytes.has(byte)
+      8 => byte is 0 | ' '
+      else => covered_bytes.has(byte)
+    }
+  }
+}
+
 // A line has no LF but the one that ends it, and what's before that reads back as it was written.
 pub proof fn line_reads_back(seq: Int, body: Str) {
   require seq >= 1, not body.has('\n')
@@ -65,7 +80,7 @@ pub proof fn record_reads_back(seq: Int, body: Body) {
 }
 
 // Reads a file's records in order. `whole_size` is where the last one read ends, and `is_torn` says
-// whether it has met bytes after the last LF.
+// whether it has met a torn write.
 pub unique type Reader {
   name: FileName,
   file: io.File,
@@ -89,6 +104,7 @@ pub fn Reader.next(edit self) -> Record? fails Failure {
 
   // `line()` would drop a CR too, which is damage here.
   bytes = @lines.line_with_ending().strip_suffix("\n") else {
+    if not is_torn_write(@lines.line_with_ending()) { fail @damage() }
     @is_torn = true
     return none
   }

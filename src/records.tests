@@ -12,3 +12,9 @@ test "a SEQ is a positive number with no leading zero" {
   covered = "{each("0", "01", "+1", "", "9223372036854775808")} remove a"
   expect parse("{checksum(covered)} {covered}") is none
 }
+
+test "any record that's cut before its LF is a torn write" (seq: Size, body: Body) {
+  written = line(seq + 1, body.text())
+  expect is_torn_write(written[..written.size - 1])
+  for size in 0..min(written.size, 100) { expect is_torn_write(written[..size]) }
+}

@@ -4,6 +4,9 @@ import ./food { Part, Recipe }
 import ./records
 import ./syntax
 
+// The start of a record, as an interrupted append leaves it.
+pub const torn_end = "1234abcd 9 ingr"
+
 // A recipe with a gram of each of these parts.
 pub fn recipe_of(names: [Str]) -> Recipe {
   Recipe { yield: 1, parts: names.sorted().map(name => Part { name, grams: 1 }) }
