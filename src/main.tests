@@ -1131,3 +1131,30 @@ test "opening alters nothing in a damaged folder, whatever else it would have ti
       and ended.stderr.starts_with("damaged {file}")
   })
 }
+
+// Does what `cp -al d snapshot` does.
+fn take_snapshot() {
+  io.make_folders("snapshot")
+  for name in io.list_names("d") { file_details.make_hard_link("d/{name}", "snapshot/{name}") }
+  io.sync("snapshot")
+}
+
+test "example: a folder and its copy by hard links go their own ways" with scenarios {
+  with_tool(() => {
+    make_pantry()
+    expect_answers([("checkpoint", "checkpointed")])
+    take_snapshot()
+    if each(true, false) {
+      expect run_command("snapshot", "remove mix\n") == CommandResult { stdout: "removed\n" }
+      expect_answers([("label mix", "current mix 1 2 3 4")])
+    } else {
+      expect_answers([
+        ("ingredient egg 9 9 9 9", "changed 1"),
+        ("checkpoint", "checkpointed"),
+        ("compute 1", "computed 1 left 0"),
+      ])
+      expect run_command("snapshot", "label mix\n")
+        == CommandResult { stdout: "current mix 1 2 3 4\n" }
+    }
+  })
+}
