@@ -345,6 +345,21 @@ test "an answered change outlasts any history of failed flushes, full disks and 
   }
 }
 
+test "it does so with snapshots between the runs too, and no run alters one" {
+  var rng = random.new(each(0..1000)), history = History {}, taken = 0
+  live_through_troubles(edit rng, (edit draws) => {
+    taken += 1
+    snapshot: Path = "./snapshot-{taken}"
+    file_details.make_hard_link("d/log", snapshot) catch _ { return }  // It met a trouble.
+    before = io.read(snapshot)
+    run_at_random(edit draws, edit history, false) catch Failure(:storage(_) | :folder(_)) {}
+    expect io.read(snapshot) == before
+  })
+
+  store = open("d")
+  expect history.answered.keys().filter(name => not store.index.has(name)) == []
+}
+
 // Moves every recipe to the other of two ingredients, a few times. `allowed` has each ingredient
 // that they may have: the one last answered, and any that was sent since.
 fn swap_at_random(edit rng: random.Rng, edit allowed: Set<Text>) {

@@ -1158,3 +1158,72 @@ test "example: a folder and its copy by hard links go their own ways" with scena
     }
   })
 }
+
+// Between them, these use every way to write.
+const snapshot_work: List<List<Step>> = [
+  [change_of_a, bakery[0], :compute(1), :checkpoint],
+  [:checkpoint, bakery[0], :replace(:c, :a)],
+]
+
+test "work beside a snapshot is ordinary, and never alters it, whatever fails" with scenarios {
+  log = each(Log.all)
+  steps = snapshot_work[each(0..2)]
+  with_tool(() => {
+    var model = folder_with(log)
+    write_file("d/base.new", "half")
+    take_snapshot()
+    before = contents_of("snapshot")
+    if each(true, false) {
+      expect_like_model(edit model, questions() + steps, false)
+    } else {
+      _ = simulate(() => run_command("d", input_of(steps)))
+      expect_answers([("ingredient z 1 2 3 4", "changed 0")])
+    }
+
+    expect contents_of("snapshot") == before
+  })
+}
+
+type Lack = right_to_log | right_to_folder | room
+
+test "a log that can't be parted from a snapshot's can be queried, but not cut or added to"
+    with scenarios {
+  log = each(Log.all.filter(kind => kind is not :absent))
+  lack = each(Lack.all)
+  step = each(bakery[0], :compute(1), :checkpoint)
+  if lack is :room and not log.keeps_records { return }  // On this disk, an empty file takes none.
+  with_tool(() => {
+    model = folder_with(log)
+    take_snapshot()
+    match lack {
+      :right_to_log => file_details.chmod("d/log", 0o444)
+      :right_to_folder => file_details.chmod("d", 0o555)
+      :room => main_host().edit_disk(disk => { disk.free_bytes = 0 })
+    }
+
+    before = contents_of("snapshot")
+    ended = run_command("d", input_of(questions() + [step]))
+    expect contents_of("snapshot") == before and io.is_same_file("d/log", "snapshot/log")
+    expect ended.exit_code == 3 and ended.stderr.starts_with("storage: ")
+    expect ended.stdout == if log.needs_cut { "" } else { visible_state(model) }
+  })
+}
+
+test "with room for a base but not for the log, a checkpoint parts it from a snapshot's"
+    with scenarios {
+  with_tool(() => {
+    var model = folder_with(:whole)
+    for _ in 0..20 {
+      expect_like_model(edit model, [bakery[0], change_of_a], false)
+    }
+
+    take_snapshot()
+    before = contents_of("snapshot")
+    main_host().edit_disk(disk => { disk.free_bytes = model.files.log.size - 1 })
+    expect run_command("d", "compute 0\n").exit_code == 3
+    expect_like_model(edit model, snapshot_work[1], true)
+    expect contents_of("snapshot") == before
+    power_loss()
+    expect_like_model(edit model, questions(), false)
+  })
+}
