@@ -18,6 +18,7 @@ None.
 12. After `replace` answers `changed`, no recipe has OLD as a direct part, and each recipe's GRAMS add up to what they did before.
 13. A replacement is stored wholly, with its staleness, or not at all, whenever the program is killed or the disk fails.
 14. A folder has one opening at a time, and no crash keeps it from opening afterwards.
+15. Work in one folder never alters a copy that was taken while it was closed.
 
 ## Other rules
 - Damage is reported as `damaged FILE: line N`, where N is the line at which it was noticed.

@@ -69,8 +69,13 @@ A crash can leave the start of a record at the end of `log`, which the next open
 
 Damage that fits this form, such as zeroed last records, can't be told from a torn write. It's still cut off silently, with any answered changes that were in it.
 
+## Backing up and restoring
+Copy the whole folder, and only while it's closed. `base` and `log` only make sense together, so a copy that's taken during a run can silently lack answered changes. To restore, close the folder, and put the whole backup in its place. Don't copy single files back, or copy over files that are there.
+
+A copy by hard links (`cp -al`) will do, and nothing that the program does in either folder alters the other. The first one to be opened gets a `log` of its own, or is query-only if there's no room or no right for that.
+
 ## Query-only runs
-Opening copies a log that has records, in case an earlier run's flush failed. A run is query-only if there's no room or no right to make that copy, or no right to write or create `log`, as in an archived folder or on a read-only disk.
+Opening copies a log that has records, in case an earlier run's flush failed, and one that has another hard link. A run is query-only if there's no room or no right to make that copy, or no right to write or create `log`, as in an archived folder or on a read-only disk.
 
 `label`, `pending`, `users` and `show` then work as usual, and so do refusals, `begin`, staging, `preview` and `abort`. Any other change, `replace`, `compute` or `commit` fails with `storage`, even one that would answer `unchanged`. The queries may show a change that was never answered, and that a power cut can still take away.
 

@@ -1,4 +1,5 @@
 // The file `log`: replaying it, and adding to it.
+import file_details
 import io
 import system { Disk }
 import ./base
@@ -10,7 +11,7 @@ import ./syntax { Body }
 // `is_cut_in_doubt` says that the log is empty, but an earlier run's flush of that may have failed.
 // `flushed` is only for claims. It has each body that `append` has written and flushed.
 pub unique type Journal {
-  path: Path,
+  folder: Path,
   access: Access,
   size: Size,
   is_cut_in_doubt: Bool,
@@ -39,7 +40,7 @@ pub fn Journal.open(folder: Path, base_seq: Int, edit index: Index) -> Journal f
   base.remove_draft(folder)
   was_there = io.exists(path) catch e { fail :folder(e) }
   access = make_safe(folder, size) catch e { fail :storage(:failed(e)) }
-  Journal { path, access, size, is_cut_in_doubt: was_there and size == 0, last_seq }
+  Journal { folder, access, size, is_cut_in_doubt: was_there and size == 0, last_seq }
 }
 
 fn log_in(folder: Path) -> Path { "{folder}/log" }
@@ -86,6 +87,11 @@ fn make_safe(folder: Path, size: Size) -> Access fails io.Error {
   claim before renew(_, kept) { kept == size }
   claim never uses files except [files.read, write_protection, renew, open_and_cut]
 
+  // R22: the file that's cut, and later added to, is this folder's alone.
+  claim before open_and_cut(path, _) {
+    is_shared(path) returned false or renew(folder) returned none
+  }
+
   // A write-protected log is left alone.
   claim before renew(_, _) { write_protection(log_in(folder)) returned none }
   claim before open_and_cut(path, _) { write_protection(path) returned none }
@@ -99,14 +105,25 @@ fn make_safe(folder: Path, size: Size) -> Access fails io.Error {
   claim if succeeds and result is :writable(_) and size > 0 { renew(folder) returned none }
 
   log = log_in(folder)
-  if write_protection(log) is some(cause) {
-    if io.stat(log) is some(stat) and stat.size > size { fail cause }  // It can't be cut.
-    return :query_only(cause)
-  }
+  if write_protection(log) is some(cause) { return leave_alone(log, size, cause) }
 
-  obstacle = if size > 0 { renew(folder, size) } else { none }
+  was_shared = is_shared(log)
+  obstacle = if size > 0 or was_shared { renew(folder, size) } else { none }
+  if was_shared and obstacle is some(cause) { return leave_alone(log, size, cause) }
+
   file = open_and_cut(log, size)
   if obstacle is some(cause) { :query_only(cause) } else { :writable(file) }
+}
+
+// A log that mustn't be altered can still be queried, unless it would have to be cut (R13).
+fn leave_alone(log: Path, size: Size, cause: io.Error) -> Access fails io.Error {
+  if io.stat(log) is some(stat) and stat.size > size { fail cause }
+  :query_only(cause)
+}
+
+// Returns whether the file has another name, as it does once its folder is copied by hard links.
+fn is_shared(path: Path) -> Bool fails io.Error {
+  file_details.metadata(path, follow: true) is some(file) and file.links > 1
 }
 
 // Returns the error if there's no right to write the file, or to create it. That has to be asked
@@ -247,12 +264,19 @@ pub fn Journal.clear(edit self) fails io.Error {
     @size == 0 and io.File.resize(size: 0) returned _ and io.File.sync returned _
   }
 
-  claim before io.File.sync(_) { io.File.resize returned _ }
+  claim if succeeds {
+    after io.File.resize(_, _) returned _ { io.File.sync returned _ }
+  }
+
+  // R22: a query-only run's log may still be shared.
+  claim before empty(_) {
+    (old self).obstacle() is none or open_to_empty(old @folder) returned _
+  }
 
   match @access {
     :writable(file) => empty(file)
     :query_only(_) => {
-      file = io.open_to_write(@path)
+      file = open_to_empty(@folder)
       empty(file)
       @access = :writable(file)
     }
@@ -261,7 +285,23 @@ pub fn Journal.clear(edit self) fails io.Error {
   @size = 0
 }
 
+// Opens a log whose records are no longer needed. If it's shared, a new one takes its place.
+fn open_to_empty(folder: Path) -> io.File fails io.Error {
+  // R22 and R13.
+  claim if succeeds {
+    is_shared(log_in(folder)) returned false or renew(folder) returned none
+  }
+
+  claim before renew(_, _) { write_protection(log_in(folder)) returned none }
+
+  log = log_in(folder)
+  if is_shared(log) and (write_protection(log) else renew(folder, 0)) is some(cause) { fail cause }
+  io.open_to_write(log)
+}
+
 fn empty(file: io.File) fails io.Error {
+  claim before io.File.sync(_) { io.File.resize returned _ }
+
   file.resize(0)
   file.sync()
 }

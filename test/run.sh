@@ -76,6 +76,16 @@ exec 3>&- 4<&-
 check 0 'unchanged
 checkpointed' '' link
 
+# A copy by hard links is a folder of its own, even if `log` is a link to another name in it.
+mv f/log f/journal
+ln -s journal f/log
+printf 'remove egg\n' > in
+for folder in real f; do
+  cp -al "$folder" "$folder-copy"
+  check 0 removed '' "$folder-copy"
+  check 0 removed '' "$folder"
+done
+
 # Input that can't be read, here a folder, isn't taken for the end of input.
 code=0
 "$PROGRAM" d < real > out 2> err || code=$?
