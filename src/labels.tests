@@ -630,3 +630,19 @@ test "a system that has no locks, or refuses this one, opens the folder without 
   FileControl.flock.answer_next(:failed(each(:unsupported, :invalid, :denied, :read_only)))
   expect open("d").remove("cake") == :removed
 }
+
+fn permissions_of(path: Path) -> (Int, Int, Int)? {
+  file = try file_details.metadata(path, follow: true)
+  (file.mode, file.user, file.group)
+}
+
+test "a first base takes the log's permissions, and a later one keeps the previous base's" {
+  bakery().close()
+  file_details.chmod("d/log", 0o600)
+  open("d").checkpoint()
+  expect permissions_of("d/base") == (0o600, 0, 0)
+
+  file_details.chmod("d/base", 0o640)
+  open("d").checkpoint()
+  expect permissions_of("d/base") == (0o640, 0, 0) and permissions_of("d/log") == (0o600, 0, 0)
+}
