@@ -646,3 +646,16 @@ test "a first base takes the log's permissions, and a later one keeps the previo
   open("d").checkpoint()
   expect permissions_of("d/base") == (0o640, 0, 0) and permissions_of("d/log") == (0o600, 0, 0)
 }
+
+test "every file that a run makes has the log's permissions, wherever the run stops" {
+  bakery().close()
+  mode = each(0o600, 0o640, 0o666, 0o400)
+  file_details.chown("d/log", 7, 8)
+  file_details.chmod("d/log", mode)
+  if each(false, true) { file_details.make_hard_link("d/log", "snapshot") }
+  if each(false, true) { Fs.rename.answer_next(:failed(:full)) }  // The run is query-only.
+
+  Fs.failing_changes = [each(0..40)]
+  _ = store_until_failure(["salt"])
+  for name in io.list_names("d") { expect permissions_of("d/{name}") == (mode, 7, 8) }
+}
