@@ -31,6 +31,7 @@ None.
 - When opening copies `log`, a link to the old file no longer follows it.
 - A folder opens with no lock if the system has none, or refuses to give one. Any other failure to lock it, such as an I/O error, is `folder`.
 - A run that opens an empty `log` cuts and flushes it again before its first record, in case an earlier run's flush of it failed. A crash just then can leave one zero byte, which is a torn write.
+- If a new `base` or a copy of `log` can't be given its group or its mode, it gets narrower permissions, and the run goes on.
 - A `base.new` that can't be deleted fails with `storage`.
 - A `base` or `log` that can't be read fails with `folder`, and so does one that isn't a regular file, or is a link that leads nowhere or out of DIR.
 - A SEQ has 63 bits. A larger one is damage, and a change that would need one fails with `storage`.

@@ -40,11 +40,21 @@ pub fn save(folder: Path, index: Index, last_seq: Int) fails io.Error {
   claim if succeeds { io.rename returned _ }
 
   // It writes only to a new file, so the rename is all that touches what's stored.
-  claim never uses files except [io.create_new, io.File.add, io.File.sync, io.File.close, io.rename]
+  claim never uses files except [
+    io.exists,
+    io.create_new,
+    io.File.add,
+    io.File.sync,
+    io.File.close,
+    io.rename,
+  ]
   claim before io.rename(from, _, _) { io.create_new(from, _) returned _ }
 
   draft: Path = "{folder}/base.new"
-  file = io.create_new(draft, replacing: "{folder}/base")
+
+  // It takes the permissions of the file that has held the recipes so far.
+  previous: Path = if io.exists("{folder}/base") { "{folder}/base" } else { "{folder}/log" }
+  file = io.create_new(draft, replacing: previous)
   var unwritten = ""
   each_record(index, last_seq, record => {
     unwritten.add(records.line(record.seq, record.body))

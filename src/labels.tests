@@ -655,7 +655,19 @@ test "every file that a run makes has the log's permissions, wherever the run st
   if each(false, true) { file_details.make_hard_link("d/log", "snapshot") }
   if each(false, true) { Fs.rename.answer_next(:failed(:full)) }  // The run is query-only.
 
-  Fs.failing_changes = [each(0..40)]
+  fails_at_flush = each(true, false)
+  if fails_at_flush {
+    Fs.syncs_before_failure = each(0..20)
+  } else {
+    Fs.failing_changes = [each(0..40)]
+  }
+
   _ = store_until_failure(["salt"])
-  for name in io.list_names("d") { expect permissions_of("d/{name}") == (mode, 7, 8) }
+  for name in io.list_names("d") {
+    got = permissions_of("d/{name}") else panic("it was just listed")
+
+    // If a call that gives permissions fails, the file may lack some, but no one else gains any.
+    if fails_at_flush { expect got == (mode, 7, 8) }
+    expect got.0 == 0o600 or (got.0 == mode and (got.2 == 8 or mode != 0o640))
+  }
 }
