@@ -6,74 +6,204 @@ import ./batch { Batch, recipes_after }
 import ./chains { Recipes, is_acyclic, links, reaches }
 import ./graph { Graph, Users, lists }
 
-// A name is left once all of its users have been.
+// The walk up takes this many names for each one of the walk down, so that when both are long, the
+// two cost little more than one.
+const up_per_down = 8
+
+type Direction = up | down
+
+// A name is left once all of its users have been, or on the way down, all of its parts.
 type Visit = enter(Text) | leave(Text)
 
 // A name that's been entered is false here until it's left.
 type Progress = Map<Text, Bool>
 
-// Returns whether no recipe would contain itself. Like the check of a single change, it only looks
-// above the recipes that gain another as a part. It visits each of those names once.
+// A search in one direction. No name that it has left is on a cycle.
+data Walk { direction: Direction, work: List<Visit> = [], is_left: Progress = Map() }
+
+// Returns whether no recipe would contain itself. A new cycle needs a recipe that gains another as
+// a part, and has both of them on it. So it's enough to rule out either one.
 pub fn stays_acyclic(stored: Graph, batch: Batch) -> Bool {
   spec after = recipes_after(stored.view(), batch.view())
 
   claim result == is_acyclic(after)
 
-  var staged_users: Users = Map(), work = List<Visit>()
+  staged_users = users_in(batch)
+  var up = Walk { direction: :up }, down = Walk { direction: :down }
   for name, change in batch.changes {
-    invariant every visit in work { visit is :enter(_) }
-    invariant every outer: Text {
-      _rest.has(outer) or not gains_recipe(stored.view(), after, outer) or work.has(:enter(outer))
-    }
-
+    invariant up.is_sound(after, :up) and down.is_sound(after, :down)
     invariant every outer: Text {
       every inner: Text {
-        lists(staged_users, outer, inner)
-          == (batch.changes.has(outer) and not _rest.has(outer) and links(after, outer, inner))
+        if is_gained(stored.view(), after, outer, inner) {
+          _rest.has(outer) or up.has_left(outer) or down.has_left(inner)
+        }
       }
     }
 
     :recipe(_, recipe) = change else continue
-    graph.list(edit staged_users, name, recipe)
-    if recipe.parts.any(part => is_gained_recipe(stored, batch, name, part.name)) {
-      work.push(:enter(name))
-    }
-  }
-
-  var is_left: Progress = Map()
-  while work.pop() is some(visit) {
-    invariant left_are_safe(after, is_left)
-      and is_nested(after, work)
-      and awaits_users(after, work, is_left)
-    invariant every name: Text {
-      if is_left.get(name) == false { work.has(:leave(name)) }
-    }
-
-    invariant every name: Text {
-      if gains_recipe(stored.view(), after, name) { is_left.has(name) or work.has(:enter(name)) }
-    }
-
-    match visit {
-      :enter(name) => match is_left.get(name) {
-        some(true) => {}
-        some(false) => return false  // It's on the way that led here.
-        none => {
-          spec earlier = work
-          is_left[name] = false
-          work.push(:leave(name))
-          push_users(edit work, stored, batch, staged_users, name)
-          proof entering_nests(after, earlier, work, name)
+    spec up_before = up
+    spec down_before = down
+    for at, part in recipe.parts {
+      invariant up.is_sound(after, :up) and down.is_sound(after, :down)
+      invariant up.follows(up_before) and down.follows(down_before)
+      invariant every done in recipe.parts[..at] {
+        if is_gained(stored.view(), after, name, done.name) {
+          up.has_left(name) or down.has_left(done.name)
         }
       }
-      :leave(name) => {
-        proof chains.closed_has_all(after, name, outer => is_left.get(outer) == true)
-        is_left[name] = true
-      }
+
+      if up.has_left(name) { break }
+      if not is_gained_recipe(stored, batch, name, part.name) { continue }
+      if not race(edit up, edit down, stored, batch, staged_users, name, part.name) { return false }
     }
   }
 
-  proof no_other_cycle(stored.view(), after, is_left)
+  proof no_other_cycle(stored.view(), after)
   true
+}
+
+fn users_in(batch: Batch) -> Users {
+  claim lists_staged(result, batch)
+
+  var users: Users = Map()
+  for name, change in batch.changes {
+    invariant every outer: Text {
+      every inner: Text {
+        lists(users, outer, inner) == (not _rest.has(outer) and stages_link(batch, outer, inner))
+      }
+    }
+
+    if change is :recipe(_, recipe) { graph.list(edit users, name, recipe) }
+  }
+
+  users
+}
+
+// Walks up from `outer` and down from `inner` by turns, until either walk ends, so it's quick if
+// either is short. Returns false if it meets a cycle.
+fn race(
+  edit up: Walk,
+  edit down: Walk,
+  stored: Graph,
+  batch: Batch,
+  staged_users: Users,
+  outer: Text,
+  inner: Text,
+) -> Bool {
+  spec after = recipes_after(stored.view(), batch.view())
+
+  proved require lists_staged(staged_users, batch),
+    up.is_sound(after, :up),
+    down.is_sound(after, :down)
+  claim if result {
+    up.is_sound(after, :up)
+      and down.is_sound(after, :down)
+      and up.follows(old up)
+      and down.follows(old down)
+      and (up.has_left(outer) or down.has_left(inner))
+  } else {
+    not is_acyclic(after)
+  }
+
+  up.restart(outer)
+  down.restart(inner)
+  var lead = 0
+  while up.work.last() is some(visit) {
+    invariant up.is_sound(after, :up) and up.follows(old up) and up.covers(outer)
+    invariant down.is_sound(after, :down) and down.follows(old down) and down.covers(inner)
+
+    // A name may have very many users, so they count before they're taken up.
+    if visit is :enter(name) {
+      lead += stored.direct_users(name).size + (staged_users.get(name)?.size else 0)
+    }
+
+    while lead > 0 {
+      invariant down.is_sound(after, :down) and down.follows(old down) and down.covers(inner)
+
+      had = down.work.size
+      if not down.step(stored, batch, staged_users) { return false }
+      if down.work.is_empty() { return true }
+      if down.work.size > had { lead -= up_per_down * (down.work.size - had) }
+    }
+
+    if not up.step(stored, batch, staged_users) { return false }
+  }
+
+  true
+}
+
+fn Walk.has_left(self, name: Text) -> Bool { @is_left.get(name) == true }
+
+// Gives up what's unfinished. The names that it has left needn't be visited again.
+fn Walk.restart(edit self, name: Text) {
+  proved require @will_leave_entered()
+  claim @direction == old @direction and @work == [:enter(name)]
+  claim every other: Text {
+    @is_left.get(other) != false and @has_left(other) == (old self).has_left(other)
+  }
+
+  while @work.pop() is some(visit) {
+    invariant @will_leave_entered()
+    invariant every other: Text { @has_left(other) == (old self).has_left(other) }
+
+    if visit is :leave(entered) and not @has_left(entered) { _ = @is_left.swap_remove(entered) }
+  }
+
+  @work.push(:enter(name))
+}
+
+// Makes the next visit. Returns false if it has found a cycle.
+fn Walk.step(edit self, stored: Graph, batch: Batch, staged_users: Users) -> Bool {
+  spec after = recipes_after(stored.view(), batch.view())
+
+  proved require lists_staged(staged_users, batch), @is_sound(after, @direction)
+  claim if result {
+    @is_sound(after, old @direction) and @follows(old self) and every name: Text {
+      if (old self).covers(name) { @covers(name) }
+    }
+  } else {
+    not is_acyclic(after)
+  }
+
+  visit = @work.pop() else panic("the walk hasn't ended")
+  match visit {
+    :enter(name) => match @is_left.get(name) {
+      some(true) => {}
+      some(false) => return false  // It's on the way that led here.
+      none => {
+        spec earlier = @work
+        @is_left[name] = false
+        @work.push(:leave(name))
+        match @direction {
+          :up => push_users(edit @work, stored, batch, staged_users, name)
+          :down => push_parts(edit @work, stored, batch, name)
+        }
+
+        proof entering_nests(after, @direction, earlier, @work, name)
+      }
+    }
+    :leave(name) => {
+      proof leaving_is_safe(after, @direction, name)
+      @is_left[name] = true
+    }
+  }
+
+  true
+}
+
+// Adds a visit to each part that `name` would have.
+fn push_parts(edit work: List<Visit>, stored: Graph, batch: Batch, name: Text) {
+  spec after = recipes_after(stored.view(), batch.view())
+  spec start = (old work).size
+
+  claim (old work).is_prefix_of(work)
+  claim every at in start..work.size { work[at] is :enter(part) and links(after, name, part) }
+  claim every part: Text {
+    if links(after, name, part) { work[start..].has(:enter(part)) }
+  }
+
+  recipe = batch.recipe_after(stored.recipes, name) else return
+  work.append(recipe.parts.map(part => Visit.enter(part.name)))
 }
 
 fn is_gained_recipe(stored: Graph, batch: Batch, name: Text, part: Text) -> Bool {

@@ -1,7 +1,8 @@
 // The recipes, with an index from each name to the recipes that have it as a part.
 import ./batch { Batch, by_name, is_covered, recipes_after }
 import ./chains { Recipes, is_acyclic, links, reaches, reaches_any }
-import ./food { Recipe, is_ascending }
+import ./cycles
+import ./food { Name, Recipe, is_ascending }
 import ./syntax { Change }
 
 pub type Graph { pub readonly recipes: Map<Text, Recipe>, users: Users }
@@ -129,16 +130,27 @@ pub fn Graph.covered_count(self, changes: [Change]) -> Size {
 }
 
 // The cycle check: returns whether `name` may have the parts of `recipe`.
-pub fn Graph.allows(self, name: Text, recipe: Recipe) -> Bool {
+pub fn Graph.allows(self, name: Name, recipe: Recipe) -> Bool {
   // P3.
   claim result == is_acyclic(@view().with_entry(name, recipe))
 
   proof chains.cycle_needs_way_back(@view(), @view().with_entry(name, recipe), name)
   if recipe.parts.any(part => part.name == name) { return false }
   if recipe.parts.all(part => @is_safe_part(name, part.name)) { return true }
+  if @direct_users(name).is_empty() {
+    proof chains.closed_has_all(@view(), name, _ => false)
+    return true
+  }
 
-  affected = @affected_set(name)
-  recipe.parts.all(part => not affected.has(part.name))
+  batch = Batch.of([:recipe(name, recipe)])
+  spec after = recipes_after(@view(), batch.view())
+  prove every other: Text {
+    after.get(other) == @view().with_entry(name, recipe).get(other)
+  }
+
+  proof chains.keeps_chains(after, @view().with_entry(name, recipe))
+  proof chains.keeps_chains(@view().with_entry(name, recipe), after)
+  cycles.stays_acyclic(self, batch)
 }
 
 // An ingredient can't lead back to `name`, and nor can a part that it has already.
