@@ -71,6 +71,10 @@ pub fn Index.replacement(self, old_part: Name, new_part: Name) -> Batch fails Re
   }
 
   prove every name: Text { not @would_overfill(name, old_part, new_part) }
+  prove every name: Text {
+    rewrites.changes.has(name) == links(@graph.view(), name, old_part)
+  }
+
   proof chains.counts_recipes(
     @graph.view(),
     name => links(@graph.view(), name, old_part),

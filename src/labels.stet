@@ -413,9 +413,11 @@ pub fn Store.commit(edit self, count: Count) -> Outcome fails Refusal | Fault | 
   @index.judge(staged)
   @fail_if_query_only()
 
+  spec committed = staged.view()
   remaining = @index.commit(staged)
   @batch = none
   changes = remaining else return :unchanged
+  prove @index.stores_result(old @index, committed)
   @append(:batch(changes))
   :changed(@index.graph.covered_count(changes))
 }
@@ -569,6 +571,7 @@ pub fn Store.checkpoint(edit self) fails Failure {
 
 fn Store.append(edit self, body: Body) fails Failure {
   proved require @journal.obstacle() is none
+  claim if fails { Journal.append failed _ }
 
   @journal.append(body) catch e { fail @break_down(:failed(e)) }
 }
