@@ -74,6 +74,9 @@ Copy the whole folder, and only while it's closed. `base` and `log` only make se
 
 A copy by hard links (`cp -al`) will do, and nothing that the program does in either folder alters the other. The first one to be opened gets a `log` of its own, or is query-only if there's no room or no right for that.
 
+## Keeping recipes private
+The first checkpoint gives `base` the permissions of `log`, and later ones keep those of the previous `base`. So once both files exist, `chmod` both.
+
 ## Query-only runs
 Opening copies a log that has records, in case an earlier run's flush failed, and one that has another hard link. A run is query-only if there's no room or no right to make that copy, or no right to write or create `log`, as in an archived folder or on a read-only disk.
 
@@ -146,12 +149,16 @@ The R and P numbers are SPEC.md's rules and promises. All of the proofs have two
 - It appends at most one record, which has all the rewritten recipes and no others, and answers `changed` only after that's flushed. It makes stale exactly the recipes that R19 names, and K counts those. Replaying the record is allowed, and does the same.
 - In a query-only run, one that isn't refused fails with `storage`, and adds no record. Otherwise it only fails with `storage` if its append failed, or an earlier call failed so.
 
+**Opening and keeping a folder**
+- Opening asks for an exclusive lock before it reads or touches anything in the folder, and goes no further if the system says that it's taken. A `Store` keeps its lock until it's closed or meets a `storage` failure, and no longer. That the system's lock keeps others out, and that a crash frees it, is only tested (P13).
+- The log is only opened to be cut, added to or emptied once it's been found to have no other hard link, or has been replaced. Counting its links is only tested, and so is that no copy is ever altered (P14).
+
 **The records**
 - Every body is written with the spec's fields, and only that text is read as that body (`syntax.parse_body`).
 - A record is one line, which reads back as the SEQ and the body that were written (`records.record_reads_back`).
 - An append writes that line at the log's end, with the next SEQ, and then flushes it. That opening finds the right end and SEQ is only tested.
 - Replaying a body is allowed exactly when R12's conditions hold, and then does what the call that wrote it did (`Index.replay`). One condition is only tested: that a `batch` body has no change that's stored already.
-- Opening fails if a replay isn't allowed, and opens the log for writing only after it has read both files. That it replays every record after the base is only tested.
+- Opening fails if a replay isn't allowed, and deletes `base.new` or opens the log for writing only after it has read both files. That it replays every record after the base is only tested.
 - A run starts as ordinary only if opening could open the log for writing. If the log keeps any records, opening must also have replaced it with a flushed copy. It doesn't replace or cut a log that it found write-protected. What the copy holds is only tested, and so is which of the system's errors count as having no room or no right.
 - The order that's worked out for a base's recipes is the spec's, so each comes once, after its parts (`schedule.parts_first`).
 - A checkpoint hands all that's stored, and the last SEQ, to `base.save`. That replaces `base` only after a flush, and the log is emptied only after that. That the new `base` has all of it, in the spec's order, is only tested.
@@ -163,9 +170,12 @@ The R and P numbers are SPEC.md's rules and promises. All of the proofs have two
 ## What's only tested
 - The driver: parsing its input (only a change in a record's form is proved to be read right), the text of the answers, and the exit codes. It's compared with a plain model across closes, halts, checkpoints, batches and replacements (P6).
 - The bytes of the files, including the CRC and the rest of a base's layout. They're compared with the model's after each of those runs and each simulated crash, and large bases with ones that a script writes. The model's bases are also loaded with each line moved or repeated.
-- Recovery: splitting a file into lines, the sequence of SEQs, finding the log's end, and copying the log. Kills, power cuts and failing disks are simulated, with single changes, a batch (P8) and replacements (P12), and the built program is killed on a real disk (P5). The last record is cut at every byte, even if it's a batch or a replacement (P7), and each byte of both files is damaged in turn.
+- Recovery: splitting a file into lines, the sequence of SEQs, finding the log's end, and copying the log. Kills, power cuts and failing disks are simulated, with single changes, a batch (P8) and replacements (P12), and the built program is killed on a real disk (P5). The last record is cut at every byte, even if it's a batch or a replacement (P7), and each byte of both files is damaged in turn. Every byte is tried at each of the first twelve places of a torn end.
 - That an answered change survives whichever flushes failed before, and however full the disk was. A thousand histories of those faults, missing rights and power cuts are simulated with single changes, a thousand with batches, and a thousand with replacements.
 - Write-protected folders and logs are simulated with every state of the log, and tried on a real disk. A read-only disk is only imitated, by the errors that it gives.
-- Size. The scripts use 100,000 recipes, both deep and wide. Tried by hand, a checkpointed chain of a million opens in about 2 seconds and takes about 600 MB. Until the next checkpoint, each opening spends a few milliseconds on every change of an ingredient that 100,000 recipes have as a part, and on every new sub-recipe of a recipe that so many contain.
-- The speed of batches. A script previews, commits and reopens batches of 100,000 changes, each in about a second or less, and compares reopening 10,000 small batches with reopening their changes singly. A batch that gives a new sub-recipe to a recipe that very many contain takes up to twice as long to reopen as that change would singly. Tried by hand, a batch of a million nested recipes takes 6 to 10 seconds and about 1 GB, and one of 100,000 recipes with 200 parts each takes 13 to 21 seconds and up to 6.5 GB.
+- Second openings are simulated with every state of the log, every way for the first run to end, and at each of its file operations. Work beside a copy by hard links is simulated with kills, power cuts, failing disks and missing rights. Both are also tried on a real disk.
+- The permissions of a new `base` and of a copied `log`, wherever a simulated run stops.
+- Size. The scripts use 100,000 recipes, both deep and wide. Tried by hand, a checkpointed chain of a million opens in about 2 seconds and takes about 600 MB. Until the next checkpoint, each opening spends a few milliseconds on every change of an ingredient that 100,000 recipes have as a part.
+- The time to open a log in which recipes gain sub-recipes. A script links chains of 40,000 from the top, from the bottom, from both ends and at random, singly and in batches, and each opens in under a second. Such a record is quick if few recipes contain the changed one, or its new part contains few. With 20,000 on both sides, each takes about 4 milliseconds, until the next checkpoint.
+- The speed of batches. A script previews, commits and reopens batches of 100,000 changes, each in about a second or less, and compares reopening 10,000 small batches with reopening their changes singly. Tried by hand, a batch of a million nested recipes takes 6 to 10 seconds and about 1 GB, and one of 100,000 recipes with 200 parts each takes 13 to 21 seconds and up to 6.5 GB.
 - The speed of `replace`. A script replaces a part of 100,000 small recipes, in under a second, and of a million, in a few seconds. Tried by hand, 100,000 recipes with 200 parts each take 10 to 16 seconds and 5 to 9 GB, depending on the length of the names, and reopening then takes 25 to 36 seconds until the next checkpoint.

@@ -10,7 +10,11 @@ pub type Lock = held(io.Folder) | unsupported
 // This is the lock that `io.lock` takes, but that can wait, so it uses the clock and randomness.
 pub fn Lock.on(folder: Path) -> Lock fails Failure {
   claim (fails :busy) == FileControl.flock returned :failed(:busy)
-  claim if succeeds and result is :held(_) { FileControl.flock(mode: :exclusive) returned :done }
+  claim if succeeds {
+    FileControl.flock(mode: :exclusive) called
+      and (result is :held(_)) == FileControl.flock returned :done
+  }
+
   claim never uses files except [files.read, io.Folder.open_to_edit, FileControl.flock]
 
   opened = io.Folder.open_to_edit(folder) catch e { fail :folder(e) }
