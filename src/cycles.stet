@@ -144,7 +144,6 @@ fn Walk.restart(edit self, name: Text) {
 
   while @work.pop() is some(visit) {
     invariant @will_leave_entered()
-    invariant every other: Text { @has_left(other) == (old self).has_left(other) }
 
     if visit is :leave(entered) and not @has_left(entered) { _ = @is_left.swap_remove(entered) }
   }

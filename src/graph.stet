@@ -59,7 +59,6 @@ pub fn Graph.affected_set(self, name: Text) -> Set<Text> {
   claim result.size == @affected_count(name)
 
   found = @affected_by_any([name])
-  proof chains.only_recipes_reach(@view())
   proof chains.counts_recipes(@view(), outer => reaches(@view(), outer, name), found.keys())
   found
 }

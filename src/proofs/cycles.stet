@@ -125,6 +125,7 @@ proof fn goes_further(after: Recipes, direction: Direction, from: Text, name: Te
   claim direction.reaches(after, from, next)
 
   if direction is :up {
+    // The new link goes at the chain's start. On the way down, it goes at its end.
     chains.link_extends(after, next, name, from)
   } else {
     chains.link_extends(after, name, next, next)
@@ -140,12 +141,9 @@ proof fn leaving_is_safe(after: Recipes, direction: Direction, name: Text) {
 
   claim not reaches(after, name, name)
 
-  chains.affected_is_closed(after, name)
   shares_cycle(after, name)
   if direction is :up {
     chains.closed_has_all(after, name, outer => not reaches(after, name, outer))
-  } else {
-    chains.closed_has_all(after, name, outer => outer != name and reaches(after, outer, name))
   }
 }
 
@@ -166,7 +164,6 @@ proof fn shares_cycle(after: Recipes, name: Text) {
     if chains.is_above(after, inner, name) {
       chains.link_extends(after, outer, inner, name)
       if outer != name { chains.reaches_is_transitive(after, outer, name, outer) }
-      if inner != name { chains.reaches_is_transitive(after, inner, name, inner) }
     }
   }
 }
@@ -184,8 +181,6 @@ proof fn no_other_cycle(before: Recipes, after: Recipes) {
 
   claim every name: Text { not reaches(after, name, name) } by {
     chains.only_recipes_reach(after)
-    chains.affected_is_closed(before, name)
-    chains.affected_is_closed(after, name)
     shares_cycle(after, name)
     chains.closed_has_all(
       after,
