@@ -1,7 +1,7 @@
 import random
 import system { FakeDisk }
 import ./model { Model, likely_step, numbered }
-import ./samples { file_of }
+import ./samples { file_of, torn_end }
 
 with Fs, Disk, FileInfo, FileControl = FakeDisk.new()
 
@@ -75,6 +75,10 @@ test "anything after the end, or a wrong SEQ, is damage" {
   )
   expect load_from(file_of(2, ["base 0", "end"])) fails :damaged(:base, 1)
   expect load_from(file_of(1, ["base 00", "end"])) fails :damaged(:base, 1)
+}
+
+test "a base is never appended to, so what looks like a torn write after its end is damage" {
+  expect load_from(file_with(bodies) + each(torn_end, "1", "\0")) fails :damaged(:base, 12)
 }
 
 test "a batch is damage in a base" {
