@@ -9,7 +9,7 @@ test "a new part takes the old one's grams, and its own place in name order" {
   expect recipe.rewritten("b", "g") == recipe_with([("d", 2), ("f", 3), ("g", 1)])
 }
 
-test "a part that's there already gains them, up to the limit" {
+test "a new part that's there already gains the old one's grams, up to the limit" {
   recipe = recipe_with([("a", 999_999), ("b", 1), ("c", 2)])
   expect recipe.rewritten("a", "b") == recipe_with([("b", 1_000_000), ("c", 2)])
   expect recipe.rewritten("b", "a") == recipe_with([("a", 1_000_000), ("c", 2)])

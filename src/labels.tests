@@ -152,7 +152,7 @@ test "a record whose flush failed, and that couldn't be cut off, is saved by the
 }
 
 // Opening can't tell this record from an answered one, so it doesn't try to cut it off.
-test "so is one that a killed run left, and that the next opening failed to flush" {
+test "a record that a killed run left, and an opening failed to flush, is saved by the next run" {
   open("d").close()
   io.open_to_write("d/log").add(file_of(1, ["ingredient egg 1 2 3 4"]))
   file_details.chmod("d", 0o555)  // With no place for a copy, it's the log itself that's flushed.
@@ -189,7 +189,7 @@ test "with no room to copy the log, a change that may not be on the disk isn't c
   expect open("d").label("cake") == :computed(:values(egg))
 }
 
-test "with no right to copy it, no recipe is stored after that change" {
+test "with no right to copy the log, nothing is stored after a change that may not be on the disk" {
   fail_to_flush_new_salt()
   file_details.chmod("d", 0o555)
   expect open("d").set_recipe("tart", recipe_of(["egg"])) fails Failure.storage(_)
@@ -345,7 +345,7 @@ test "an answered change outlasts any history of failed flushes, full disks and 
   }
 }
 
-test "it does so with snapshots between the runs too, and no run alters one" {
+test "an answered change outlasts a history of troubles among snapshots, and no run alters one" {
   var rng = random.new(each(0..1000)), history = History {}, taken = 0
   live_through_troubles(edit rng, (edit draws) => {
     taken += 1
@@ -377,7 +377,7 @@ fn swap_at_random(edit rng: random.Rng, edit allowed: Set<Text>) {
   }
 }
 
-test "so does an answered replacement, and none is ever stored in part or without its staleness" {
+test "in any history of troubles, an answered replacement lasts, and each is whole or absent" {
   var rng = random.new(each(0..1000)), allowed = Set<Text>.of(["egg"]), store = bakery()
   _ = store.set_ingredient("yolk", saltier_egg)
   _ = store.set_recipe("tart", recipe_of(["egg"]))
@@ -452,14 +452,14 @@ test "a query-only run refuses a replacement as usual, and fails any other" {
   expect io.read_text("d/log") == log
 }
 
-test "a copy that mayn't be renamed, as in a sticky folder, makes the run query-only too" {
+test "a run is query-only if the log's copy mayn't be renamed, as in a sticky folder" {
   bakery().close()
   Fs.rename.answer_next(:failed(each(:denied, :read_only, :full)))
   expect open("d").compute(0) fails :storage(:query_only(_))
   expect io.list_names("d") == ["log"]
 }
 
-test "an empty log needs no copy" {
+test "an empty log needs no copy, so it takes changes even in a write-protected folder" {
   bakery().checkpoint()
   file_details.chmod("d", 0o555)
   open("d").remove("cake")
@@ -481,7 +481,7 @@ test "a write-protected log isn't replaced" {
   expect io.stat("d/log") == before
 }
 
-test "a checkpoint can't empty it either, so the run only goes on if the right is given first" {
+test "a checkpoint can't empty a write-protected log until the right is given" {
   bakery().close()
   log = io.read_text("d/log")
   file_details.chmod("d/log", 0o444)
@@ -531,7 +531,7 @@ test "a file that can't be read isn't taken for an absent one" {
   expect open("d") fails :folder(_)
 }
 
-test "nor is a link that leads nowhere, or a pipe" {
+test "a link that leads nowhere, or a pipe, isn't taken for an absent file" {
   name = each("base", "log")
   io.make_folders("d")
   if each(true, false) {
@@ -549,7 +549,7 @@ test "a base.new that can't be deleted is a storage failure" {
   expect open("d") fails :storage(_)
 }
 
-test "so is a log that can't be copied or cut on opening" {
+test "a log that can't be copied or cut on opening is a storage failure" {
   bakery().close()
   Fs.files["d/log"].extend(torn_end)
   if each(true, false) {
@@ -583,7 +583,7 @@ test "opening removes base.new, but a damaged base leaves that and the log alone
   expect io.list_names("d") == ["log"]
 }
 
-test "one process can't open a folder twice either, until it closes it or meets a storage failure" {
+test "one process can't open a folder twice, until it closes it or meets a storage failure" {
   var store = bakery()
   is_query_only = each(true, false)
   if is_query_only {

@@ -36,7 +36,8 @@ test "example: a label is stale until it's computed" with scenarios {
   })
 }
 
-test "example: a halt in the middle of recomputing, and then a checkpoint" with scenarios {
+test "example: recomputing carries on after a halt, and its labels outlast a checkpoint"
+    with scenarios {
   with_tool(() => {
     expect_answers([
       ("ingredient egg 600000 10000 0 300", "changed 0"),
@@ -71,7 +72,7 @@ test "example: a halt in the middle of recomputing, and then a checkpoint" with 
   })
 }
 
-test "example: refusals" with scenarios {
+test "example: a refused change answers its error, and stores nothing" with scenarios {
   with_tool(() => {
     expect_answers([
       ("ingredient a 0 0 0 0", "changed 0"),
@@ -88,7 +89,8 @@ test "example: refusals" with scenarios {
   })
 }
 
-test "example: rounding and impossible recipes" with scenarios {
+test "example: a half rounds up, and a value past its cap makes a recipe impossible"
+    with scenarios {
   with_tool(() => {
     expect_answers([
       ("ingredient oil 3700000 100000 0 1", "changed 0"),
@@ -105,7 +107,8 @@ test "example: rounding and impossible recipes" with scenarios {
   })
 }
 
-test "example: a torn log, an empty line and a last line without LF" with scenarios {
+test "example: a torn log opens, an empty line is skipped, and the last LF may be absent"
+    with scenarios {
   with_tool(() => {
     write_file("d/log", "1234abcd 1 ingr")
     expect_answers([("pending", "pending"), ("ingredient x 1 2 3 4", "changed 0")])
@@ -114,7 +117,7 @@ test "example: a torn log, an empty line and a last line without LF" with scenar
   })
 }
 
-test "example: a damaged log" with scenarios {
+test "example: a log with a line that isn't a record is damage" with scenarios {
   with_tool(() => {
     write_file("d/log", "bad\n")
     expect run_command("d", "pending\n")
@@ -122,7 +125,7 @@ test "example: a damaged log" with scenarios {
   })
 }
 
-test "example: a wrong count of arguments" with scenarios {
+test "example: a wrong count of arguments gets the usage, and touches nothing" with scenarios {
   with_tool(() => {
     expect run_command(each("", "d e"))
       == CommandResult { exit_code: 1, stderr: "usage: labels DIR\n" }
@@ -657,7 +660,8 @@ fn expect_like_model(edit model: Model, steps: [Step], halts: Bool) {
   expect files_on_disk() == model.files
 }
 
-test "P6: any runs answer as the model does" (runs: [(List<Step>, Bool); 3]) with scenarios {
+test "P6: any runs answer and store as the model does" (runs: [(List<Step>, Bool); 3])
+    with scenarios {
   with_tool(() => {
     var model = Model.new()
     for (steps, halts) in runs { expect_like_model(edit model, steps, halts) }
@@ -665,7 +669,7 @@ test "P6: any runs answer as the model does" (runs: [(List<Step>, Bool); 3]) wit
   })
 }
 
-test "P6: so do long histories with nested recipes" with scenarios {
+test "P6: long histories with nested recipes answer and store as the model does" with scenarios {
   var rng = random.new(each(0..30))
   with_tool(() => {
     var model = Model.new()
@@ -677,7 +681,7 @@ test "P6: so do long histories with nested recipes" with scenarios {
   })
 }
 
-test "P6: and histories of batches" with scenarios {
+test "P6: histories of batches answer and store as the model does" with scenarios {
   var rng = random.new(each(0..100))
   with_tool(() => {
     var model = Model.new()
@@ -693,7 +697,7 @@ test "P6: and histories of batches" with scenarios {
   })
 }
 
-test "P6: and histories of replacements" with scenarios {
+test "P6: histories of replacements answer and store as the model does" with scenarios {
   var rng = random.new(each(0..100))
   with_tool(() => {
     var model = Model.new()
@@ -955,7 +959,7 @@ test "R13: whatever is write-protected, a run does all that it has the right to,
   })
 }
 
-test "any one wrong byte is damage" with scenarios {
+test "any one wrong byte in a base or a log is damage" with scenarios {
   file = each("base", "log")
   with_tool(() => {
     var model = Model.new()
@@ -1259,7 +1263,7 @@ test "example: a chain that was built from the top is replayed" with scenarios {
   })
 }
 
-test "example: a record that closes it into a cycle is damage" with scenarios {
+test "example: a record that closes a chain into a cycle is damage" with scenarios {
   rest = """
     6234cc05 7 recipe r3 1 egg=1
     33f71e02 8 recipe r2 1 r3=1

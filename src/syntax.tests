@@ -136,7 +136,7 @@ test "a batch's body is its changes in name order, however long that is" {
   expect parse_operation("batch remove a") fails :malformed
 }
 
-test "a batch's body has no other form" {
+test "a batch's body is only read in the form that's written" {
   expect parse_body(
     each(
       "batch",
