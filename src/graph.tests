@@ -1,22 +1,14 @@
-import ./samples { recipe_of }
-
-fn bakery() -> Graph {
-  var graph = Graph.new()
-  graph.put("mix", recipe_of(["egg", "flour"]))
-  graph.put("glaze", recipe_of(["egg"]))
-  graph.put("cake", recipe_of(["glaze", "mix"]))
-  graph
-}
+import ./samples { glazed_cake, recipe_of }
 
 test "a recipe that's reached in two ways is listed once, in name order" {
-  graph = bakery()
+  graph = glazed_cake()
   expect graph.affected("egg") == ["cake", "glaze", "mix"]
   expect graph.affected("flour") == ["cake", "mix"]
   expect graph.affected("cake") == []
 }
 
 test "a recipe that's replaced or removed no longer uses its old parts" {
-  var graph = bakery()
+  var graph = glazed_cake()
   graph.put("mix", recipe_of(["egg", "rye"]))
   expect graph.affected("flour") == []
   expect graph.affected("rye") == ["cake", "mix"]
@@ -26,14 +18,14 @@ test "a recipe that's replaced or removed no longer uses its old parts" {
 }
 
 test "a recipe can't have itself as a part, or anything that contains it" {
-  graph = bakery()
+  graph = glazed_cake()
   expect not graph.allows("tart", recipe_of(["tart"]))
   expect not graph.allows("mix", recipe_of(["cake", "egg"]))
   expect not graph.allows("egg", recipe_of(["cake"]))
 }
 
 test "sharing a part isn't a cycle" {
-  graph = bakery()
+  graph = glazed_cake()
   expect graph.allows("mix", recipe_of(["egg", "glaze"]))
   expect graph.allows("tart", recipe_of(["cake", "mix"]))
 }

@@ -2,7 +2,7 @@ import ./samples { batch_of, recipe_of }
 
 const egg = Values { energy: 600_000, fat: 10_000, sugars: 0, salt: 300 }
 
-fn bakery() -> Index {
+fn cake_index() -> Index {
   var index = Index.new()
   expect index.set_ingredient("egg", egg)
   expect index.set_recipe("mix", recipe_of(["egg"]))
@@ -11,21 +11,21 @@ fn bakery() -> Index {
 }
 
 test "a new recipe is stale until it's removed" {
-  var index = bakery()
+  var index = cake_index()
   expect index.pending() == ["cake", "mix"]
   index.remove("cake")
   expect index.pending() == ["mix"]
 }
 
 test "storing the same thing again isn't a change" {
-  var index = bakery()
+  var index = cake_index()
   expect not index.set_ingredient("egg", egg)
   expect not index.set_recipe("mix", recipe_of(["egg"]))
   expect index.set_recipe("mix", Recipe { ..recipe_of(["egg"]), yield: 2 })
 }
 
 test "the first of R5's errors is the one that's given" {
-  var index = bakery()
+  var index = cake_index()
   expect index.set_ingredient("mix", egg) fails :kind
   expect index.set_recipe("egg", recipe_of(["absent", "cake"])) fails :kind
   expect index.set_recipe("mix", recipe_of(["absent", "cake"])) fails :cycle
@@ -36,7 +36,7 @@ test "the first of R5's errors is the one that's given" {
 }
 
 test "a name that was removed can come back as the other kind" {
-  var index = bakery()
+  var index = cake_index()
   index.remove("cake")
   expect index.set_ingredient("cake", egg)
   expect index.set_recipe("mix", recipe_of(["cake"]))
@@ -45,7 +45,7 @@ test "a name that was removed can come back as the other kind" {
 }
 
 test "a recipe is computed after its parts, and only while it's stale" {
-  var index = bakery()
+  var index = cake_index()
   expect index.compute("cake") is none
   expect index.next() == "mix"
   expect index.compute("mix") == :values(egg)
@@ -56,7 +56,7 @@ test "a recipe is computed after its parts, and only while it's stale" {
 }
 
 test "a change hides the labels above it, and no others" {
-  var index = bakery()
+  var index = cake_index()
   expect index.set_ingredient("salt", egg)
   expect index.set_recipe("brine", recipe_of(["salt"]))
   while index.next() is some(name) { _ = index.compute(name) }
@@ -76,11 +76,11 @@ test "a batch is refused for the first of R15's errors, with the least name that
     ("remove mix;ingredient a 1 2 3 4", Refusal.used, "mix"),
     ("remove mix;remove egg", Refusal.used, "mix"),
   )
-  expect bakery().judge(batch_of(changes)) fails Fault { refusal, name }
+  expect cake_index().judge(batch_of(changes)) fails Fault { refusal, name }
 }
 
 test "a batch is judged by the state that it would leave" {
-  expect bakery().judge(
+  expect cake_index().judge(
     batch_of(
       each(
         "remove egg;remove mix;remove cake",

@@ -8,7 +8,8 @@ with Fs, Disk, FileInfo, FileControl = FakeDisk.new()
 const egg = Values { energy: 1, fat: 2, sugars: 3, salt: 4 }
 const saltier_egg = Values { ..egg, salt: 5 }
 
-fn bakery() -> Store {
+// Opens the folder d, where `cake` has `mix`, which has `egg`. Both recipes are stale.
+fn cake_store() -> Store {
   var store = open("d")
   expect store.set_ingredient("egg", egg) == :changed(0)
   expect store.set_recipe("mix", recipe_of(["egg"])) == :changed(1)
@@ -17,7 +18,7 @@ fn bakery() -> Store {
 }
 
 test "each change and each label is one record, and nothing else is written" {
-  var store = bakery()
+  var store = cake_store()
   expect store.set_ingredient("egg", egg) == :unchanged
   expect store.remove("egg") fails Refusal.used
   expect store.compute(1) == Progress { computed: 1, left: 1 }
@@ -34,7 +35,7 @@ test "each change and each label is one record, and nothing else is written" {
 }
 
 test "a commit is one record, of the changes that remain, in name order" {
-  var store = bakery()
+  var store = cake_store()
   expect store.set_recipe("brine", recipe_of(["egg"])) == :changed(1)
   store.checkpoint()
 
@@ -58,7 +59,7 @@ test "a commit is one record, of the changes that remain, in name order" {
 }
 
 test "a replacement is one batch record, even if it rewrites one recipe" {
-  var store = bakery()
+  var store = cake_store()
   expect store.set_ingredient("yolk", egg) == :changed(0)
   expect store.set_recipe("brine", recipe_of(["egg", "yolk"])) == :changed(1)
   store.checkpoint()
@@ -74,7 +75,7 @@ test "a replacement is one batch record, even if it rewrites one recipe" {
 }
 
 test "a replacement is refused for the first of R20's errors, and then changes nothing" {
-  var store = bakery()
+  var store = cake_store()
   heavy = Recipe.new(1, [Part { name: "cake", grams: 1_000_000 }, Part { name: "mix", grams: 1 }])
   expect store.set_recipe("tier", heavy) == :changed(1)
   _ = store.compute(9)
@@ -101,7 +102,7 @@ test "a replacement is refused for the first of R20's errors, and then changes n
 }
 
 test "after a failed write, every call fails until the folder is opened again" {
-  var store = bakery()
+  var store = cake_store()
   Fs.failing_syncs = 1
   expect store.compute(1) fails :storage(_)
 
@@ -171,7 +172,7 @@ test "a record that a killed run left, and an opening failed to flush, is saved 
 
 // Both labels are current, and then a change of salt is left in the log, but not on the disk.
 fn fail_to_flush_new_salt() {
-  var store = bakery()
+  var store = cake_store()
   _ = store.compute(2)
   Fs.failing_syncs = 1
   Disk.truncate_and_reopen.answer_next(:failed(:other))
@@ -197,7 +198,7 @@ test "with no right to copy the log, nothing is stored after a change that may n
 
 test "a record isn't written over old ones that a checkpoint failed to cut off for good" {
   Fs.truncate_always_writes = each(true, false)
-  var store = bakery()
+  var store = cake_store()
   Fs.syncs_before_failure = 3  // Those three save the base.
   expect store.checkpoint() fails :storage(_)
   expect io.read_text("d/log") == ""
@@ -378,7 +379,7 @@ fn swap_at_random(edit rng: random.Rng, edit allowed: Set<Text>) {
 }
 
 test "in any history of troubles, an answered replacement lasts, and each is whole or absent" {
-  var rng = random.new(each(0..1000)), allowed = Set<Text>.of(["egg"]), store = bakery()
+  var rng = random.new(each(0..1000)), allowed = Set<Text>.of(["egg"]), store = cake_store()
   _ = store.set_ingredient("yolk", saltier_egg)
   _ = store.set_recipe("tart", recipe_of(["egg"]))
   store.close()
@@ -394,7 +395,7 @@ test "in any history of troubles, an answered replacement lasts, and each is who
 }
 
 test "a folder with no place for a copy of its log opens, and takes changes after a checkpoint" {
-  bakery().close()
+  cake_store().close()
   log = io.read_text("d/log")
   Fs.files["d/log"].extend(torn_end)
   if each(true, false) { Fs.free_bytes = log.size - 1 } else { file_details.chmod("d", 0o555) }
@@ -415,7 +416,7 @@ test "a folder with no place for a copy of its log opens, and takes changes afte
 }
 
 test "a query-only run stages, previews and refuses as usual, and commits only after a checkpoint" {
-  bakery().close()
+  cake_store().close()
   log = io.read_text("d/log")
   file_details.chmod("d", 0o555)
   var store = open("d")
@@ -441,7 +442,7 @@ test "a query-only run stages, previews and refuses as usual, and commits only a
 }
 
 test "a query-only run refuses a replacement as usual, and fails any other" {
-  bakery().close()
+  cake_store().close()
   log = io.read_text("d/log")
   file_details.chmod("d", 0o555)
   var store = open("d")
@@ -453,28 +454,28 @@ test "a query-only run refuses a replacement as usual, and fails any other" {
 }
 
 test "a run is query-only if the log's copy mayn't be renamed, as in a sticky folder" {
-  bakery().close()
+  cake_store().close()
   Fs.rename.answer_next(:failed(each(:denied, :read_only, :full)))
   expect open("d").compute(0) fails :storage(:query_only(_))
   expect io.list_names("d") == ["log"]
 }
 
 test "an empty log needs no copy, so it takes changes even in a write-protected folder" {
-  bakery().checkpoint()
+  cake_store().checkpoint()
   file_details.chmod("d", 0o555)
   open("d").remove("cake")
   expect io.read_text("d/log") == file_of(4, ["remove cake"])
 }
 
 test "an archived folder, which is read-only, can be queried" {
-  _ = bakery().compute(2)
+  _ = cake_store().compute(2)
   file_details.chmod("d/log", 0o444)
   file_details.chmod("d", 0o555)
   expect open("d").label("mix") == :computed(:values(egg))
 }
 
 test "a write-protected log isn't replaced" {
-  bakery().close()
+  cake_store().close()
   file_details.chmod("d/log", 0o444)
   before = io.stat("d/log")
   open("d").close()
@@ -482,7 +483,7 @@ test "a write-protected log isn't replaced" {
 }
 
 test "a checkpoint can't empty a write-protected log until the right is given" {
-  bakery().close()
+  cake_store().close()
   log = io.read_text("d/log")
   file_details.chmod("d/log", 0o444)
   expect open("d").checkpoint() fails :storage(:failed(io.Error { reason: :denied, .. }))
@@ -496,7 +497,7 @@ test "a checkpoint can't empty a write-protected log until the right is given" {
 }
 
 test "a checkpoint creates the log that opening had no right to" {
-  bakery().checkpoint()
+  cake_store().checkpoint()
   io.remove("d/log")
   file_details.chmod("d", 0o555)
   var store = open("d")
@@ -510,7 +511,7 @@ test "a checkpoint creates the log that opening had no right to" {
 }
 
 test "only a read-only disk may refuse to flush the folder's name" {
-  bakery().close()
+  cake_store().close()
   Fs.failing_syncs = 1
   expect open("d") fails :folder(_)
   Fs.failing_syncs = 1
@@ -526,7 +527,7 @@ test "a path that's a file, has no parent or can't be read isn't a folder" {
 }
 
 test "a file that can't be read isn't taken for an absent one" {
-  bakery().checkpoint()
+  cake_store().checkpoint()
   Fs.denied = ["d/{each("base", "log")}"]
   expect open("d") fails :folder(_)
 }
@@ -550,7 +551,7 @@ test "a base.new that can't be deleted is a storage failure" {
 }
 
 test "a log that can't be copied or cut on opening is a storage failure" {
-  bakery().close()
+  cake_store().close()
   Fs.files["d/log"].extend(torn_end)
   if each(true, false) {
     Disk.write_at.answer_next(:failed(:other))
@@ -564,7 +565,7 @@ test "a log that can't be copied or cut on opening is a storage failure" {
 }
 
 test "a checkpoint empties the log, and SEQ carries on" {
-  var store = bakery()
+  var store = cake_store()
   store.checkpoint()
   store.checkpoint()
   expect io.list_names("d") == ["base", "log"] and io.read_text("d/log") == ""
@@ -584,7 +585,7 @@ test "opening removes base.new, but a damaged base leaves that and the log alone
 }
 
 test "one process can't open a folder twice, until it closes it or meets a storage failure" {
-  var store = bakery()
+  var store = cake_store()
   is_query_only = each(true, false)
   if is_query_only {
     store.close()
@@ -616,7 +617,7 @@ test "one process can't open a folder twice, until it closes it or meets a stora
 }
 
 test "a failed opening frees the folder, whichever call failed" {
-  bakery().close()
+  cake_store().close()
   Fs.failing_calls = [each(0..60)]
   open("d").close() catch :folder(_) | :storage(_) {}
   Fs.failing_calls = []
@@ -624,7 +625,7 @@ test "a failed opening frees the folder, whichever call failed" {
 }
 
 test "a system that has no locks, or refuses this one, opens the folder without it" {
-  bakery().close()
+  cake_store().close()
   FileControl.flock.answer_next(:failed(:other))
   expect open("d") fails :folder(_)
   FileControl.flock.answer_next(:failed(each(:unsupported, :invalid, :denied, :read_only)))
@@ -637,7 +638,7 @@ fn permissions_of(path: Path) -> (Int, Int, Int)? {
 }
 
 test "a first base takes the log's permissions, and a later one keeps the previous base's" {
-  bakery().close()
+  cake_store().close()
   file_details.chmod("d/log", 0o600)
   open("d").checkpoint()
   expect permissions_of("d/base") == (0o600, 0, 0)
@@ -648,7 +649,7 @@ test "a first base takes the log's permissions, and a later one keeps the previo
 }
 
 test "every file that a run makes has the log's permissions, wherever the run stops" {
-  bakery().close()
+  cake_store().close()
   mode = each(0o600, 0o640, 0o666, 0o400)
   file_details.chown("d/log", 7, 8)
   file_details.chmod("d/log", mode)

@@ -713,9 +713,12 @@ test "P6: histories of replacements answer and store as the model does" with sce
   })
 }
 
-// Its labels are current, and some are in `base` and some in `log`.
-const bakery: List<Step> = [
-  :ingredient(:a, :odd, :one),
+const original_a = Step.ingredient(:a, :odd, :one)
+const change_of_a = Step.ingredient(:a, :one, :odd)
+
+// `d`, `b` and `c` are nested over `a`. Their labels are current, some in `base` and some in `log`.
+const computed_chain: List<Step> = [
+  original_a,
   :recipe(:c, 2, [(:a, 1)]),
   :recipe(:b, 3, [(:c, 2), (:a, 1)]),
   :compute(4),
@@ -723,8 +726,6 @@ const bakery: List<Step> = [
   :recipe(:d, 1, [(:b, 1)]),
   :compute(4),
 ]
-
-const change_of_a = Step.ingredient(:a, :one, :odd)
 
 // It turns `b` and `c` inside out, so it has a cycle or a missing part if only some of it is
 // stored.
@@ -781,7 +782,7 @@ test "P5: after a kill, a power cut or a failing disk, nothing is lost or out of
   steps = work.steps
   with_tool(() => {
     var model = Model.new()
-    if not work.is_first_run { expect_like_model(edit model, bakery, false) }
+    if not work.is_first_run { expect_like_model(edit model, computed_chain, false) }
     ended = simulate(() => run_command("d", input_of(steps)))
 
     answered = ended.stdout.count("\n")
@@ -813,7 +814,7 @@ test "P7: a last record that's cut anywhere before its LF never happened" with s
   )
   with_tool(() => {
     var model = Model.new()
-    expect_like_model(edit model, bakery + [:recipe(:e, 1, [(:d, 1)])], false)
+    expect_like_model(edit model, computed_chain + [:recipe(:e, 1, [(:d, 1)])], false)
     before = read_file("d/log") else panic("it was just written")
     state = visible_state(model)
     expect_like_model(edit model, last, false)
@@ -831,7 +832,7 @@ test "P7: a last record that's cut anywhere before its LF never happened" with s
 test "a kill between the rename and the truncation leaves records that are skipped" with scenarios {
   with_tool(() => {
     var model = Model.new()
-    expect_like_model(edit model, bakery, false)
+    expect_like_model(edit model, computed_chain, false)
     log = read_file("d/log") else panic("it was just written")
     expect_like_model(edit model, [:checkpoint], true)
     write_file("d/log", log)
@@ -844,7 +845,7 @@ test "a kill between the rename and the truncation leaves records that are skipp
 test "a full disk gives no answer, and exit code 3" with scenarios {
   with_tool(() => {
     var model = Model.new()
-    expect_like_model(edit model, bakery, false)
+    expect_like_model(edit model, computed_chain, false)
     set_disk_fault(:full)
     ended = run_command("d", input_of([
       :pending,
@@ -862,15 +863,15 @@ test "a full disk gives no answer, and exit code 3" with scenarios {
 test "a log that has outgrown the free space takes no change until a checkpoint" with scenarios {
   with_tool(() => {
     var model = Model.new()
-    expect_like_model(edit model, bakery, false)
+    expect_like_model(edit model, computed_chain, false)
     for _ in 0..20 {
-      expect_like_model(edit model, [change_of_a, bakery[0]], false)
+      expect_like_model(edit model, [change_of_a, original_a], false)
     }
 
     main_host().edit_disk(disk => { disk.free_bytes = model.files.log.size - 1 })
     expect_like_model(edit model, questions() + [:remove(:a), :recipe(:c, 1, [(:b, 1)])], true)
 
-    expect run_command("d", input_of([each(change_of_a, bakery[0]), :checkpoint]))
+    expect run_command("d", input_of([each(change_of_a, original_a), :checkpoint]))
       == CommandResult {
         exit_code: 3,
         stderr: "storage: this run is query-only, so a checkpoint must succeed first: "
@@ -878,7 +879,7 @@ test "a log that has outgrown the free space takes no change until a checkpoint"
       }
 
     expect files_on_disk() == model.files
-    expect_like_model(edit model, [:checkpoint, bakery[0], change_of_a, :compute(4)], true)
+    expect_like_model(edit model, [:checkpoint, original_a, change_of_a, :compute(4)], true)
     power_loss()
     expect_like_model(edit model, questions(), false)
   })
@@ -896,7 +897,7 @@ table Log    | keeps_records: Bool | needs_cut: Bool {
 // Leaves a base and this kind of log, and returns the model of what they hold.
 fn folder_with(log: Log) -> Model {
   var model = Model.new()
-  expect_like_model(edit model, bakery + [change_of_a], false)
+  expect_like_model(edit model, computed_chain + [change_of_a], false)
   first_line = "{model.files.log.lines()[0]}\n"
   if not log.keeps_records { expect_like_model(edit model, [:checkpoint], false) }
   match log {
@@ -963,7 +964,7 @@ test "any one wrong byte in a base or a log is damage" with scenarios {
   file = each("base", "log")
   with_tool(() => {
     var model = Model.new()
-    expect_like_model(edit model, bakery, false)
+    expect_like_model(edit model, computed_chain, false)
     sound = read_file_bytes("d/{file}") else panic("it was just written")
     for at in 0..sound.size {
       var damaged = copy sound
@@ -1165,8 +1166,8 @@ test "example: a folder and its copy by hard links go their own ways" with scena
 
 // Between them, these use every way to write.
 const snapshot_work: List<List<Step>> = [
-  [change_of_a, bakery[0], :compute(1), :checkpoint],
-  [:checkpoint, bakery[0], :replace(:c, :a)],
+  [change_of_a, original_a, :compute(1), :checkpoint],
+  [:checkpoint, original_a, :replace(:c, :a)],
 ]
 
 test "work beside a snapshot is ordinary, and never alters it, whatever fails" with scenarios {
@@ -1194,7 +1195,7 @@ test "a log that can't be parted from a snapshot's can be queried, but not cut o
     with scenarios {
   log = each(Log.all.filter(kind => kind is not :absent))
   lack = each(Lack.all)
-  step = each(bakery[0], :compute(1), :checkpoint)
+  step = each(original_a, :compute(1), :checkpoint)
   if lack is :room and not log.keeps_records { return }  // On this disk, an empty file takes none.
   with_tool(() => {
     model = folder_with(log)
@@ -1218,7 +1219,7 @@ test "with room for a base but not for the log, a checkpoint parts it from a sna
   with_tool(() => {
     var model = folder_with(:whole)
     for _ in 0..20 {
-      expect_like_model(edit model, [bakery[0], change_of_a], false)
+      expect_like_model(edit model, [original_a, change_of_a], false)
     }
 
     take_snapshot()

@@ -1,6 +1,7 @@
 // Helpers that the tests share.
 import ./batch { Batch }
 import ./food { Part, Recipe }
+import ./graph { Graph }
 import ./records
 import ./syntax
 
@@ -10,6 +11,15 @@ pub const torn_end = "1234abcd 9 ingr"
 // A recipe with a gram of each of these parts.
 pub fn recipe_of(names: [Str]) -> Recipe {
   Recipe { yield: 1, parts: names.sorted().map(name => Part { name, grams: 1 }) }
+}
+
+// `cake` reaches `egg` in two ways.
+pub fn glazed_cake() -> Graph {
+  var graph = Graph.new()
+  graph.put("mix", recipe_of(["egg", "flour"]))
+  graph.put("glaze", recipe_of(["egg"]))
+  graph.put("cake", recipe_of(["glaze", "mix"]))
+  graph
 }
 
 // A file that has these bodies, numbered from `first_seq`.

@@ -1,10 +1,7 @@
-import ./samples { recipe_of }
+import ./samples { glazed_cake, recipe_of }
 
-fn bakery() -> Graph {
-  var graph = Graph.new()
-  graph.put("mix", recipe_of(["egg"]))
-  graph.put("glaze", recipe_of(["egg"]))
-  graph.put("cake", recipe_of(["glaze", "mix"]))
+fn cake_and_tart() -> Graph {
+  var graph = glazed_cake()
   graph.put("tart", recipe_of(["egg"]))
   graph
 }
@@ -20,7 +17,7 @@ fn drain(take schedule: Schedule, graph: Graph) -> List<Text> {
 }
 
 test "a recipe waits for its stale parts, and then goes ahead of later names" {
-  graph = bakery()
+  graph = cake_and_tart()
   var schedule = Schedule.new()
   for name in [each("cake", "mix", "tart"), "glaze", "tart", "cake", "mix"] {
     schedule.add(graph, name)
@@ -30,7 +27,7 @@ test "a recipe waits for its stale parts, and then goes ahead of later names" {
 }
 
 test "a part that isn't stale holds nothing up" {
-  graph = bakery()
+  graph = cake_and_tart()
   var schedule = Schedule.new()
   for name in ["tart", "cake"] { schedule.add(graph, name) }
   expect drain(schedule, graph) == ["cake", "tart"]
