@@ -1,7 +1,7 @@
 import random
 import system { FakeDisk }
-import ./model { Model, likely_step, numbered }
-import ./samples { file_of, torn_end }
+import ./tests/helpers/model { Model, likely_step, numbered }
+import ./tests/helpers/samples { file_of, torn_end }
 
 with Fs, Disk, FileInfo, FileControl = FakeDisk.new()
 

@@ -1,4 +1,4 @@
-import ./samples { batch_of, recipe_of }
+import ./tests/helpers/samples { batch_of, recipe_of }
 
 fn boxed_cake() -> Graph {
   var stored = Graph.new()

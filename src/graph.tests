@@ -1,4 +1,4 @@
-import ./samples { glazed_cake, recipe_of }
+import ./tests/helpers/samples { glazed_cake, recipe_of }
 
 test "a recipe that's reached in two ways is listed once, in name order" {
   graph = glazed_cake()

@@ -1,4 +1,4 @@
-import ./samples { batch_of, recipe_of }
+import ./tests/helpers/samples { batch_of, recipe_of }
 
 const egg = Values { energy: 600_000, fat: 10_000, sugars: 0, salt: 300 }
 

@@ -1,5 +1,5 @@
 import system { FakeDisk }
-import ./samples { file_of, torn_end }
+import ./tests/helpers/samples { file_of, torn_end }
 
 with Fs, Disk, FileInfo, FileControl = FakeDisk.new()
 

@@ -1,21 +1,11 @@
+import file_details
 import random
 import system { FakeDisk }
 import ./food { Label, Part }
-import ./samples { file_of, recipe_of, torn_end }
+import ./tests/helpers/library { cake_store, egg, end_troubles, saltier_egg, store_until_failure }
+import ./tests/helpers/samples { file_of, recipe_of, torn_end }
 
 with Fs, Disk, FileInfo, FileControl = FakeDisk.new()
-
-const egg = Values { energy: 1, fat: 2, sugars: 3, salt: 4 }
-const saltier_egg = Values { ..egg, salt: 5 }
-
-// Opens the folder d, where `cake` has `mix`, which has `egg`. Both recipes are stale.
-fn cake_store() -> Store {
-  var store = open("d")
-  expect store.set_ingredient("egg", egg) == :changed(0)
-  expect store.set_recipe("mix", recipe_of(["egg"])) == :changed(1)
-  expect store.set_recipe("cake", recipe_of(["mix"])) == :changed(1)
-  store
-}
 
 test "each change and each label is one record, and nothing else is written" {
   var store = cake_store()
@@ -213,22 +203,6 @@ test "a record isn't written over old ones that a checkpoint failed to cut off f
   expect open("d").users("egg") == ["cake", "mix"]
 }
 
-// A run that stores each name, with a checkpoint before the last. Returns those that were answered.
-fn store_until_failure(names: [Name]) -> List<Text> {
-  var answered = List<Text>()
-  var store = open("d") catch _ { return answered }
-  for at, name in names {
-    if at == names.size - 1 {
-      store.checkpoint() catch _ { return answered }
-    }
-
-    _ = store.set_ingredient(name, egg) catch _ { return answered }
-    answered.push(name)
-  }
-
-  answered
-}
-
 fn stored_of(store: Store, names: [Name]) -> List<Name> {
   names.filter(name => store.index.has(name))
 }
@@ -261,15 +235,6 @@ fn draw_troubles(edit rng: random.Rng) {
   if rng.below(8) == 0 { file_details.chmod("d/log", 0o444) }
   if rng.below(3) == 0 { Fs.syncs_before_failure = rng.below(12) }
   if rng.below(6) == 0 { Fs.failing_changes = [rng.below(14), rng.below(3)] }
-}
-
-fn end_troubles() {
-  Fs.failing_syncs = 0
-  Fs.failing_changes = []
-  Fs.syncs_before_failure = none
-  Fs.free_bytes = 1 << 30
-  file_details.chmod("d", 0o755)
-  file_details.chmod("d/log", 0o644)
 }
 
 // The names that have been sent are 1 to `sent`.

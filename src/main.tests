@@ -1,26 +1,24 @@
 // These tests run the real main on a simulated machine.
 import file_details
-import io
 import random
 import server/scenarios {
   CommandResult, HostProcess, becomes_true, main_host, power_loss, read_file, read_file_bytes,
-  set_disk_fault, run_command, start_command, write_file,
+  run_command, set_disk_fault, start_command, write_file,
 }
-import ./model { Files, Model, Step, any_replacement, likely_batch, likely_step, questions }
-import ./samples { file_of, torn_end }
-
-fn with_tool(scene: fn()) { scenarios.run(main, autostart: false, scene) }
-
-// One run on the folder d. Each pair is a line of input and its answer, or "" if it has none.
-fn expect_answers(pairs: [(Str, Str)]) {
-  var input = "", stdout = ""
-  for (line, reply) in pairs {
-    input.add("{line}\n")
-    if not reply.is_empty() { stdout.add("{reply}\n") }
-  }
-
-  expect run_command("d", input) == CommandResult { stdout }
+import ./tests/helpers/driver {
+  answers_of, contents_of, expect_answers, expect_like_model, files_on_disk, input_of,
+  visible_state,
 }
+import ./tests/helpers/folders {
+  Log, change_of_a, computed_chain, folder_with, make_pantry, original_a, pantry_log,
+}
+import ./tests/helpers/model {
+  Files, Model, Step, any_replacement, likely_batch, likely_step, questions,
+}
+import ./tests/helpers/samples { file_of }
+
+// Runs the scene on a simulated machine, whose command is the real main.
+pub fn with_tool(scene: fn()) { scenarios.run(main, autostart: false, scene) }
 
 test "example: a label is stale until it's computed" with scenarios {
   with_tool(() => {
@@ -638,28 +636,6 @@ test "each answer is written before the next line is read" with scenarios {
   })
 }
 
-fn input_of(steps: [Step]) -> Text { steps.map(step => "{step.line()}\n").join("") }
-
-fn answers_of(edit model: Model, steps: [Step]) -> Text {
-  var answers = ""
-  for step in steps { answers.add("{model.answer(step)}\n") }
-  answers
-}
-
-fn files_on_disk() -> Files {
-  expect read_file("d/base.new") is none
-  Files { base: read_file("d/base"), log: read_file("d/log") else panic("opening creates it") }
-}
-
-// One run, which either halts or closes the folder. Its answers and its files have to be the
-// model's.
-fn expect_like_model(edit model: Model, steps: [Step], halts: Bool) {
-  input = input_of(steps) + if halts { "halt\nremove f\n" } else { "" }
-  expect run_command("d", input) == CommandResult { stdout: answers_of(edit model, steps) }
-  model.end_run()
-  expect files_on_disk() == model.files
-}
-
 test "P6: any runs answer and store as the model does" (runs: [(List<Step>, Bool); 3])
     with scenarios {
   with_tool(() => {
@@ -713,20 +689,6 @@ test "P6: histories of replacements answer and store as the model does" with sce
   })
 }
 
-const original_a = Step.ingredient(:a, :odd, :one)
-const change_of_a = Step.ingredient(:a, :one, :odd)
-
-// `d`, `b` and `c` are nested over `a`. Their labels are current, some in `base` and some in `log`.
-const computed_chain: List<Step> = [
-  original_a,
-  :recipe(:c, 2, [(:a, 1)]),
-  :recipe(:b, 3, [(:c, 2), (:a, 1)]),
-  :compute(4),
-  :checkpoint,
-  :recipe(:d, 1, [(:b, 1)]),
-  :compute(4),
-]
-
 // It turns `b` and `c` inside out, so it has a cycle or a missing part if only some of it is
 // stored.
 const reformulation: List<Step> = [
@@ -741,8 +703,6 @@ const reformulation: List<Step> = [
 
 // It rewrites `b` and `c`, and `d` is above them.
 const substitution: List<Step> = [:ingredient(:e, :one, :odd), :replace(:a, :e)]
-
-fn visible_state(take model: Model) -> Text { answers_of(edit model, questions()) }
 
 // What may be seen, and be in the files, if `step` was interrupted: none of it, all of it, or some
 // of its labels.
@@ -885,31 +845,6 @@ test "a log that has outgrown the free space takes no change until a checkpoint"
   })
 }
 
-table Log    | keeps_records: Bool | needs_cut: Bool {
-  absent     | false               | false
-  empty      | false               | false
-  whole      | true                | false
-  torn       | true                | true
-  only_torn  | false               | true
-  short_of_q | false               | true
-}
-
-// Leaves a base and this kind of log, and returns the model of what they hold.
-fn folder_with(log: Log) -> Model {
-  var model = Model.new()
-  expect_like_model(edit model, computed_chain + [change_of_a], false)
-  first_line = "{model.files.log.lines()[0]}\n"
-  if not log.keeps_records { expect_like_model(edit model, [:checkpoint], false) }
-  match log {
-    :absent => io.remove("d/log")
-    :empty | :whole => {}
-    :torn | :only_torn => write_file("d/log", "{model.files.log}{torn_end}")
-    :short_of_q => write_file("d/log", first_line)
-  }
-
-  model
-}
-
 // The last three are refused.
 const writes: List<Step> = [
   change_of_a,
@@ -979,14 +914,6 @@ test "any one wrong byte in a base or a log is damage" with scenarios {
   })
 }
 
-fn make_pantry() {
-  expect_answers([
-    ("ingredient egg 1 2 3 4", "changed 0"),
-    ("recipe mix 1 egg=1", "changed 1"),
-    ("compute 1", "computed 1 left 0"),
-  ])
-}
-
 // Returns a run that has opened the folder, and is waiting for input.
 fn start_open(folder: Str) -> HostProcess {
   process = start_command(folder)
@@ -1013,11 +940,6 @@ test "example: a second opening is busy until the first has closed" with scenari
       ("ingredient egg 9 9 9 9", "changed 1"),
     ])
   })
-}
-
-// All that's in a folder: each file's name, bytes, identity and time.
-fn contents_of(folder: Path) -> List<(Text, List<u8>, io.Stat?)> {
-  io.list_names(folder).map(name => (name, io.read("{folder}/{name}"), io.stat("{folder}/{name}")))
 }
 
 type Ending = close | halt | kill | power_cut | storage
@@ -1077,10 +999,6 @@ test "two runs at once act as if they took turns, even if both create the folder
     )
   })
 }
-
-const pantry_log = "bf053d56 1 ingredient egg 1 2 3 4\n"
-  + "1b9fb013 2 recipe mix 1 egg=1\n"
-  + "ea7da702 3 label mix 1 2 3 4\n"
 
 test "example: an end that no torn write could leave is damage" with scenarios {
   (log, line_number) = each(

@@ -1,4 +1,4 @@
-import ./samples { glazed_cake, recipe_of }
+import ./tests/helpers/samples { glazed_cake, recipe_of }
 
 fn cake_and_tart() -> Graph {
   var graph = glazed_cake()

@@ -1,9 +1,9 @@
-// Helpers that the tests share.
-import ./batch { Batch }
-import ./food { Part, Recipe }
-import ./graph { Graph }
-import ./records
-import ./syntax
+// Small values for tests to work with.
+import /src/batch { Batch }
+import /src/food { Part, Recipe }
+import /src/graph { Graph }
+import /src/records
+import /src/syntax
 
 // The start of a record, as an interrupted append leaves it.
 pub const torn_end = "1234abcd 9 ingr"
