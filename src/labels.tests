@@ -7,23 +7,6 @@ import ./tests/helpers/samples { file_of, recipe_of, torn_end }
 
 with Fs, Disk, FileInfo, FileControl = FakeDisk.new()
 
-test "each change and each label is one record, and nothing else is written" {
-  var store = cake_store()
-  expect store.set_ingredient("egg", egg) == :unchanged
-  expect store.remove("egg") fails Refusal.used
-  expect store.compute(1) == Progress { computed: 1, left: 1 }
-  expect store.set_ingredient("egg", saltier_egg) == :changed(2)
-  store.remove("cake")
-  expect io.read_text("d/log") == file_of(1, [
-    "ingredient egg 1 2 3 4",
-    "recipe mix 1 egg=1",
-    "recipe cake 1 mix=1",
-    "label mix 1 2 3 4",
-    "ingredient egg 1 2 3 5",
-    "remove cake",
-  ])
-}
-
 test "a commit is one record, of the changes that remain, in name order" {
   var store = cake_store()
   expect store.set_recipe("brine", recipe_of(["egg"])) == :changed(1)

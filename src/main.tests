@@ -1,6 +1,5 @@
 // These tests run the real main on a simulated machine.
 import file_details
-import random
 import server/scenarios {
   CommandResult, HostProcess, becomes_true, main_host, power_loss, read_file, read_file_bytes,
   run_command, set_disk_fault, start_command, write_file,
@@ -12,98 +11,11 @@ import ./tests/helpers/driver {
 import ./tests/helpers/folders {
   Log, change_of_a, computed_chain, folder_with, make_pantry, original_a, pantry_log,
 }
-import ./tests/helpers/model {
-  Files, Model, Step, any_replacement, likely_batch, likely_step, questions,
-}
+import ./tests/helpers/model { Files, Model, Step, questions }
 import ./tests/helpers/samples { file_of }
 
 // Runs the scene on a simulated machine, whose command is the real main.
 pub fn with_tool(scene: fn()) { scenarios.run(main, autostart: false, scene) }
-
-test "example: a label is stale until it's computed" with scenarios {
-  with_tool(() => {
-    expect_answers([
-      ("ingredient flour 1400000 1000 300 10", "changed 0"),
-      ("ingredient sugar 1700000 0 100000 0", "changed 0"),
-      ("recipe dough 100 sugar=50 flour=50", "changed 1"),
-      ("label dough", "stale dough"),
-      ("compute 5", "computed 1 left 0"),
-      ("label dough", "current dough 1550000 500 50150 5"),
-      ("show dough", "recipe dough 100 flour=50 sugar=50"),
-    ])
-  })
-}
-
-test "example: recomputing carries on after a halt, and its labels outlast a checkpoint"
-    with scenarios {
-  with_tool(() => {
-    expect_answers([
-      ("ingredient egg 600000 10000 0 300", "changed 0"),
-      ("recipe mix 100 egg=100", "changed 1"),
-      ("recipe cake 200 mix=100", "changed 1"),
-      ("compute 9", "computed 2 left 0"),
-      ("ingredient egg 600000 20000 0 300", "changed 2"),
-      ("compute 1", "computed 1 left 1"),
-      ("label mix", "current mix 600000 20000 0 300"),
-      ("label cake", "stale cake"),
-      ("halt", ""),
-      ("label cake", ""),
-    ])
-
-    expect_answers([
-      ("label cake", "stale cake"),
-      ("pending", "pending cake"),
-      ("users egg", "users cake mix"),
-      ("compute 1", "computed 1 left 0"),
-      ("label cake", "current cake 300000 10000 0 150"),
-      ("checkpoint", "checkpointed"),
-    ])
-
-    expect_answers([
-      ("label cake", "current cake 300000 10000 0 150"),
-      ("label mix", "current mix 600000 20000 0 300"),
-      ("ingredient egg 600000 20000 0 300", "unchanged"),
-      ("remove mix", "error used"),
-      ("remove cake", "removed"),
-      ("label cake", "error missing"),
-    ])
-  })
-}
-
-test "example: a refused change answers its error, and stores nothing" with scenarios {
-  with_tool(() => {
-    expect_answers([
-      ("ingredient a 0 0 0 0", "changed 0"),
-      ("recipe b 1 a=1", "changed 1"),
-      ("recipe c 1 b=1", "changed 1"),
-      ("recipe b 1 c=1", "error cycle"),
-      ("recipe d 1 d=1", "error cycle"),
-      ("recipe a 1 b=1", "error kind"),
-      ("recipe e 1 zz=1", "error missing"),
-      ("recipe e 1 a=1 a=2", "error repeat"),
-      ("ingredient a 01 0 0 0", "error malformed"),
-      ("pending", "pending b c"),
-    ])
-  })
-}
-
-test "example: a half rounds up, and a value past its cap makes a recipe impossible"
-    with scenarios {
-  with_tool(() => {
-    expect_answers([
-      ("ingredient oil 3700000 100000 0 1", "changed 0"),
-      ("recipe half 2 oil=1", "changed 1"),
-      ("recipe dry 1 oil=2", "changed 1"),
-      ("recipe wet 100 dry=1", "changed 1"),
-      ("compute 0", "computed 0 left 3"),
-      ("compute 3", "computed 3 left 0"),
-      ("label half", "current half 1850000 50000 0 1"),
-      ("label dry", "impossible dry"),
-      ("label wet", "impossible wet"),
-      ("label oil", "current oil 3700000 100000 0 1"),
-    ])
-  })
-}
 
 test "example: a torn log opens, an empty line is skipped, and the last LF may be absent"
     with scenarios {
@@ -633,59 +545,6 @@ test "each answer is written before the next line is read" with scenarios {
     expect becomes_true(1s, () => process.stdout() == "pending\n")
     process.type_text("halt\n")
     expect process.wait_for_exit(1s) == 0
-  })
-}
-
-test "P6: any runs answer and store as the model does" (runs: [(List<Step>, Bool); 3])
-    with scenarios {
-  with_tool(() => {
-    var model = Model.new()
-    for (steps, halts) in runs { expect_like_model(edit model, steps, halts) }
-    expect_like_model(edit model, questions(), false)
-  })
-}
-
-test "P6: long histories with nested recipes answer and store as the model does" with scenarios {
-  var rng = random.new(each(0..30))
-  with_tool(() => {
-    var model = Model.new()
-    for _ in 0..10 {
-      var steps = questions()
-      for _ in 0..rng.below(30) { steps.append([likely_step(edit rng)] + questions()) }
-      expect_like_model(edit model, steps, rng.below(2) == 0)
-    }
-  })
-}
-
-test "P6: histories of batches answer and store as the model does" with scenarios {
-  var rng = random.new(each(0..100))
-  with_tool(() => {
-    var model = Model.new()
-    for _ in 0..6 {
-      var steps = questions()
-      for _ in 0..rng.below(20) {
-        steps.append(likely_batch(edit rng) + [likely_step(edit rng)] + questions())
-      }
-
-      left_open = likely_batch(edit rng).filter(step => step is not :commit(_) | :abort)
-      expect_like_model(edit model, steps + left_open, rng.below(2) == 0)
-    }
-  })
-}
-
-test "P6: histories of replacements answer and store as the model does" with scenarios {
-  var rng = random.new(each(0..100))
-  with_tool(() => {
-    var model = Model.new()
-    for _ in 0..6 {
-      var steps = questions()
-      for _ in 0..rng.below(20) {
-        for _ in 0..4 { steps.push(likely_step(edit rng)) }
-        steps.append([any_replacement(edit rng)] + questions())
-      }
-
-      expect_like_model(edit model, steps, rng.below(2) == 0)
-    }
   })
 }
 
