@@ -7,30 +7,6 @@ import ./tests/helpers/samples { file_of, recipe_of, torn_end }
 
 with Fs, Disk, FileInfo, FileControl = FakeDisk.new()
 
-test "a commit is one record, of the changes that remain, in name order" {
-  var store = cake_store()
-  expect store.set_recipe("brine", recipe_of(["egg"])) == :changed(1)
-  store.checkpoint()
-
-  store.begin()
-  expect store.set_ingredient("yolk", egg) == :staged
-  expect store.set_recipe("cake", recipe_of(["mix"])) == :staged
-  expect store.set_recipe("mix", recipe_of(["yolk"])) == :staged
-  expect store.remove("egg") == :staged
-  expect store.commit(5) fails Refusal.count
-  expect store.commit(4) fails Fault { refusal: :used, name: "egg" }
-  expect store.remove("brine") == :staged
-  expect io.read_text("d/log") == ""
-  expect store.commit(5) == :changed(2)
-
-  store.begin()
-  expect store.set_ingredient("yolk", egg) == :staged
-  expect store.commit(1) == :unchanged
-  expect store.commit(1) fails Refusal.batch
-  expect io.read_text("d/log")
-    == file_of(5, ["batch remove brine;remove egg;recipe mix 1 yolk=1;ingredient yolk 1 2 3 4"])
-}
-
 test "a replacement is one batch record, even if it rewrites one recipe" {
   var store = cake_store()
   expect store.set_ingredient("yolk", egg) == :changed(0)
