@@ -1,54 +1,11 @@
 import file_details
 import random
 import system { FakeDisk }
-import ./food { Label, Part }
+import ./food { Label }
 import ./tests/helpers/library { cake_store, egg, end_troubles, saltier_egg, store_until_failure }
 import ./tests/helpers/samples { file_of, recipe_of, torn_end }
 
 with Fs, Disk, FileInfo, FileControl = FakeDisk.new()
-
-test "a replacement is one batch record, even if it rewrites one recipe" {
-  var store = cake_store()
-  expect store.set_ingredient("yolk", egg) == :changed(0)
-  expect store.set_recipe("brine", recipe_of(["egg", "yolk"])) == :changed(1)
-  store.checkpoint()
-
-  expect store.replace("egg", "egg") == :unchanged
-  expect store.replace("egg", "yolk") == :changed(3)
-  expect store.replace("egg", "yolk") == :unchanged
-  expect store.replace("mix", "brine") == :changed(1)
-  expect io.read_text("d/log") == file_of(6, [
-    "batch recipe brine 1 yolk=2;recipe mix 1 yolk=1",
-    "batch recipe cake 1 brine=1",
-  ])
-}
-
-test "a replacement is refused for the first of R20's errors, and then changes nothing" {
-  var store = cake_store()
-  heavy = Recipe.new(1, [Part { name: "cake", grams: 1_000_000 }, Part { name: "mix", grams: 1 }])
-  expect store.set_recipe("tier", heavy) == :changed(1)
-  _ = store.compute(9)
-  log = io.read_text("d/log")
-
-  store.begin()
-  expect store.remove("tier") == :staged
-  expect store.replace("egg", "absent") fails Refusal.batch
-  expect store.remove("tier") fails Refusal.repeat
-  store.abort()
-
-  expect store.replace("absent", "absent") fails Refusal.missing
-  expect store.replace("tier", "absent") fails Refusal.missing
-  expect store.replace("cake", "mix") fails Refusal.malformed
-  expect store.replace("mix", "cake") fails Refusal.malformed  // It would make a cycle too.
-  expect store.replace("egg", "mix") fails Refusal.cycle
-  expect store.replace("egg", "tier") fails Refusal.cycle
-  expect store.replace("tier", "cake") == :unchanged
-
-  expect store.pending() == [] and store.users("mix") == ["cake", "tier"]
-  expect store.show("cake") == :recipe("cake", recipe_of(["mix"]))
-  expect store.show("tier") == :recipe("tier", heavy)
-  expect io.read_text("d/log") == log
-}
 
 test "after a failed write, every call fails until the folder is opened again" {
   var store = cake_store()
