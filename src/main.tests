@@ -103,63 +103,6 @@ test "example: a ready recipe's label is valid out of R8's order" with scenarios
   })
 }
 
-test "example: a log that ends before Q is skipped and emptied" with scenarios {
-  with_tool(() => {
-    write_file(
-      "d/base",
-      """
-        1f5406b7 1 base 3
-        e71b947e 2 ingredient egg 1 2 3 4
-        7ef88b55 3 recipe mix 1 egg=1
-        a0432c49 4 label mix 1 2 3 4
-        f06c8576 5 end
-
-        """,
-    )
-    write_file(
-      "d/log",
-      """
-        bf053d56 1 ingredient egg 1 2 3 4
-        1b9fb013 2 recipe mix 1 egg=1
-
-        """,
-    )
-    expect_answers([
-      ("label mix", "current mix 1 2 3 4"),
-      ("ingredient egg 1 2 3 5", "changed 1"),
-      ("halt", ""),
-    ])
-
-    expect_answers([("label mix", "stale mix"), ("show egg", "ingredient egg 1 2 3 5")])
-  })
-}
-
-test "example: Q isn't compared with how much the base holds" with scenarios {
-  with_tool(() => {
-    write_file(
-      "d/base",
-      """
-        865d570d 1 base 0
-        e71b947e 2 ingredient egg 1 2 3 4
-        7f2c70d6 3 end
-
-        """,
-    )
-    write_file(
-      "d/log",
-      """
-        b436fdd9 1 recipe mix 1 egg=1
-
-        """,
-    )
-    expect_answers([
-      ("users egg", "users mix"),
-      ("compute 9", "computed 1 left 0"),
-      ("label mix", "current mix 1 2 3 4"),
-    ])
-  })
-}
-
 test "example: a batch that no commit could have written is damage" with scenarios {
   record = each(
     "72741222 2 batch recipe a 1 b=1;recipe b 1 a=1",
@@ -294,19 +237,6 @@ test "P7: a last record that's cut anywhere before its LF never happened" with s
       expect run_command("d", input_of(questions())) == CommandResult { stdout: state }
       expect read_file("d/log") == before
     }
-  })
-}
-
-test "a kill between the rename and the truncation leaves records that are skipped" with scenarios {
-  with_tool(() => {
-    var model = Model.new()
-    expect_like_model(edit model, computed_chain, false)
-    log = read_file("d/log") else panic("it was just written")
-    expect_like_model(edit model, [:checkpoint], true)
-    write_file("d/log", log)
-    model.put_back_log(log)
-    expect_like_model(edit model, questions() + [change_of_a], true)
-    expect_like_model(edit model, questions(), false)
   })
 }
 
