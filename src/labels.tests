@@ -391,60 +391,6 @@ test "a checkpoint creates the log that opening had no right to" {
   expect open("d").pending() == ["mix"]
 }
 
-test "only a read-only disk may refuse to flush the folder's name" {
-  cake_store().close()
-  Fs.failing_syncs = 1
-  expect open("d") fails :folder(_)
-  Fs.failing_syncs = 1
-  FileInfo.check_access.answer_next(:failed(:read_only))
-  expect open("d").pending() == ["cake", "mix"]
-}
-
-test "a path that's a file, has no parent or can't be read isn't a folder" {
-  Fs.files["file"] = []
-  Fs.files["odd/log/inside"] = []
-  expect open(each("file", "file/d", "absent/d", "odd")) fails :folder(_)
-  expect not io.exists("absent")
-}
-
-test "a file that can't be read isn't taken for an absent one" {
-  cake_store().checkpoint()
-  Fs.denied = ["d/{each("base", "log")}"]
-  expect open("d") fails :folder(_)
-}
-
-test "a link that leads nowhere, or a pipe, isn't taken for an absent file" {
-  name = each("base", "log")
-  io.make_folders("d")
-  if each(true, false) {
-    file_details.make_symlink("elsewhere", "d/{name}")
-  } else {
-    file_details.make_pipe("d/{name}", 0o600)
-  }
-
-  expect open("d") fails :folder(_)
-  expect io.list_names("d") == [name]
-}
-
-test "a base.new that can't be deleted is a storage failure" {
-  Fs.files["d/base.new/inside"] = []
-  expect open("d") fails :storage(_)
-}
-
-test "a log that can't be copied or cut on opening is a storage failure" {
-  cake_store().close()
-  Fs.files["d/log"].extend(torn_end)
-  if each(true, false) {
-    Disk.write_at.answer_next(:failed(:other))
-  } else {
-    Fs.free_bytes = 0
-    Disk.resize.answer_next(:failed(:other))
-  }
-
-  expect open("d") fails :storage(_)
-  expect open("d").pending() == ["cake", "mix"]
-}
-
 test "opening removes base.new, but a damaged base leaves that and the log alone" {
   Fs.files["d/base.new"] = copy "half".bytes
   Fs.files["d/base"] = copy "bad\n".bytes

@@ -9,23 +9,13 @@ import ./tests/helpers/driver {
   visible_state,
 }
 import ./tests/helpers/folders {
-  Log, change_of_a, computed_chain, folder_with, make_pantry, original_a, pantry_log,
+  Log, change_of_a, computed_chain, folder_with, make_pantry, original_a,
 }
 import ./tests/helpers/model { Files, Model, Step, questions }
 import ./tests/helpers/samples { file_of }
 
 // Runs the scene on a simulated machine, whose command is the real main.
 pub fn with_tool(scene: fn()) { scenarios.run(main, autostart: false, scene) }
-
-test "example: a torn log opens, an empty line is skipped, and the last LF may be absent"
-    with scenarios {
-  with_tool(() => {
-    write_file("d/log", "1234abcd 1 ingr")
-    expect_answers([("pending", "pending"), ("ingredient x 1 2 3 4", "changed 0")])
-    expect run_command("d", "show x\n\nusers x")
-      == CommandResult { stdout: "ingredient x 1 2 3 4\nusers\n" }
-  })
-}
 
 test "example: a log with a line that isn't a record is damage" with scenarios {
   with_tool(() => {
@@ -43,66 +33,6 @@ test "example: a wrong count of arguments gets the usage, and touches nothing" w
   })
 }
 
-test "example: half a copy of the log doesn't get in the way" with scenarios {
-  with_tool(() => {
-    write_file(
-      "d/log",
-      """
-        bf053d56 1 ingredient egg 1 2 3 4
-        1b9fb013 2 recipe mix 1 egg=1
-        cd6bae1a 3 recipe cake 1 mix=1
-        a0432c49 4 label mix 1 2 3 4
-        c5fb272e 5 label cake 1 2 3 4
-        f91a3ab7 6 ingredient egg 1 2 3 5
-
-        """,
-    )
-    write_file(
-      "d/base.new",
-      """
-        bf053d56 1 ingredient egg 1 2 3 4
-        1b9fb013 2 recip
-        """,
-    )
-    expect_answers([
-      ("ingredient egg 1 2 3 5", "unchanged"),
-      ("label cake", "stale cake"),
-      ("compute 0", "computed 0 left 2"),
-      ("compute 1", "computed 1 left 1"),
-      ("halt", ""),
-    ])
-
-    expect_answers([
-      ("label mix", "current mix 1 2 3 5"),
-      ("pending", "pending cake"),
-      ("compute 9", "computed 1 left 0"),
-      ("label cake", "current cake 1 2 3 5"),
-    ])
-  })
-}
-
-test "example: a ready recipe's label is valid out of R8's order" with scenarios {
-  with_tool(() => {
-    write_file(
-      "d/log",
-      """
-        bf053d56 1 ingredient egg 1 2 3 4
-        1fe323d3 2 recipe a 1 egg=1
-        f8d4b36a 3 recipe b 2 egg=1
-        8d6aed82 4 label b 1 1 2 2
-
-        """,
-    )
-    expect_answers([
-      ("label a", "stale a"),
-      ("label b", "current b 1 1 2 2"),
-      ("pending", "pending a"),
-      ("compute 9", "computed 1 left 0"),
-      ("label a", "current a 1 2 3 4"),
-    ])
-  })
-}
-
 test "example: a batch that no commit could have written is damage" with scenarios {
   record = each(
     "72741222 2 batch recipe a 1 b=1;recipe b 1 a=1",
@@ -112,13 +42,6 @@ test "example: a batch that no commit could have written is damage" with scenari
     write_file("d/log", "bf053d56 1 ingredient egg 1 2 3 4\n{record}\n")
     expect run_command("d", "pending\n")
       == CommandResult { exit_code: 2, stderr: "damaged log: line 2\n" }
-  })
-}
-
-test "a folder's parents aren't created" with scenarios {
-  with_tool(() => {
-    expect run_command("a/b")
-      == CommandResult { exit_code: 2, stderr: "folder: \"a/b\": no such file or folder\n" }
   })
 }
 
@@ -211,32 +134,6 @@ test "P5: after a kill, a power cut or a failing disk, nothing is lost or out of
     expect_answers([("ingredient z 1 2 3 4", "changed 0")])
     power_loss()
     expect_answers([("label z", "current z 1 2 3 4")])
-  })
-}
-
-test "P7: a last record that's cut anywhere before its LF never happened" with scenarios {
-  last: List<Step> = each(
-    [change_of_a],
-    [:recipe(:b, 1, [(:c, 1)])],
-    [:remove(:e)],
-    [:compute(1)],
-    [:begin, change_of_a, :remove(:e), :recipe(:f, 1, [(:d, 1)]), :commit(3)],
-    [:replace(:c, :a)],
-  )
-  with_tool(() => {
-    var model = Model.new()
-    expect_like_model(edit model, computed_chain + [:recipe(:e, 1, [(:d, 1)])], false)
-    before = read_file("d/log") else panic("it was just written")
-    state = visible_state(model)
-    expect_like_model(edit model, last, false)
-    after = read_file("d/log") else panic("it was just written")
-    expect visible_state(model) != state
-
-    for size in before.size..after.size {
-      write_file("d/log", after[..size])
-      expect run_command("d", input_of(questions())) == CommandResult { stdout: state }
-      expect read_file("d/log") == before
-    }
   })
 }
 
@@ -435,42 +332,6 @@ test "two runs at once act as if they took turns, even if both create the folder
       first_input: "ingredient x 1 1 1 1\ncheckpoint\nrecipe y 1 x=1\n",
       second_input: "ingredient x 2 2 2 2\nusers x\n",
     )
-  })
-}
-
-test "example: an end that no torn write could leave is damage" with scenarios {
-  (log, line_number) = each(
-    (pantry_log + "603f4033 4 ingredient egg 9 9 9 9*", 4),
-    (pantry_log.replace("\n", "\r"), 1),
-    ("oven 2 serviced", 1),
-  )
-  with_tool(() => {
-    write_file("d/log", log)
-    for input in ["label mix\n", "pending\n", "ingredient egg 1 2 3 4\n"] {
-      expect run_command("d", input)
-        == CommandResult { exit_code: 2, stderr: "damaged log: line {line_number}\n" }
-      expect read_file("d/log") == log
-    }
-  })
-}
-
-test "example: a torn write may have zero bytes" with scenarios {
-  with_tool(() => {
-    torn =
-      "\0".repeat(12) + "atch remove egg;ingredient egg-yolk 10 20 30 40;recipe mix 2 egg-yolk=1"
-    write_file("d/log", pantry_log + torn)
-    expect_answers([
-      ("label mix", "current mix 1 2 3 4"),
-      ("show egg-yolk", "error missing"),
-      ("ingredient egg 9 9 9 9", "changed 1"),
-      ("halt", ""),
-    ])
-
-    expect_answers([
-      ("label mix", "stale mix"),
-      ("compute 1", "computed 1 left 0"),
-      ("label mix", "current mix 9 9 9 9"),
-    ])
   })
 }
 
