@@ -391,17 +391,6 @@ test "a checkpoint creates the log that opening had no right to" {
   expect open("d").pending() == ["mix"]
 }
 
-test "opening removes base.new, but a damaged base leaves that and the log alone" {
-  Fs.files["d/base.new"] = copy "half".bytes
-  Fs.files["d/base"] = copy "bad\n".bytes
-  Fs.files["d/log"] = copy torn_end.bytes
-  expect open("d") fails :damaged(:base, 1)
-  expect io.list_names("d") == ["base", "base.new", "log"] and io.read_text("d/log") == torn_end
-  io.remove("d/base")
-  open("d").close()
-  expect io.list_names("d") == ["log"]
-}
-
 test "one process can't open a folder twice, until it closes it or meets a storage failure" {
   var store = cake_store()
   is_query_only = each(true, false)

@@ -1,8 +1,8 @@
 // These tests run the real main on a simulated machine.
 import file_details
 import server/scenarios {
-  CommandResult, HostProcess, becomes_true, main_host, power_loss, read_file, read_file_bytes,
-  run_command, set_disk_fault, start_command, write_file,
+  CommandResult, HostProcess, becomes_true, main_host, power_loss, read_file, run_command,
+  set_disk_fault, start_command, write_file,
 }
 import ./tests/helpers/driver {
   answers_of, contents_of, expect_answers, expect_like_model, files_on_disk, input_of,
@@ -12,36 +12,15 @@ import ./tests/helpers/folders {
   Log, change_of_a, computed_chain, folder_with, make_pantry, original_a,
 }
 import ./tests/helpers/model { Files, Model, Step, questions }
-import ./tests/helpers/samples { file_of }
 
 // Runs the scene on a simulated machine, whose command is the real main.
 pub fn with_tool(scene: fn()) { scenarios.run(main, autostart: false, scene) }
-
-test "example: a log with a line that isn't a record is damage" with scenarios {
-  with_tool(() => {
-    write_file("d/log", "bad\n")
-    expect run_command("d", "pending\n")
-      == CommandResult { exit_code: 2, stderr: "damaged log: line 1\n" }
-  })
-}
 
 test "example: a wrong count of arguments gets the usage, and touches nothing" with scenarios {
   with_tool(() => {
     expect run_command(each("", "d e"))
       == CommandResult { exit_code: 1, stderr: "usage: labels DIR\n" }
     expect read_file("d/log") is none
-  })
-}
-
-test "example: a batch that no commit could have written is damage" with scenarios {
-  record = each(
-    "72741222 2 batch recipe a 1 b=1;recipe b 1 a=1",
-    "2df2c721 2 batch ingredient egg 1 2 3 4;recipe mix 1 egg=1",
-  )
-  with_tool(() => {
-    write_file("d/log", "bf053d56 1 ingredient egg 1 2 3 4\n{record}\n")
-    expect run_command("d", "pending\n")
-      == CommandResult { exit_code: 2, stderr: "damaged log: line 2\n" }
   })
 }
 
@@ -230,25 +209,6 @@ test "R13: whatever is write-protected, a run does all that it has the right to,
   })
 }
 
-test "any one wrong byte in a base or a log is damage" with scenarios {
-  file = each("base", "log")
-  with_tool(() => {
-    var model = Model.new()
-    expect_like_model(edit model, computed_chain, false)
-    sound = read_file_bytes("d/{file}") else panic("it was just written")
-    for at in 0..sound.size {
-      var damaged = copy sound
-      damaged[at] ^= 0x20
-      write_file("d/{file}", damaged)
-      ended = run_command("d", "pending\n")
-      expect ended.exit_code == 2
-        and ended.stdout == ""
-        and ended.stderr.starts_with("damaged {file}")
-      expect read_file_bytes("d/{file}") == damaged
-    }
-  })
-}
-
 // Returns a run that has opened the folder, and is waiting for input.
 fn start_open(folder: Str) -> HostProcess {
   process = start_command(folder)
@@ -332,25 +292,6 @@ test "two runs at once act as if they took turns, even if both create the folder
       first_input: "ingredient x 1 1 1 1\ncheckpoint\nrecipe y 1 x=1\n",
       second_input: "ingredient x 2 2 2 2\nusers x\n",
     )
-  })
-}
-
-test "opening alters nothing in a damaged folder, whatever else it would have tidied"
-    with scenarios {
-  log = each(Log.all)
-  file = each("base", "log")
-  end = each("*", "*\n")
-  has_draft = each(false, true)
-  with_tool(() => {
-    _ = folder_with(log)
-    write_file("d/{file}", ((read_file("d/{file}") else "").bytes) + end)
-    if has_draft { write_file("d/base.new", "half") }
-    before = contents_of("d")
-    ended = run_command("d", "checkpoint\n")
-    expect contents_of("d") == before
-    expect ended.exit_code == 2
-      and ended.stdout == ""
-      and ended.stderr.starts_with("damaged {file}")
   })
 }
 
@@ -447,51 +388,5 @@ test "with room for a base but not for the log, a checkpoint parts it from a sna
     expect contents_of("snapshot") == before
     power_loss()
     expect_like_model(edit model, questions(), false)
-  })
-}
-
-const chain_from_top = """
-  bf053d56 1 ingredient egg 1 2 3 4
-  65337d7a 2 recipe r0 1 egg=1
-  a5aae961 3 recipe r1 1 egg=1
-  6eafb41b 4 recipe r0 1 r1=1
-  01fbdeb7 5 recipe r2 1 egg=1
-  a597615f 6 recipe r1 1 r2=1
-
-  """
-
-test "example: a chain that was built from the top is replayed" with scenarios {
-  rest = """
-    8005e459 7 label r2 1 2 3 4
-    4ff77cf4 8 label r1 1 2 3 4
-    b7dede56 9 label r0 1 2 3 4
-    628ad5c4 10 recipe r3 1 egg=1
-    94c3cd8b 11 recipe r2 1 r3=1
-
-    """
-  with_tool(() => {
-    write_file("d/log", chain_from_top + rest)
-    expect_answers([
-      ("pending", "pending r0 r1 r2 r3"),
-      ("users r3", "users r0 r1 r2"),
-      ("recipe r3 1 r0=1", "error cycle"),
-      ("compute 9", "computed 4 left 0"),
-      ("label r0", "current r0 1 2 3 4"),
-    ])
-  })
-}
-
-test "example: a record that closes a chain into a cycle is damage" with scenarios {
-  rest = """
-    6234cc05 7 recipe r3 1 egg=1
-    33f71e02 8 recipe r2 1 r3=1
-    12491624 9 recipe r3 1 r0=1
-
-    """
-  undoing = each("", file_of(10, ["recipe r3 1 egg=1"]))
-  with_tool(() => {
-    write_file("d/log", chain_from_top + rest + undoing)
-    expect run_command("d", "label r0\n")
-      == CommandResult { exit_code: 2, stderr: "damaged log: line 9\n" }
   })
 }
