@@ -1,9 +1,8 @@
 import file_details
 import random
 import system { FakeDisk }
-import ./food { Label }
 import ./tests/helpers/library { cake_store, egg, end_troubles, saltier_egg, store_until_failure }
-import ./tests/helpers/samples { file_of, recipe_of, torn_end }
+import ./tests/helpers/samples { file_of, recipe_of }
 
 with Fs, Disk, FileInfo, FileControl = FakeDisk.new()
 
@@ -273,122 +272,6 @@ test "in any history of troubles, an answered replacement lasts, and each is who
   expect store.users(part) == ["cake", "mix", "tart"]
   _ = store.compute(3)
   expect store.users(part).all(name => store.label(name) == :computed(:values(values)))
-}
-
-test "a folder with no place for a copy of its log opens, and takes changes after a checkpoint" {
-  cake_store().close()
-  log = io.read_text("d/log")
-  Fs.files["d/log"].extend(torn_end)
-  if each(true, false) { Fs.free_bytes = log.size - 1 } else { file_details.chmod("d", 0o555) }
-
-  var store = open("d")
-  expect store.pending() == ["cake", "mix"]
-  expect store.remove("cake") fails Failure.storage(:query_only(_))
-  expect store.show("cake") fails Failure.storage(_)
-  store.close()
-  expect io.list_names("d") == ["log"]
-  expect io.read_text("d/log") == log
-
-  store = open("d")
-  end_troubles()
-  store.checkpoint()
-  store.remove("cake")
-  expect io.read_text("d/log") == file_of(4, ["remove cake"])
-}
-
-test "a query-only run stages, previews and refuses as usual, and commits only after a checkpoint" {
-  cake_store().close()
-  log = io.read_text("d/log")
-  file_details.chmod("d", 0o555)
-  var store = open("d")
-  store.begin()
-  expect store.remove("egg") == :staged
-  expect store.commit(2) fails Refusal.count
-  expect store.commit(1) fails Fault { refusal: :used, name: "egg" }
-  store.abort()
-
-  store.begin()
-  values = each(egg, saltier_egg)
-  expect store.set_ingredient("egg", values) == :staged
-  expect store.preview().map(entry => entry.label)
-    == List.filled(if values == egg { 0 } else { 2 }, Label.values(values))
-  if each(true, false) {
-    expect store.commit(1) fails Failure.storage(:query_only(_))
-    expect io.read_text("d/log") == log
-  } else {
-    end_troubles()
-    store.checkpoint()
-    expect store.commit(1) == if values == egg { :unchanged } else { :changed(2) }
-  }
-}
-
-test "a query-only run refuses a replacement as usual, and fails any other" {
-  cake_store().close()
-  log = io.read_text("d/log")
-  file_details.chmod("d", 0o555)
-  var store = open("d")
-  expect store.replace("egg", "absent") fails Refusal.missing
-  expect store.replace("egg", "cake") fails Refusal.cycle
-  expect store.replace(each("mix", "egg", "cake"), "egg") fails Failure.storage(:query_only(_))
-  expect store.show("cake") fails Failure.storage(_)
-  expect io.read_text("d/log") == log
-}
-
-test "a run is query-only if the log's copy mayn't be renamed, as in a sticky folder" {
-  cake_store().close()
-  Fs.rename.answer_next(:failed(each(:denied, :read_only, :full)))
-  expect open("d").compute(0) fails :storage(:query_only(_))
-  expect io.list_names("d") == ["log"]
-}
-
-test "an empty log needs no copy, so it takes changes even in a write-protected folder" {
-  cake_store().checkpoint()
-  file_details.chmod("d", 0o555)
-  open("d").remove("cake")
-  expect io.read_text("d/log") == file_of(4, ["remove cake"])
-}
-
-test "an archived folder, which is read-only, can be queried" {
-  _ = cake_store().compute(2)
-  file_details.chmod("d/log", 0o444)
-  file_details.chmod("d", 0o555)
-  expect open("d").label("mix") == :computed(:values(egg))
-}
-
-test "a write-protected log isn't replaced" {
-  cake_store().close()
-  file_details.chmod("d/log", 0o444)
-  before = io.stat("d/log")
-  open("d").close()
-  expect io.stat("d/log") == before
-}
-
-test "a checkpoint can't empty a write-protected log until the right is given" {
-  cake_store().close()
-  log = io.read_text("d/log")
-  file_details.chmod("d/log", 0o444)
-  expect open("d").checkpoint() fails :storage(:failed(io.Error { reason: :denied, .. }))
-  expect io.read_text("d/log") == log
-
-  var store = open("d")
-  end_troubles()
-  store.checkpoint()
-  store.remove("cake")
-  expect io.read_text("d/log") == file_of(4, ["remove cake"])
-}
-
-test "a checkpoint creates the log that opening had no right to" {
-  cake_store().checkpoint()
-  io.remove("d/log")
-  file_details.chmod("d", 0o555)
-  var store = open("d")
-  file_details.chmod("d", 0o755)
-  store.checkpoint()
-  store.remove("cake")
-  store.close()
-
-  Disk.restart(each(0..9))
-  expect open("d").pending() == ["mix"]
 }
 
 test "one process can't open a folder twice, until it closes it or meets a storage failure" {

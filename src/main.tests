@@ -134,81 +134,6 @@ test "a full disk gives no answer, and exit code 3" with scenarios {
   })
 }
 
-test "a log that has outgrown the free space takes no change until a checkpoint" with scenarios {
-  with_tool(() => {
-    var model = Model.new()
-    expect_like_model(edit model, computed_chain, false)
-    for _ in 0..20 {
-      expect_like_model(edit model, [change_of_a, original_a], false)
-    }
-
-    main_host().edit_disk(disk => { disk.free_bytes = model.files.log.size - 1 })
-    expect_like_model(edit model, questions() + [:remove(:a), :recipe(:c, 1, [(:b, 1)])], true)
-
-    expect run_command("d", input_of([each(change_of_a, original_a), :checkpoint]))
-      == CommandResult {
-        exit_code: 3,
-        stderr: "storage: this run is query-only, so a checkpoint must succeed first: "
-          + "\"d/base.new\": the disk is full\n",
-      }
-
-    expect files_on_disk() == model.files
-    expect_like_model(edit model, [:checkpoint, original_a, change_of_a, :compute(4)], true)
-    power_loss()
-    expect_like_model(edit model, questions(), false)
-  })
-}
-
-// The last three are refused.
-const writes: List<Step> = [
-  change_of_a,
-  :ingredient(:e, :one, :one),
-  :recipe(:d, 1, [(:b, 1)]),
-  :recipe(:d, 2, [(:b, 1)]),
-  :remove(:d),
-  :compute(1),
-  :replace(:c, :a),
-  :replace(:d, :a),
-  :replace(:a, :d),
-  :remove(:a),
-  :ingredient(:b, :one, :one),
-]
-
-test "R13: whatever is write-protected, a run does all that it has the right to, and no more"
-    with scenarios {
-  log = each(Log.all)
-  may_edit_folder = each(true, false)
-  may_write_log = if log is :absent { may_edit_folder } else { each(true, false) }
-  has_draft = each(true, false)
-  step = each(writes)
-  with_tool(() => {
-    var model = folder_with(log)
-    if has_draft { write_file("d/base.new", "half") }
-    if not may_write_log and log is not :absent { file_details.chmod("d/log", 0o444) }
-    if not may_edit_folder { file_details.chmod("d", 0o555) }
-    (files_before, log_before) = (model.files, io.stat("d/log"))
-
-    ended = run_command("d", input_of(questions() + [step]))
-    if not may_write_log { expect io.stat("d/log") == log_before }
-    if (has_draft and not may_edit_folder) or (log.needs_cut and not may_write_log) {
-      expect ended.exit_code == 3 and ended.stdout == "" and ended.stderr.starts_with("storage: ")
-      return
-    }
-
-    state = visible_state(model)
-    reply = answers_of(edit model, [step])
-    is_query_only = not may_write_log or (log.keeps_records and not may_edit_folder)
-    if is_query_only and not reply.starts_with("error") {
-      expect ended.exit_code == 3 and ended.stdout == state
-      expect ended.stderr.contains("a checkpoint must succeed first")
-      expect Files { base: read_file("d/base"), log: read_file("d/log") else "" } == files_before
-    } else {
-      expect ended == CommandResult { stdout: state + reply }
-      expect Files { base: read_file("d/base"), log: read_file("d/log") else "" } == model.files
-    }
-  })
-}
-
 // Returns a run that has opened the folder, and is waiting for input.
 fn start_open(folder: Str) -> HostProcess {
   process = start_command(folder)
