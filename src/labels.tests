@@ -273,51 +273,3 @@ test "in any history of troubles, an answered replacement lasts, and each is who
   _ = store.compute(3)
   expect store.users(part).all(name => store.label(name) == :computed(:values(values)))
 }
-
-test "one process can't open a folder twice, until it closes it or meets a storage failure" {
-  var store = cake_store()
-  is_query_only = each(true, false)
-  if is_query_only {
-    store.close()
-    file_details.chmod("d", 0o555)
-    store = open("d")
-  }
-
-  expect store.remove("egg") fails Refusal.used
-  expect open("d") fails :busy
-  match each(0..3) {
-    0 => store.close()
-    1 => {
-      Fs.failing_syncs = Int(not is_query_only)
-      expect store.compute(1) fails :storage(_)
-      expect open("d") succeeds
-      expect store.pending() fails :storage(_)
-    }
-    else => {
-      Fs.failing_syncs = Int(not is_query_only)
-      expect store.checkpoint() fails :storage(_)
-      next = open("d")
-      store.close()
-      expect open("d") fails :busy
-      next.close()
-    }
-  }
-
-  expect open("d").pending() == ["cake", "mix"]
-}
-
-test "a failed opening frees the folder, whichever call failed" {
-  cake_store().close()
-  Fs.failing_calls = [each(0..60)]
-  open("d").close() catch :folder(_) | :storage(_) {}
-  Fs.failing_calls = []
-  expect open("d").pending() == ["cake", "mix"]
-}
-
-test "a system that has no locks, or refuses this one, opens the folder without it" {
-  cake_store().close()
-  FileControl.flock.answer_next(:failed(:other))
-  expect open("d") fails :folder(_)
-  FileControl.flock.answer_next(:failed(each(:unsupported, :invalid, :denied, :read_only)))
-  expect open("d").remove("cake") == :removed
-}

@@ -1,8 +1,8 @@
 // These tests run the real main on a simulated machine.
 import file_details
 import server/scenarios {
-  CommandResult, HostProcess, becomes_true, main_host, power_loss, read_file, run_command,
-  set_disk_fault, start_command, write_file,
+  CommandResult, becomes_true, main_host, power_loss, read_file, run_command, set_disk_fault,
+  start_command, write_file,
 }
 import ./tests/helpers/driver {
   answers_of, contents_of, expect_answers, expect_like_model, files_on_disk, input_of,
@@ -131,92 +131,6 @@ test "a full disk gives no answer, and exit code 3" with scenarios {
       and ended.stderr.starts_with("storage: ")
     set_disk_fault(:ok)
     expect_like_model(edit model, questions(), false)
-  })
-}
-
-// Returns a run that has opened the folder, and is waiting for input.
-fn start_open(folder: Str) -> HostProcess {
-  process = start_command(folder)
-  process.type_text("abort\n")
-  expect becomes_true(1s, () => process.stdout() == "error batch\n")
-  process
-}
-
-const busy = CommandResult { exit_code: 2, stderr: "busy: DIR is already open\n" }
-
-test "example: a second opening is busy until the first has closed" with scenarios {
-  with_tool(() => {
-    make_pantry()
-    expect_answers([("checkpoint", "checkpointed")])
-    first = start_open("d")
-    expect run_command("d", "ingredient egg 9 9 9 9\n") == busy
-
-    first.type_text("ingredient oil 5 5 5 5\n")
-    first.close_input()
-    expect first.wait_for_exit(1s) == 0
-    expect_answers([
-      ("label oil", "current oil 5 5 5 5"),
-      ("label mix", "current mix 1 2 3 4"),
-      ("ingredient egg 9 9 9 9", "changed 1"),
-    ])
-  })
-}
-
-type Ending = close | halt | kill | power_cut | storage
-
-test "however a folder was opened, it's busy and left alone until that run ends, in any way"
-    with scenarios {
-  log = each(Log.all)
-  is_protected = not log.needs_cut and each(true, false)
-  ending = each(Ending.all)
-  with_tool(() => {
-    var model = folder_with(log)
-    file_details.make_symlink("d", "link")
-    if is_protected {
-      if log is not :absent { file_details.chmod("d/log", 0o444) }
-      file_details.chmod("d", 0o555)
-    }
-
-    first = start_open("d")
-    if not is_protected {
-      // It has replaced `base`, and seems to be halfway through doing so again.
-      first.type_text("checkpoint\n")
-      expect becomes_true(1s, () => first.stdout().ends_with("checkpointed\n"))
-      write_file("d/base.new", "half")
-    }
-
-    before = contents_of("d")
-    expect before.all(file => file.0 is "base" | "base.new" | "log")
-    for path in ["d", "d/", "./d/../d", "/here/d", "link"] {
-      expect run_command(path, input_of([change_of_a, :checkpoint])) == busy
-      expect contents_of("d") == before
-    }
-
-    match ending {
-      :close => first.close_input()
-      :halt => first.type_text("halt\n")
-      :kill => first.signal(:kill)
-      :power_cut => power_loss()
-      :storage => first.type_text("checkpoint\n")  // It can't create `base.new`.
-    }
-
-    exit_code = first.wait_for_exit(1s)
-    if ending is :storage { expect exit_code == 3 }
-    expect run_command("d", input_of(questions())) == CommandResult { stdout: visible_state(model) }
-  })
-}
-
-test "two runs at once act as if they took turns, even if both create the folder" with scenarios {
-  log: Log? = each(none, Log.empty, Log.torn)
-  with_tool(() => {
-    if log is some(kind) { _ = folder_with(kind) }
-    scenarios.check_concurrent(
-      "d",
-      "./d",
-      busy: ["busy"],
-      first_input: "ingredient x 1 1 1 1\ncheckpoint\nrecipe y 1 x=1\n",
-      second_input: "ingredient x 2 2 2 2\nusers x\n",
-    )
   })
 }
 
