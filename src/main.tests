@@ -1,4 +1,4 @@
-// These tests run the real main on a simulated machine.
+// The driver's arguments and streams. Each rule of the spec has its tests in a file in tests/.
 import server/scenarios { CommandResult, becomes_true, read_file, run_command, start_command }
 
 // Runs the scene on a simulated machine, whose command is the real main.
