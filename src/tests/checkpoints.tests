@@ -3,7 +3,7 @@ import io
 import server/scenarios { read_file, write_file }
 import /src/main { with_tool }
 import ./helpers/driver { expect_answers, expect_like_model }
-import ./helpers/folders { change_of_a, computed_chain }
+import ./helpers/folders { change_of_a, computed_chain, pantry_base, pantry_log }
 import ./helpers/library { cake_store }
 import ./helpers/model { Model, questions }
 import ./helpers/samples { file_of }
@@ -30,19 +30,22 @@ test "a kill between the rename and the truncation leaves records that are skipp
   })
 }
 
+test "example: a log that runs past Q is replayed from there" with scenarios {
+  with_tool(() => {
+    write_file("d/base", pantry_base)
+    write_file("d/log", pantry_log + "603f4033 4 ingredient egg 9 9 9 9\n")
+    expect_answers([
+      ("label mix", "stale mix"),
+      ("show egg", "ingredient egg 9 9 9 9"),
+      ("compute 9", "computed 1 left 0"),
+      ("label mix", "current mix 9 9 9 9"),
+    ])
+  })
+}
+
 test "example: a log that ends before Q is skipped and emptied" with scenarios {
   with_tool(() => {
-    write_file(
-      "d/base",
-      """
-        1f5406b7 1 base 3
-        e71b947e 2 ingredient egg 1 2 3 4
-        7ef88b55 3 recipe mix 1 egg=1
-        a0432c49 4 label mix 1 2 3 4
-        f06c8576 5 end
-
-        """,
-    )
+    write_file("d/base", pantry_base)
     write_file(
       "d/log",
       """

@@ -5,7 +5,7 @@ import server/scenarios { CommandResult, read_file, read_file_bytes, run_command
 import /src/labels { open }
 import /src/main { with_tool }
 import ./helpers/driver { contents_of, expect_like_model }
-import ./helpers/folders { Log, computed_chain, folder_with }
+import ./helpers/folders { Log, computed_chain, folder_with, pantry_base }
 import ./helpers/library
 import ./helpers/model { Model }
 import ./helpers/samples { torn_end }
@@ -15,6 +15,39 @@ test "example: a log with a line that isn't a record is damage" with scenarios {
     write_file("d/log", "bad\n")
     expect run_command("d", "pending\n")
       == CommandResult { exit_code: 2, stderr: "damaged log: line 1\n" }
+  })
+}
+
+test "example: a base with a torn-looking tail after its end is damage" with scenarios {
+  with_tool(() => {
+    write_file("d/base", pantry_base + "1234abcd 9 ingr")
+    expect run_command("d", "label mix\n")
+      == CommandResult { exit_code: 2, stderr: "damaged base: line 6\n" }
+  })
+}
+
+test "example: a gap between the base and the log is damage" with scenarios {
+  with_tool(() => {
+    write_file("d/base", pantry_base)
+    write_file("d/log", "e11a2514 5 ingredient egg 9 9 9 9\n")
+    expect run_command("d", "label mix\n")
+      == CommandResult { exit_code: 2, stderr: "damaged log: line 1\n" }
+  })
+}
+
+test "example: a logged label with a wrong figure is damage" with scenarios {
+  with_tool(() => {
+    write_file(
+      "d/log",
+      """
+        bf053d56 1 ingredient egg 1 2 3 4
+        1b9fb013 2 recipe mix 1 egg=1
+        9d7a9794 3 label mix 1 2 3 5
+
+        """,
+    )
+    expect run_command("d", "label mix\n")
+      == CommandResult { exit_code: 2, stderr: "damaged log: line 3\n" }
   })
 }
 

@@ -4,6 +4,31 @@ import /src/main { with_tool }
 import ./helpers/driver { expect_answers }
 import ./helpers/samples { file_of }
 
+test "example: a recipe may keep or gain a sub-recipe, unless that leads back to it"
+    with scenarios {
+  with_tool(() => {
+    expect_answers([
+      ("ingredient egg 8 8 8 8", "changed 0"),
+      ("recipe mix 1 egg=1", "changed 1"),
+      ("recipe glaze 2 egg=1", "changed 1"),
+      ("recipe cake 2 glaze=1 mix=1", "changed 1"),
+      ("recipe box 1 cake=1", "changed 1"),
+      ("recipe mix 2 egg=1 glaze=1", "changed 3"),
+      ("recipe glaze 1 mix=1", "error cycle"),
+      ("recipe glaze 1 absent=1 box=1", "error cycle"),
+      ("recipe cake 4 glaze=1 mix=2", "changed 2"),
+      ("recipe box 2 cake=1 mix=1", "changed 1"),
+      ("users glaze", "users box cake mix"),
+      ("compute 9", "computed 4 left 0"),
+      ("label box", "current box 5 5 5 5"),
+      ("recipe mix 1 egg=1", "changed 3"),
+      ("recipe glaze 1 mix=1", "changed 3"),
+      ("pending\r", "error malformed"),
+      ("pending", "pending box cake glaze mix"),
+    ])
+  })
+}
+
 const chain_from_top = """
   bf053d56 1 ingredient egg 1 2 3 4
   65337d7a 2 recipe r0 1 egg=1

@@ -1,7 +1,7 @@
 // What opening replays and tidies, and the folders that it can't use (R11).
 import file_details
 import io
-import server/scenarios { CommandResult, run_command, write_file }
+import server/scenarios { CommandResult, read_file, run_command, write_file }
 import /src/labels { open }
 import /src/main { with_tool }
 import ./helpers/driver { expect_answers }
@@ -65,6 +65,15 @@ test "example: half a copy of the log doesn't get in the way" with scenarios {
       ("compute 9", "computed 1 left 0"),
       ("label cake", "current cake 1 2 3 5"),
     ])
+  })
+}
+
+test "example: a file isn't opened as a folder" with scenarios {
+  with_tool(() => {
+    write_file("d", "not a folder\n")
+    ended = run_command("d", "label mix\n")
+    expect ended.exit_code == 2 and ended.stdout == "" and ended.stderr.starts_with("folder: ")
+    expect read_file("d") == "not a folder\n"
   })
 }
 

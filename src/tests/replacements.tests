@@ -155,6 +155,36 @@ test "example: replacements that are refused or change nothing" with scenarios {
   })
 }
 
+test "example: a refused replacement makes nothing stale, and a later one outlasts a halt"
+    with scenarios {
+  with_tool(() => {
+    expect_answers([
+      ("ingredient fruit 200000 0 10000 0", "changed 0"),
+      ("ingredient jam 1000000 0 60000 0", "changed 0"),
+      ("recipe own-jam 1 jam=1", "changed 1"),
+      ("recipe vat 2000000 fruit=1000000 jam=1", "changed 1"),
+      ("compute 9", "computed 2 left 0"),
+      ("replace jam own-jam", "error cycle"),
+      ("replace jam fruit", "error malformed"),
+      ("pending", "pending"),
+      ("show own-jam", "recipe own-jam 1 jam=1"),
+      ("label vat", "current vat 100001 0 5000 0"),
+      ("recipe vat 2000000 fruit=999999 jam=1", "changed 1"),
+      ("replace jam fruit", "changed 2"),
+      ("halt", ""),
+    ])
+
+    expect_answers([
+      ("show vat", "recipe vat 2000000 fruit=1000000"),
+      ("remove jam", "removed"),
+      ("recipe jam 1 own-jam=2", "changed 1"),
+      ("compute 9", "computed 3 left 0"),
+      ("label jam", "current jam 400000 0 20000 0"),
+      ("label vat", "current vat 100000 0 5000 0"),
+    ])
+  })
+}
+
 test "a replacement is refused for the first of R20's errors, and then changes nothing"
     with library {
   var store = cake_store()

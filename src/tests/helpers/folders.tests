@@ -52,6 +52,14 @@ pub fn make_pantry() {
   ])
 }
 
+// What `make_pantry` writes.
 pub const pantry_log = "bf053d56 1 ingredient egg 1 2 3 4\n"
   + "1b9fb013 2 recipe mix 1 egg=1\n"
   + "ea7da702 3 label mix 1 2 3 4\n"
+
+// What a checkpoint makes of `pantry_log`.
+pub const pantry_base = "1f5406b7 1 base 3\n"
+  + "e71b947e 2 ingredient egg 1 2 3 4\n"
+  + "7ef88b55 3 recipe mix 1 egg=1\n"
+  + "a0432c49 4 label mix 1 2 3 4\n"
+  + "f06c8576 5 end\n"
