@@ -1,7 +1,8 @@
 // The file `base`: all that's stored, as of one SEQ of the log.
 import io
+import ./failures { Failure }
 import ./index { Index }
-import ./records { Failure, Record }
+import ./records { Record }
 import ./schedule
 import ./syntax { Body }
 

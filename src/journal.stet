@@ -3,8 +3,9 @@ import file_details
 import io
 import system { Disk }
 import ./base
+import ./failures { Failure }
 import ./index { Index }
-import ./records { Failure }
+import ./records
 import ./syntax { Body }
 
 // `last_seq` is the SEQ of the latest record, even if a checkpoint has since removed it.

@@ -12,13 +12,13 @@ import unix { FileInfo }
 import ./base
 import ./batch { Batch, Fault, Staged, by_name, is_covered }
 import ./chains { links, reaches }
+import ./failures { Failure, StorageError }
 import ./food { Name, Recipe, Refusal, Values, is_ascending }
 import ./graph { Graph }
 import ./index { Index, Status }
 import ./journal { Journal }
 import ./lock { Lock }
 import ./preview { Entry }
-import ./records { Failure, StorageError }
 import ./syntax { Body, Change, Count }
 
 // A change is made in `index` and then written. If that fails, `index` is ahead of the files, and

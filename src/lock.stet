@@ -1,7 +1,7 @@
 // Keeps a second opening out of a folder (R21).
 import io
 import unix { FileControl }
-import ./records { Failure }
+import ./failures { Failure }
 
 // The lock is on the folder itself, so it needs no file and no right to write, and outlasts the
 // renaming of `base` and `log`. The system frees it when this is dropped, or the process ends.

@@ -2,10 +2,10 @@
 import io
 import streams
 import ./batch { Fault }
+import ./failures { Failure }
 import ./food { Refusal }
 import ./labels { Outcome, Store }
 import ./preview { Entry }
-import ./records { Failure }
 import ./syntax { Operation, max_line_bytes }
 
 fn main() -> u8 {

@@ -1,22 +1,11 @@
-// The lines `CRC SEQ BODY` that both files are made of, and the ways that using a file can fail.
+// The lines `CRC SEQ BODY` that both files are made of.
 import crc
 import file_details
 import io
 import streams
 import system
+import ./failures { Failure, FileName }
 import ./syntax { Body }
-
-pub type FileName = base | log
-
-pub type Failure =
-  | folder(io.Error)  // It can't be created or read.
-  | busy              // It's already open (R21).
-  | damaged(FileName, line_number: Size)
-  | storage(StorageError)
-
-pub type StorageError =
-  | failed(io.Error)      // A write, flush, rename or truncation failed.
-  | query_only(io.Error)  // A checkpoint must succeed first, because opening met this error (R13).
 
 pub data Record { seq: Int, body: Text }
 

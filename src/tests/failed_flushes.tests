@@ -3,9 +3,9 @@
 import file_details
 import io
 import system { FakeDisk }
+import /src/failures { Failure }
 import /src/food { Name }
 import /src/labels { Store, index_of, open }
-import /src/records { Failure }
 import ./helpers/library { cake_store, egg, saltier_egg, store_until_failure }
 import ./helpers/samples { file_of, recipe_of }
 

@@ -3,10 +3,10 @@ import file_details
 import io
 import server/scenarios { CommandResult, main_host, power_loss, read_file, run_command, write_file }
 import /src/batch { Fault }
+import /src/failures { Failure }
 import /src/food { Label, Refusal }
 import /src/labels { open }
 import /src/main { with_tool }
-import /src/records { Failure }
 import ./helpers/driver { answers_of, expect_like_model, files_on_disk, input_of, visible_state }
 import ./helpers/folders { Log, change_of_a, computed_chain, folder_with, original_a }
 import ./helpers/library { cake_store, egg, end_troubles, saltier_egg }

@@ -5,9 +5,9 @@ import io
 import random
 import system { FakeDisk }
 import /src/batch { Fault }
+import /src/failures { Failure }
 import /src/food { Name, Refusal }
 import /src/labels { Store, index_of, open }
-import /src/records { Failure }
 import ./helpers/library { cake_store, egg, end_troubles, saltier_egg }
 import ./helpers/samples { recipe_of }
 
