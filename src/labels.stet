@@ -6,6 +6,8 @@
 // `compute` or a `commit` in a query-only run (R13).
 //
 // While a batch is open, `set_ingredient`, `set_recipe` and `remove` only stage their change (R14).
+part proofs/labels
+
 import file_details
 import io
 import unix { FileInfo }
@@ -41,80 +43,6 @@ pub type Removal = removed | staged
 
 pub data Progress { computed: Size, left: Size }
 
-// R4: since `before`, the log has flushed just this change, and the index is what its replay gives.
-spec fn Store.has_made(self, before: Store, change: Change) -> Bool {
-  @journal.flushed == before.journal.flushed + [:change(change)]
-    and before.index.accepts(:change(change))
-    and @index.follows(before.index, :change(change))
-    and @batch is none
-    and @failure is none
-    and @journal.obstacle() is none
-}
-
-// R16 and R17: since `before`, the log has flushed one record, of all that remains of the batch.
-// The index is what its replay gives, and `covered` is K.
-spec fn Store.has_committed(self, before: Store, staged: Staged, covered: Int) -> Bool {
-  recipes = @index.graph.view()
-  @journal.flushed.last() is some(body)
-    and @journal.flushed == before.journal.flushed + [body]
-    and body is :batch(changes)
-    and before.index.is_what_remains(by_name(changes), staged)
-    and before.index.accepts(body)
-    and @index.follows(before.index, body)
-    and @index.stores_result(before.index, staged)
-    and covered == recipes.keys().count(name => is_covered(recipes, by_name(changes), name))
-    and @batch is none
-    and @failure is none
-    and @journal.obstacle() is none
-}
-
-// R19: since `before`, the log has flushed one record, of just the rewritten recipes. The index is
-// what its replay gives, and `covered` is K.
-spec fn Store.has_replaced(
-  self,
-  before: Store,
-  old_part: Text,
-  new_part: Text,
-  covered: Int,
-) -> Bool {
-  @journal.flushed.last() is some(:batch(changes))
-    and before.index.is_replacement(by_name(changes), old_part, new_part)
-    and @has_committed(before, by_name(changes), covered)
-}
-
-// R8: since `before`, the log has flushed just `count` labels, and the index has computed those.
-spec fn Store.has_computed(self, before: Store, count: Int) -> Bool {
-  earlier = before.journal.flushed
-  earlier.is_prefix_of(@journal.flushed)
-    and @journal.flushed.size == earlier.size + count
-    and @index.has_computed(before.index, @journal.flushed[earlier.size..])
-    and @failure is none
-    and @journal.obstacle() is none
-}
-
-// R3 and R5: the call has changed nothing, and hasn't tried to write.
-spec fn is_untouched(before: Store, after: Store) -> Bool {
-  identical(after, before) and Journal.append never called
-}
-
-// R13: the call hasn't tried to write, and no later one will show what it may have put in the
-// index.
-spec fn Store.has_declined(self, before: Store) -> Bool {
-  @failure is not none and identical(@journal, before.journal) and Journal.append never called
-}
-
-// R14: the call has changed nothing but the batch, and hasn't tried to write.
-spec fn stores_nothing(before: Store, after: Store) -> Bool {
-  identical(after, Store { ..before, batch: after.batch }) and Journal.append never called
-}
-
-// R14: since `before`, the open batch has gained just this change.
-spec fn Store.has_staged(self, before: Store, change: Change) -> Bool {
-  before.batch is some(had) and @batch is some(batch) and every name: Text {
-    batch.changes.get(name) == if name == change.name() { change } else { had.changes.get(name) }
-  }
-}
-
 // Creates the folder if it's absent, but not its parents. Fails with `:busy` if it's already open.
 pub fn open(folder: Path) -> Store fails Failure {
   // R21: nothing in the folder is read or touched before it's locked.
@@ -143,28 +71,13 @@ pub fn open(folder: Path) -> Store fails Failure {
   Store { folder, lock, index, journal }
 }
 
-// Returns false if something has that name, even if another opening has only just made it.
-fn make_folder(folder: Path) -> Bool {
-  if io.exists(folder) { return false }
-  file_details.make_folder(folder, 0o777) catch io.Error { reason: :exists, .. } { return false }
-  true
-}
-
-// Checks a folder that was already there, and makes sure that its name is on the disk.
-fn settle_folder(folder: Path) {
-  _ = io.list_names(folder)  // This fails unless it's a folder that can be read.
-
-  // The run that made it may have been killed before it did this.
-  io.sync_parent(folder) catch e {
-    // A read-only disk may refuse to flush, and `e` doesn't say that this was why.
-    if FileInfo.check_access(folder, :write) is not :failed(:read_only) { fail e }
-  }
-}
-
-// Frees the folder. Every change was flushed when it was made, so there's nothing left to write. An
-// open batch is discarded.
+// Frees the folder, and discards any open batch. Taking the Store is all that's needed: it's
+// dropped here, which closes the log and releases the lock. Every change was flushed when it was
+// made, so there's nothing left to write.
 pub fn Store.close(take self) {}
 
+// Stores an ingredient's values per 100 g, and makes every recipe that contains it stale (R2). It's
+// refused if `name` is a recipe.
 pub fn Store.set_ingredient(edit self, name: Name, values: Values) -> Outcome
     fails Refusal | Failure {
   claim if old @failure is not none {
@@ -205,6 +118,8 @@ pub fn Store.set_ingredient(edit self, name: Name, values: Values) -> Outcome
   :changed(@index.graph.affected_set(name).size)
 }
 
+// Stores a recipe, and makes it stale, along with every recipe that contains it (R2). It's refused
+// if `name` is an ingredient, if it would contain itself, or if a part isn't stored.
 pub fn Store.set_recipe(edit self, name: Name, recipe: Recipe) -> Outcome fails Refusal | Failure {
   claim if old @failure is not none {
     fails Failure and is_untouched(old self, self)
@@ -247,6 +162,7 @@ pub fn Store.set_recipe(edit self, name: Name, recipe: Recipe) -> Outcome fails 
   :changed(1 + @index.graph.affected_set(name).size)
 }
 
+// Removes an ingredient or a recipe. It's refused if `name` isn't stored, or is a recipe's part.
 pub fn Store.remove(edit self, name: Name) -> ignorable Removal fails Refusal | Failure {
   claim if old @failure is not none {
     fails Failure and is_untouched(old self, self)
@@ -479,6 +395,8 @@ pub fn Store.compute(edit self, count: Count) -> Progress fails Failure {
   Progress { computed, left: @index.stale_count() }
 }
 
+// Returns the label of an ingredient or a recipe, per 100 g. A recipe that's waiting for `compute`
+// is `:stale`, and its old values are never shown (R9). It's refused if `name` isn't stored.
 pub fn Store.label(self, name: Name) -> Status fails Refusal | Failure {
   claim if @failure is not none {
     fails Failure
@@ -567,6 +485,24 @@ pub fn Store.checkpoint(edit self) fails Failure {
   @fail_if_broken()
   base.save(@folder, @index, @journal.last_seq) catch e { fail @break_down(:failed(e)) }
   @journal.clear() catch e { fail @break_down(:failed(e)) }
+}
+
+// Returns false if something has that name, even if another opening has only just made it.
+fn make_folder(folder: Path) -> Bool {
+  if io.exists(folder) { return false }
+  file_details.make_folder(folder, 0o777) catch io.Error { reason: :exists, .. } { return false }
+  true
+}
+
+// Checks a folder that was already there, and makes sure that its name is on the disk.
+fn settle_folder(folder: Path) {
+  _ = io.list_names(folder)  // This fails unless it's a folder that can be read.
+
+  // The run that made it may have been killed before it did this.
+  io.sync_parent(folder) catch e {
+    // A read-only disk may refuse to flush, and `e` doesn't say that this was why.
+    if FileInfo.check_access(folder, :write) is not :failed(:read_only) { fail e }
+  }
 }
 
 fn Store.append(edit self, body: Body) fails Failure {
