@@ -2,6 +2,7 @@
 import io
 import ./failures { Failure }
 import ./index { Index }
+import ./layout { base_in, draft_in, log_in }
 import ./records { Record }
 import ./schedule
 import ./syntax { Body }
@@ -13,7 +14,7 @@ pub fn load(folder: Path) -> (Index, Int) fails Failure {
   claim never uses files except [files.read]
   claim if succeeds { Index.replay never returned false }
 
-  var reader = records.Reader.open("{folder}/base", :base) else return (Index.new(), 0)
+  var reader = records.Reader.open(base_in(folder), :base) else return (Index.new(), 0)
   first = reader.next() else fail reader.damage()
   digits = first.body.strip_prefix("base ") else fail reader.damage()
   last_seq = syntax.parse_number(digits) catch _ { fail reader.damage() }
@@ -51,10 +52,10 @@ pub fn save(folder: Path, index: Index, last_seq: Int) fails io.Error {
   ]
   claim before io.rename(from, _, _) { io.create_new(from, _) returned _ }
 
-  draft: Path = "{folder}/base.new"
+  draft = draft_in(folder)
 
   // It takes the permissions of the file that has held the recipes so far.
-  previous: Path = if io.exists("{folder}/base") { "{folder}/base" } else { "{folder}/log" }
+  previous = if io.exists(base_in(folder)) { base_in(folder) } else { log_in(folder) }
   file = io.create_new(draft, replacing: previous)
   var unwritten = ""
   each_record(index, last_seq, record => {
@@ -68,14 +69,14 @@ pub fn save(folder: Path, index: Index, last_seq: Int) fails io.Error {
   file.add(unwritten)
   file.sync()
   file.close()
-  io.rename(draft, "{folder}/base")
+  io.rename(draft, base_in(folder))
 }
 
-// Removes what an interrupted `save` has left.
+// Removes what an interrupted `save`, or copy of the log, has left.
 pub fn remove_draft(folder: Path) fails Failure {
-  has_draft = io.exists("{folder}/base.new") catch e { fail :folder(e) }
+  has_draft = io.exists(draft_in(folder)) catch e { fail :folder(e) }
   if has_draft {
-    io.remove("{folder}/base.new") catch e { fail :storage(:failed(e)) }
+    io.remove(draft_in(folder)) catch e { fail :storage(:failed(e)) }
   }
 }
 

@@ -5,6 +5,7 @@ import system { Disk }
 import ./base
 import ./failures { Failure }
 import ./index { Index }
+import ./layout { draft_in, log_in }
 import ./records
 import ./syntax { Body }
 
@@ -43,8 +44,6 @@ pub fn Journal.open(folder: Path, base_seq: Int, edit index: Index) -> Journal f
   access = make_safe(folder, size) catch e { fail :storage(:failed(e)) }
   Journal { folder, access, size, is_cut_in_doubt: was_there and size == 0, last_seq }
 }
-
-fn log_in(folder: Path) -> Path { "{folder}/log" }
 
 // Returns why the run is query-only, or none if it's ordinary.
 pub fn Journal.obstacle(self) -> io.Error? {
@@ -153,7 +152,7 @@ fn renew(folder: Path, size: Size) -> io.Error? fails io.Error {
   claim if succeeds and result is none { io.rename(to: log_in(folder)) returned _ }
 
   log = log_in(folder)
-  draft: Path = "{folder}/base.new"  // The spec has no other spare name, and opening deletes this.
+  draft = draft_in(folder)
   {
     copy_start(log, draft, size)
     io.rename(draft, log)
