@@ -1,12 +1,12 @@
 // The file `log`: replaying it, and adding to it.
-import file_details
 import io
 import system { Disk }
 import ./base
 import ./failures { Failure }
 import ./index { Index }
-import ./layout { draft_in, log_in }
+import ./layout { log_in }
 import ./records
+import ./safe_log { Access, make_safe, open_to_empty }
 import ./syntax { Body }
 
 // `last_seq` is the SEQ of the latest record, even if a checkpoint has since removed it.
@@ -21,9 +21,6 @@ pub unique type Journal {
   pub readonly flushed: ProofOnly<List<Body>> = proof_only([]),
 }
   claim if @is_cut_in_doubt { @size == 0 }
-
-// A query-only run (R13) keeps the reason in place of the file, so it has nothing to write to.
-type Access = writable(io.File) | query_only(io.Error)
 
 // Replays the records after `base_seq` into `index`. It changes no file unless they're all sound.
 pub fn Journal.open(folder: Path, base_seq: Int, edit index: Index) -> Journal fails Failure {
@@ -40,6 +37,8 @@ pub fn Journal.open(folder: Path, base_seq: Int, edit index: Index) -> Journal f
   path = log_in(folder)
   (size, last_seq) = replay(path, base_seq, edit index)
   base.remove_draft(folder)
+
+  // This has to be asked first, since `make_safe` creates an absent log.
   was_there = io.exists(path) catch e { fail :folder(e) }
   access = make_safe(folder, size) catch e { fail :storage(:failed(e)) }
   Journal { folder, access, size, is_cut_in_doubt: was_there and size == 0, last_seq }
@@ -79,107 +78,6 @@ fn replay(path: Path, base_seq: Int, edit index: Index) -> (Size, Int) fails Fai
 
   // If the records stop short of the base, the next one couldn't follow them (R11).
   if previous is some(seq) and seq >= base_seq { (reader.whole_size, seq) } else { (0, base_seq) }
-}
-
-// Leaves just the first `size` bytes in the log, and makes sure that they're on the disk if it can.
-fn make_safe(folder: Path, size: Size) -> Access fails io.Error {
-  claim before open_and_cut(_, kept) { kept == size }
-  claim before renew(_, kept) { kept == size }
-  claim never uses files except [files.read, write_protection, renew, open_and_cut]
-
-  // R22: the file that's cut, and later added to, is this folder's alone.
-  claim before open_and_cut(path, _) {
-    is_shared(path) returned false or renew(folder) returned none
-  }
-
-  // A write-protected log is left alone.
-  claim before renew(_, _) { write_protection(log_in(folder)) returned none }
-  claim before open_and_cut(path, _) { write_protection(path) returned none }
-
-  // A run is query-only exactly when it met one of the two obstacles.
-  claim if succeeds {
-    (result is :query_only(_)) == (write_protection returned some(_) or renew returned some(_))
-  }
-
-  // Nothing is ever built on records that may not be on the disk.
-  claim if succeeds and result is :writable(_) and size > 0 { renew(folder) returned none }
-
-  log = log_in(folder)
-  if write_protection(log) is some(cause) { return leave_alone(log, size, cause) }
-
-  was_shared = is_shared(log)
-  obstacle = if size > 0 or was_shared { renew(folder, size) } else { none }
-  if was_shared and obstacle is some(cause) { return leave_alone(log, size, cause) }
-
-  file = open_and_cut(log, size)
-  if obstacle is some(cause) { :query_only(cause) } else { :writable(file) }
-}
-
-// A log that mustn't be altered can still be queried, unless it would have to be cut (R13).
-fn leave_alone(log: Path, size: Size, cause: io.Error) -> Access fails io.Error {
-  if io.stat(log) is some(stat) and stat.size > size { fail cause }
-  :query_only(cause)
-}
-
-// Returns whether the file has another name, as it does once its folder is copied by hard links.
-fn is_shared(path: Path) -> Bool fails io.Error {
-  file_details.metadata(path, follow: true) is some(file) and file.links > 1
-}
-
-// Returns the error if there's no right to write the file, or to create it. That has to be asked
-// first, since a rename would replace it whatever its permissions are.
-fn write_protection(path: Path) -> io.Error? fails io.Error {
-  claim never uses files except [io.open_to_write]
-  claim if succeeds { (result is none) == io.open_to_write(path) returned _ }
-
-  _ = io.open_to_write(path, durable: false) catch e {
-    if e.reason is not :denied | :read_only { fail e }
-    return e
-  }
-
-  none
-}
-
-// Replaces the log with a copy of its first `size` bytes. If an earlier run's flush failed, its
-// record may read back without being on the disk, and no later flush of that file would save it.
-// Returns the error if there's no room or no right to do that.
-fn renew(folder: Path, size: Size) -> io.Error? fails io.Error {
-  // The log is only replaced by a file that has been flushed.
-  claim before io.rename(from, _, durable) {
-    durable and io.create_new(from, _) returned _ and io.File.sync returned _
-  }
-
-  claim if succeeds and result is none { io.rename(to: log_in(folder)) returned _ }
-
-  log = log_in(folder)
-  draft = draft_in(folder)
-  {
-    copy_start(log, draft, size)
-    io.rename(draft, log)
-  } catch e {
-    if e.reason is not :full | :too_large | :denied | :read_only { fail e }
-    if io.exists(draft) { io.remove(draft) }
-    return e
-  }
-
-  none
-}
-
-fn copy_start(from: Path, to: Path, size: Size) fails io.Error {
-  file = io.create_new(to, replacing: from)
-  io.open(from).read_with(max_bytes: size, chunk => file.add(chunk))
-  file.sync()
-  file.close()
-}
-
-fn open_and_cut(path: Path, size: Size) -> io.File {
-  // This flushes the folder, in case a run was killed just after it renamed `base`.
-  file = io.open_to_write(path)
-  if file.size() > size { file.resize(size) }
-
-  // A run that was killed may not have flushed its last record, and answers now depend on it.
-  file.sync()
-  file
 }
 
 // After a failure, the Journal mustn't be used again.
@@ -283,20 +181,6 @@ pub fn Journal.clear(edit self) fails io.Error {
   }
 
   @size = 0
-}
-
-// Opens a log whose records are no longer needed. If it's shared, a new one takes its place.
-fn open_to_empty(folder: Path) -> io.File fails io.Error {
-  // R22 and R13.
-  claim if succeeds {
-    is_shared(log_in(folder)) returned false or renew(folder) returned none
-  }
-
-  claim before renew(_, _) { write_protection(log_in(folder)) returned none }
-
-  log = log_in(folder)
-  if is_shared(log) and (write_protection(log) else renew(folder, 0)) is some(cause) { fail cause }
-  io.open_to_write(log)
 }
 
 fn empty(file: io.File) fails io.Error {

@@ -108,14 +108,6 @@ test "a record whose flush failed isn't left for the next run" {
   expect io.read_text("d/log") == log
 }
 
-test "a read-only disk makes a run query-only, but having no room to create the log doesn't" {
-  io.make_folders("d")
-  Disk.open.answer_next(:failed(:read_only))
-  expect make_safe("d", 0) is :query_only(io.Error { reason: :read_only, .. })
-  Disk.open.answer_next(:failed(:full))
-  expect make_safe("d", 0) fails io.Error { reason: :full, .. }
-}
-
 test "a SEQ never wraps" {
   (journal, _) = open_with("", Int.max_value())
   expect append_egg(journal) fails io.Error { reason: :too_large, .. }

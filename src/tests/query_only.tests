@@ -7,6 +7,7 @@ import /src/failures { Failure }
 import /src/food { Label, Refusal }
 import /src/labels { open }
 import /src/main { with_tool }
+import /src/safe_log { make_safe }
 import ./helpers/driver { answers_of, expect_like_model, files_on_disk, input_of, visible_state }
 import ./helpers/folders { Log, change_of_a, computed_chain, folder_with, original_a }
 import ./helpers/library { cake_store, egg, end_troubles, saltier_egg }
@@ -115,6 +116,15 @@ test "a run is query-only if the log's copy mayn't be renamed, as in a sticky fo
   Fs.rename.answer_next(:failed(each(:denied, :read_only, :full)))
   expect open("d").compute(0) fails :storage(:query_only(_))
   expect io.list_names("d") == ["log"]
+}
+
+test "a read-only disk makes a run query-only, but having no room to create the log doesn't"
+    with library {
+  io.make_folders("d")
+  Disk.open.answer_next(:failed(:read_only))
+  expect make_safe("d", 0) is :query_only(io.Error { reason: :read_only, .. })
+  Disk.open.answer_next(:failed(:full))
+  expect make_safe("d", 0) fails io.Error { reason: :full, .. }
 }
 
 test "an empty log needs no copy, so it takes changes even in a write-protected folder"
