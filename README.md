@@ -119,7 +119,7 @@ The R and P numbers are SPEC.md's rules and promises. All of the proofs have two
 **The rules, in memory**
 - A name's affected recipes are exactly those with a chain of parts leading to it, in ascending order without repeats (P1, `Graph.affected`).
 - A label's values are rounded as R6 says, and it's impossible exactly when R7 says so (P2, `nutrition.label`).
-- The cycle check allows exactly the parts that leave no recipe reaching itself (P3, `Graph.allows`).
+- The cycle check allows exactly the parts that leave no recipe reaching itself (P3, `cycles.allows_recipe`).
 - The next recipe is the least stale one that has no stale part, and there's one whenever anything is stale (P4, `Schedule.next`).
 - A recipe's label is shown only if none of its parts is stale, and it's then the one that their values give now (`Index.status`).
 - No recipe contains itself, or a part that doesn't exist.

@@ -1,9 +1,14 @@
-// Looks for the cycles that a batch would make, without changing the graph (R15).
+// The cycle check, for a single recipe (R5) or a batch (R15). It never changes the graph.
+//
+// What's stored has no cycle. So a new one needs a recipe that gains another as a part, and has
+// both of them on it. For each such link, it's enough to find that either of the two is on no
+// cycle.
 part proofs/cycles
 
 import graph as numbered
 import ./batch { Batch, recipes_after }
 import ./chains { Recipes, is_acyclic, links, reaches }
+import ./food { Name, Recipe }
 import ./graph { Graph, Users, lists }
 
 // The walk up takes this many names for each one of the walk down, so that when both are long, the
@@ -21,9 +26,41 @@ type Progress = Map<Text, Bool>
 // A search in one direction. No name that it has left is on a cycle.
 data Walk { direction: Direction, work: List<Visit> = [], is_left: Progress = Map() }
 
-// Returns whether no recipe would contain itself. A new cycle needs a recipe that gains another as
-// a part, and has both of them on it. So it's enough to rule out either one.
-pub fn stays_acyclic(stored: Graph, batch: Batch) -> Bool {
+// Returns whether no recipe would contain itself if `name` had the parts of `recipe`.
+pub fn allows_recipe(stored: Graph, name: Name, recipe: Recipe) -> Bool {
+  spec after = stored.view().with_entry(name, recipe)
+
+  // P3.
+  claim result == is_acyclic(after)
+
+  // Opening comes here for every `recipe` record, so the usual cases are settled from what's
+  // stored, without copying the recipe into a batch. That can't show a recipe naming itself.
+  proof chains.cycle_needs_way_back(stored.view(), after, name)
+  if recipe.parts.any(part => part.name == name) { return false }
+
+  // With no sub-recipe gained, there's no new link to close a cycle.
+  nothing_staged = Batch.new()
+  if not recipe.parts.any(part => is_gained_recipe(stored, nothing_staged, name, part.name)) {
+    proof only_gained_lead_back(stored.view(), name)
+    return true
+  }
+
+  // No part can lead back to a recipe that nothing contains, such as a new one.
+  if stored.direct_users(name).is_empty() {
+    proof chains.closed_has_all(stored.view(), name, _ => false)
+    return true
+  }
+
+  batch = Batch.of([:recipe(name, recipe)])
+  spec after_batch = recipes_after(stored.view(), batch.view())
+  prove every other: Text { after_batch.get(other) == after.get(other) }
+  proof chains.keeps_chains(after_batch, after)
+  proof chains.keeps_chains(after, after_batch)
+  allows_batch(stored, batch)
+}
+
+// Returns whether no recipe would contain itself after the batch.
+pub fn allows_batch(stored: Graph, batch: Batch) -> Bool {
   spec after = recipes_after(stored.view(), batch.view())
 
   claim result == is_acyclic(after)
@@ -60,6 +97,15 @@ pub fn stays_acyclic(stored: Graph, batch: Batch) -> Bool {
 
   proof no_other_cycle(stored.view(), after)
   true
+}
+
+// Returns whether `part` would be a recipe after the batch, and isn't yet a direct part of `name`.
+fn is_gained_recipe(stored: Graph, batch: Batch, name: Text, part: Text) -> Bool {
+  claim result
+    == (recipes_after(stored.view(), batch.view()).has(part)
+      and not links(stored.view(), name, part))
+
+  batch.recipe_after(stored.recipes, part) is not none and not stored.has_link(name, part)
 }
 
 fn users_in(batch: Batch) -> Users {
@@ -203,14 +249,6 @@ fn push_parts(edit work: List<Visit>, stored: Graph, batch: Batch, name: Text) {
 
   recipe = batch.recipe_after(stored.recipes, name) else return
   work.append(recipe.parts.map(part => Visit.enter(part.name)))
-}
-
-fn is_gained_recipe(stored: Graph, batch: Batch, name: Text, part: Text) -> Bool {
-  claim result
-    == (recipes_after(stored.view(), batch.view()).has(part)
-      and not links(stored.view(), name, part))
-
-  batch.recipe_after(stored.recipes, part) is not none and not stored.direct_users(part).has(name)
 }
 
 // Adds a visit to each recipe that would have `name` as a direct part.

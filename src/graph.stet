@@ -1,8 +1,7 @@
 // The recipes, with an index from each name to the recipes that have it as a part.
 import ./batch { Batch, by_name, is_covered, recipes_after }
 import ./chains { Recipes, is_acyclic, links, reaches, reaches_any }
-import ./cycles
-import ./food { Name, Recipe, is_ascending }
+import ./food { Recipe, is_ascending }
 import ./syntax { Change }
 
 pub type Graph { pub readonly recipes: Map<Text, Recipe>, users: Users }
@@ -41,6 +40,13 @@ pub fn Graph.direct_users(self, name: Text) -> read Set<Text> {
   claim every outer: Text { result.has(outer) == links(@view(), outer, name) }
 
   @users.get(name) else nobody
+}
+
+// Returns whether `inner` is a direct part of `outer`.
+pub fn Graph.has_link(self, outer: Text, inner: Text) -> Bool {
+  claim result == links(@view(), outer, inner)
+
+  @users.get(inner) is some(outers) and outers.has(outer)
 }
 
 // Returns the recipes that contain `name`, directly or through other recipes (R1).
@@ -126,42 +132,6 @@ pub fn Graph.covered_count(self, changes: [Change]) -> Size {
     covered.keys(),
   )
   covered.size
-}
-
-// The cycle check: returns whether `name` may have the parts of `recipe`.
-pub fn Graph.allows(self, name: Name, recipe: Recipe) -> Bool {
-  // P3.
-  claim result == is_acyclic(@view().with_entry(name, recipe))
-
-  proof chains.cycle_needs_way_back(@view(), @view().with_entry(name, recipe), name)
-  if recipe.parts.any(part => part.name == name) { return false }
-  if recipe.parts.all(part => @is_safe_part(name, part.name)) { return true }
-  if @direct_users(name).is_empty() {
-    proof chains.closed_has_all(@view(), name, _ => false)
-    return true
-  }
-
-  batch = Batch.of([:recipe(name, recipe)])
-  spec after = recipes_after(@view(), batch.view())
-  prove every other: Text {
-    after.get(other) == @view().with_entry(name, recipe).get(other)
-  }
-
-  proof chains.keeps_chains(after, @view().with_entry(name, recipe))
-  proof chains.keeps_chains(@view().with_entry(name, recipe), after)
-  cycles.stays_acyclic(self, batch)
-}
-
-// An ingredient can't lead back to `name`, and nor can a part that it has already.
-fn Graph.is_safe_part(self, name: Text, part: Text) -> Bool {
-  claim result == (not @recipes.has(part) or links(@view(), name, part))
-  claim if result { not reaches(@view(), part, name) }
-
-  proof if links(@view(), name, part) and reaches(@view(), part, name) {
-    chains.link_extends(@view(), name, part, name)
-  }
-
-  not @recipes.has(part) or (@users.get(part) is some(outers) and outers.has(name))
 }
 
 // Adds a recipe, or replaces the one that has this name.

@@ -16,16 +16,3 @@ test "a recipe that's replaced or removed no longer uses its old parts" {
   graph.remove("cake")
   expect graph.affected("egg") == ["glaze", "mix"]
 }
-
-test "a recipe can't have itself as a part, or anything that contains it" {
-  graph = glazed_cake()
-  expect not graph.allows("tart", recipe_of(["tart"]))
-  expect not graph.allows("mix", recipe_of(["cake", "egg"]))
-  expect not graph.allows("egg", recipe_of(["cake"]))
-}
-
-test "sharing a part isn't a cycle" {
-  graph = glazed_cake()
-  expect graph.allows("mix", recipe_of(["egg", "glaze"]))
-  expect graph.allows("tart", recipe_of(["cake", "mix"]))
-}

@@ -281,7 +281,7 @@ pub fn Index.set_recipe(edit self, name: Name, recipe: Recipe) -> Bool fails Ref
   }
 
   if @ingredients.has(name) { fail :kind }
-  if not @graph.allows(name, recipe) { fail :cycle }
+  if not cycles.allows_recipe(@graph, name, recipe) { fail :cycle }
   if not recipe.parts.all(part => @has(part.name)) { fail :missing }
   if @graph.recipes.get(name) == recipe { return false }
 

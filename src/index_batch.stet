@@ -94,7 +94,7 @@ pub fn Index.judge(self, batch: Batch) fails Fault {
     fail Fault { refusal: :kind, name }
   }
 
-  if not cycles.stays_acyclic(@graph, batch) {
+  if not cycles.allows_batch(@graph, batch) {
     fail Fault { refusal: :cycle, name: cycles.least_on_cycle(@graph, batch) }
   }
 

@@ -168,6 +168,19 @@ proof fn shares_cycle(after: Recipes, name: Text) {
   }
 }
 
+// An ingredient can't lead back to `name`, and nor can a part that it has already.
+proof fn only_gained_lead_back(before: Recipes, name: Text) {
+  require is_acyclic(before)
+  claim every part: Text {
+    if not before.has(part) or links(before, name, part) { not reaches(before, part, name) }
+  } by {
+    chains.only_recipes_reach(before)
+    if links(before, name, part) and reaches(before, part, name) {
+      chains.link_extends(before, name, part, name)
+    }
+  }
+}
+
 // If no gained link is on a cycle, a cycle has only links that it had before.
 proof fn no_other_cycle(before: Recipes, after: Recipes) {
   require is_acyclic(before)
