@@ -5,26 +5,26 @@
 // cycle.
 part proofs/cycles
 
-import graph as numbered
+import graph as graph_library  // Stet's own, whose nodes are numbers
 import ./batch { Batch, recipes_after }
 import ./chains { Recipes, is_acyclic, links, reaches }
 import ./food { Name, Recipe }
 import ./graph { Graph, Users, lists }
 
-// The walk up takes this many names for each one of the walk down, so that when both are long, the
-// two cost little more than one.
-const up_per_down = 8
+// The walk up may meet this many users for each part that the walk down meets, so that when both
+// are long, the two cost little more than one.
+const users_per_part = 8
 
 type Direction = up | down
 
 // A name is left once all of its users have been, or on the way down, all of its parts.
 type Visit = enter(Text) | leave(Text)
 
-// A name that's been entered is false here until it's left.
-type Progress = Map<Text, Bool>
+// How far a walk has got with a name. One that it hasn't come to has no mark.
+type Mark = entered | left
 
 // A search in one direction. No name that it has left is on a cycle.
-data Walk { direction: Direction, work: List<Visit> = [], is_left: Progress = Map() }
+data Walk { direction: Direction, work: List<Visit> = [], marks: Map<Text, Mark> = Map() }
 
 // Returns whether no recipe would contain itself if `name` had the parts of `recipe`.
 pub fn allows_recipe(stored: Graph, name: Name, recipe: Recipe) -> Bool {
@@ -153,23 +153,26 @@ fn race(
 
   up.restart(outer)
   down.restart(inner)
-  var lead = 0
+  var users_met = 0, parts_met = 0
   while up.work.last() is some(visit) {
     invariant up.is_sound(after, :up) and up.follows(old up) and up.covers(outer)
     invariant down.is_sound(after, :down) and down.follows(old down) and down.covers(inner)
 
-    // A name may have very many users, so they count before they're taken up.
+    // A name may have very many users, so they're counted before the walk up queues them. The walk
+    // down then catches up, and may end first.
     if visit is :enter(name) {
-      lead += stored.direct_users(name).size + (staged_users.get(name)?.size else 0)
+      users_met += stored.direct_users(name).size + (staged_users.get(name)?.size else 0)
     }
 
-    while lead > 0 {
+    while parts_met * users_per_part < users_met {
       invariant down.is_sound(after, :down) and down.follows(old down) and down.covers(inner)
 
-      had = down.work.size
+      queued = down.work.size
       if not down.step(stored, batch, staged_users) { return false }
       if down.work.is_empty() { return true }
-      if down.work.size > had { lead -= up_per_down * (down.work.size - had) }
+
+      // Entering a recipe adds a visit for each of its parts, and any other step adds none.
+      if down.work.size > queued { parts_met += down.work.size - queued }
     }
 
     if not up.step(stored, batch, staged_users) { return false }
@@ -178,20 +181,20 @@ fn race(
   true
 }
 
-fn Walk.has_left(self, name: Text) -> Bool { @is_left.get(name) == true }
+fn Walk.has_left(self, name: Text) -> Bool { @marks.get(name) == :left }
 
 // Gives up what's unfinished. The names that it has left needn't be visited again.
 fn Walk.restart(edit self, name: Text) {
   proved require @will_leave_entered()
   claim @direction == old @direction and @work == [:enter(name)]
   claim every other: Text {
-    @is_left.get(other) != false and @has_left(other) == (old self).has_left(other)
+    @marks.get(other) != :entered and @has_left(other) == (old self).has_left(other)
   }
 
   while @work.pop() is some(visit) {
     invariant @will_leave_entered()
 
-    if visit is :leave(entered) and not @has_left(entered) { _ = @is_left.swap_remove(entered) }
+    if visit is :leave(entered) and not @has_left(entered) { _ = @marks.swap_remove(entered) }
   }
 
   @work.push(:enter(name))
@@ -212,12 +215,12 @@ fn Walk.step(edit self, stored: Graph, batch: Batch, staged_users: Users) -> Boo
 
   visit = @work.pop() else panic("the walk hasn't ended")
   match visit {
-    :enter(name) => match @is_left.get(name) {
-      some(true) => {}
-      some(false) => return false  // It's on the way that led here.
+    :enter(name) => match @marks.get(name) {
+      some(:left) => {}
+      some(:entered) => return false  // It's on the way that led here.
       none => {
         spec earlier = @work
-        @is_left[name] = false
+        @marks[name] = :entered
         @work.push(:leave(name))
         match @direction {
           :up => push_users(edit @work, stored, batch, staged_users, name)
@@ -229,7 +232,7 @@ fn Walk.step(edit self, stored: Graph, batch: Batch, staged_users: Users) -> Boo
     }
     :leave(name) => {
       proof leaving_is_safe(after, @direction, name)
-      @is_left[name] = true
+      @marks[name] = :left
     }
   }
 
@@ -311,13 +314,12 @@ pub fn least_on_cycle(stored: Graph, batch: Batch) -> Text {
 
   var numbers = Map<Text, Int>()
   for at, name in names { numbers[name] = at }
-  cycles = numbered.Graph
-    .of(names, (edges, name) => {
-      recipe = batch.recipe_after(stored.recipes, name) else panic("these are all recipes")
-      edges.add_all(recipe.parts.filter_map(part => numbers.get(part.name)))
-    })
-    .cycles()
+  by_number = graph_library.Graph.of(names, (edges, name) => {
+    recipe = batch.recipe_after(stored.recipes, name) else panic("these are all recipes")
+    edges.add_all(recipe.parts.filter_map(part => numbers.get(part.name)))
+  })
 
-  guilty = names.filter(name => batch.changes.has(name) and cycles[numbers[name]] is not none)
+  cycle_of = by_number.cycles()  // It has none for a number that's on no cycle.
+  guilty = names.filter(name => batch.changes.has(name) and cycle_of[numbers[name]] is not none)
   guilty.min() else panic("a new cycle has a staged recipe")
 }

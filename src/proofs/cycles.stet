@@ -46,16 +46,16 @@ spec fn Visit.name(self) -> Text {
 spec fn Walk.is_sound(self, after: Recipes, direction: Direction) -> Bool {
   @direction == direction
     and is_nested(after, direction, @work)
-    and awaits_next(after, direction, @work, @is_left)
+    and awaits_next(after, direction, @work, @marks)
     and @will_leave_entered()
     and every name: Text {
-      if @is_left.get(name) == true { not reaches(after, name, name) }
+      if @marks.get(name) == :left { not reaches(after, name, name) }
     }
 }
 
 spec fn Walk.will_leave_entered(self) -> Bool {
   every name: Text {
-    if @is_left.get(name) == false { @work.has(:leave(name)) }
+    if @marks.get(name) == :entered { @work.has(:leave(name)) }
   }
 }
 
@@ -85,12 +85,12 @@ spec fn awaits_next(
   after: Recipes,
   direction: Direction,
   work: [Visit],
-  is_left: Progress,
+  marks: Map<Text, Mark>,
 ) -> Bool {
   every at in 0..work.size {
     every next: Text {
       if work[at] is :leave(name) and direction.links(after, name, next) {
-        is_left.get(next) == true or any later in at + 1..work.size { work[later].name() == next }
+        marks.get(next) == :left or any later in at + 1..work.size { work[later].name() == next }
       }
     }
   }
