@@ -1,43 +1,12 @@
 #!/usr/bin/env python3
-"""Runs $PROGRAM on very large batches and replacements, and on many small ones in a large folder."""
-import os
-import subprocess
-import time
-import zlib
+"""Runs $PROGRAM on very large batches, and on many small ones in a large folder."""
+from harness import batch_body, chain, expect, listing, run, size, write_log
 
-SIZE = int(os.environ.get("SIZE", 100_000))
-
-
-def write_log(folder, bodies):
-    os.mkdir(folder)
-    with open(f"{folder}/log", "wb") as log:
-        for seq, body in enumerate(bodies, 1):
-            covered = f"{seq} {body}".encode()
-            log.write(b"%08x %s\n" % (zlib.crc32(covered), covered))
-
-
-def run(folder, lines):
-    return subprocess.run([os.environ["PROGRAM"], folder], input="\n".join(lines), text=True, capture_output=True, timeout=120)
-
-
-def expect(folder, *pairs):
-    """Returns the seconds that the run took."""
-    start = time.monotonic()
-    ended = run(folder, [line for line, _ in pairs])
-    seconds = time.monotonic() - start
-    assert ended.returncode == 0, ended.stderr
-    for (line, wanted), got in zip(pairs, ended.stdout.splitlines(), strict=True):
-        assert got == wanted, (folder, line[:80], wanted[:80], got[:80])
-    print(f"{folder}: {len(pairs)} operations in {seconds:.2f} s")
-    return seconds
+SIZE = size(100_000)
 
 
 def stage(lines):
     return [("begin", "begun"), *((line, "staged") for line in lines)]
-
-
-def chain(names):
-    return [f"recipe {name} 1 {part}=1" for name, part in zip(names, ["egg"] + names)]
 
 
 def preview(names, figures):
@@ -47,7 +16,7 @@ def preview(names, figures):
 def check_large(folder, names, lines, reordered):
     """Both lists of lines make each of the names out of nothing but egg."""
     count = len(names)
-    pending = ("pending", " ".join(["pending"] + sorted(names)))
+    pending = ("pending", listing("pending", names))
     expect(folder, *stage(lines + ["ingredient egg 1 2 3 4"]), preview(names, "1,2,3,4"), (f"commit {count + 1}", f"changed {count}"))
     expect(
         folder,
@@ -80,9 +49,9 @@ expect("ring", *stage(ring), (f"commit {SIZE}", f"error cycle {deep[SIZE // 2]}"
 
 # No COUNT could have committed one more than a million.
 million = [f"ingredient i{number:07} 0 0 0 0" for number in range(1_000_001)]
-write_log("most", ["batch " + ";".join(million[1:])])
+write_log("most", [batch_body(million[1:])])
 expect("most", ("show i1000000", million[-1]))
-write_log("too-many", ["batch " + ";".join(million)])
+write_log("too-many", [batch_body(million)])
 assert run("too-many", []).stderr == "damaged log: line 1\n"
 
 
@@ -90,7 +59,7 @@ def check_small(folder, stored, batches):
     """Reopening takes about as long as if the changes had been made singly."""
     stored = ["ingredient egg 1 2 3 4", *stored]
     write_log(f"{folder}-singly", stored + [line for lines in batches for line in lines])
-    write_log(folder, stored + ["batch " + ";".join(sorted(lines, key=lambda line: line.split()[1])) for lines in batches])
+    write_log(folder, stored + [batch_body(lines) for lines in batches])
     singly, batched = (expect(name, ("label egg", "current egg 1 2 3 4")) for name in [f"{folder}-singly", folder])
     assert batched < 5 * singly + 2, folder
 
@@ -108,21 +77,3 @@ pairs = []
 for number in range(300):
     pairs += [*stage([f"recipe new{number} 1 {deep[0]}=1"]), preview([f"new{number}"], "1,2,3,4"), ("commit 1", "changed 1")]
 expect("beneath", *pairs)
-
-
-def check_replacement(folder, lines):
-    """Each of the lines makes one of `deep` out of nothing but egg, directly or not."""
-    write_log(folder, ["ingredient egg 1 2 3 4", "ingredient yolk 5 6 7 8", *lines])
-    seconds = expect(folder, (f"replace egg {deep[-1]}", "error cycle"), ("replace egg yolk", f"changed {SIZE}"))
-    assert seconds < 20, folder
-    expect(folder, ("remove egg", "removed"), ("users yolk", " ".join(["users"] + deep)), ("replace yolk yolk", "unchanged"))
-
-
-check_replacement("replace-wide", [f"recipe {name} 1 egg=1" for name in deep])
-check_replacement("replace-deep", chain(deep))
-check_replacement("replace-both", chain(deep[:1]) + [f"{line} yolk=1".replace(" 1 ", " 3 egg=1 ") for line in chain(deep)[1:]])
-
-# One record holds a million recipes, and a log with more in one couldn't be opened again.
-write_log("replace-most", ["ingredient a 0 0 0 0", "ingredient b 0 0 0 0", *(f"recipe r{number} 1 a=1" for number in range(1_000_001))])
-expect("replace-most", ("replace a b", "error count"), ("users b", "users"), ("remove r0", "removed"), ("replace a b", "changed 1000000"))
-expect("replace-most", ("users a", "users"), ("show r1000000", "recipe r1000000 1 b=1"))

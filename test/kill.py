@@ -1,23 +1,16 @@
 #!/usr/bin/env python3
 """P5 on a real disk: kills $PROGRAM at random moments, and checks what it finds on reopening."""
-import os
 import random
 import subprocess
 import time
 
-COMMAND = [os.environ["PROGRAM"], "d"]
+from harness import PROGRAM, answers, chain
+
 CHAIN = [f"r{depth:02}" for depth in range(20)]
 ROUND = ["compute 7", "checkpoint", "compute 99"]
 
-
-def run(lines):
-    ended = subprocess.run(COMMAND, input="\n".join(lines), text=True, capture_output=True)
-    assert ended.returncode == 0, ended.stderr
-    return ended.stdout.splitlines()
-
-
 # Each recipe is all egg, so its label has to be the egg's, whose energy counts the changes.
-run(["ingredient egg 0 0 0 0"] + [f"recipe {name} 1 {part}=1" for name, part in zip(CHAIN, ["egg"] + CHAIN)])
+answers("d", ["ingredient egg 0 0 0 0"] + chain(CHAIN))
 energy = 0
 rng = random.Random(1)
 for _ in range(60):
@@ -25,16 +18,16 @@ for _ in range(60):
         for step in range(1, 1001):
             print(f"ingredient egg {energy + step} 0 0 0", *ROUND, sep="\n", file=lines)
     with open("in") as lines, open("out", "w") as out:
-        process = subprocess.Popen(COMMAND, stdin=lines, stdout=out)
+        process = subprocess.Popen([PROGRAM, "d"], stdin=lines, stdout=out)
         time.sleep(rng.uniform(0, 0.06))
         process.kill()
         process.wait()
     with open("out") as out:
-        answers = out.read().splitlines()
+        given = out.read().splitlines()
 
-    egg, *labels = run([f"label {name}" for name in ["egg"] + CHAIN])
-    answered = energy + answers.count(f"changed {len(CHAIN)}")
-    was_changing = len(answers) % (1 + len(ROUND)) == 0
+    egg, *labels = answers("d", [f"label {name}" for name in ["egg"] + CHAIN])
+    answered = energy + given.count(f"changed {len(CHAIN)}")
+    was_changing = len(given) % (1 + len(ROUND)) == 0
     energy = int(egg.split()[2])
     assert answered <= energy <= answered + was_changing, (answered, egg)
 

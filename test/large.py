@@ -1,27 +1,11 @@
 #!/usr/bin/env python3
-"""Runs each operation of $PROGRAM on very deep, very wide and very tangled recipes.
-
-The logs are written here, since flushing each record would take minutes on some disks.
-"""
+"""Runs each operation of $PROGRAM on very deep, very wide and very tangled recipes."""
 import graphlib
 import heapq
-import os
-import subprocess
-import time
-import zlib
 
-SIZE = int(os.environ.get("SIZE", 100_000))
+from harness import expect, file_of, listing, size, write_log
 
-
-def file_of(bodies):
-    covered = (f"{seq} {body}".encode() for seq, body in enumerate(bodies, 1))
-    return b"".join(b"%08x %s\n" % (zlib.crc32(text), text) for text in covered)
-
-
-def write_log(folder, bodies):
-    os.mkdir(folder)
-    with open(f"{folder}/log", "wb") as log:
-        log.write(file_of(bodies))
+SIZE = size(100_000)
 
 
 def base_order(recipes):
@@ -35,16 +19,6 @@ def base_order(recipes):
         least = heapq.heappop(ready)
         sorter.done(least)
         yield least
-
-
-def expect(folder, *pairs):
-    start = time.monotonic()
-    lines = "\n".join(line for line, _ in pairs)
-    ended = subprocess.run([os.environ["PROGRAM"], folder], input=lines, text=True, capture_output=True, timeout=120)
-    assert ended.returncode == 0, ended.stderr
-    for (line, wanted), got in zip(pairs, ended.stdout.splitlines(), strict=True):
-        assert got == wanted, (folder, line[:80], wanted[:80], got[:80])
-    print(f"{folder}: {len(pairs)} operations in {time.monotonic() - start:.2f} s")
 
 
 def check(folder, recipes):
@@ -75,11 +49,11 @@ def check(folder, recipes):
         folder,
         (f"show {top}", lines[-1]),
         *((line, "unchanged") for line in lines),
-        ("users egg", " ".join(["users"] + sorted(names))),
+        ("users egg", listing("users", names)),
         (f"recipe {names[0]} 1 {top}=1", "error cycle"),
         ("remove egg", "error used"),
         ("ingredient egg 5 6 7 8", f"changed {len(names)}"),
-        ("pending", " ".join(["pending"] + sorted(names))),
+        ("pending", listing("pending", names)),
         ("compute 200", f"computed 200 left {len(names) - 200}"),
         (f"remove {top}", "removed"),
     )

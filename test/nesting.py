@@ -1,30 +1,22 @@
 #!/usr/bin/env python3
 """Has $PROGRAM open logs in which stored recipes gain sub-recipes. Each may take seconds at most."""
-import os
 import random
 import subprocess
 import sys
-import time
-import zlib
 
-SIZE = int(os.environ.get("SIZE", 40_000))
+from harness import batch_body, expect, size, write_log
+
+SIZE = size(40_000)
 LIMIT = 10  # seconds
 slow = []
 
 
 def check(folder, bodies):
-    os.mkdir(folder)
-    with open(f"{folder}/log", "wb") as log:
-        for seq, body in enumerate(["ingredient egg 1 2 3 4", *bodies], 1):
-            covered = f"{seq} {body}".encode()
-            log.write(b"%08x %s\n" % (zlib.crc32(covered), covered))
-    start = time.monotonic()
+    write_log(folder, ["ingredient egg 1 2 3 4", *bodies])
     try:
-        ended = subprocess.run([os.environ["PROGRAM"], folder], input="label r0", text=True, capture_output=True, timeout=LIMIT)
-        assert (ended.returncode, ended.stdout) == (0, "stale r0\n"), (folder, ended.stderr)
+        expect(folder, ("label r0", "stale r0"), timeout=LIMIT)
     except subprocess.TimeoutExpired:
         slow.append(folder)
-    print(f"{folder}: {time.monotonic() - start:.2f} s")
 
 
 def plain(depth):
@@ -38,7 +30,7 @@ def nested(depth):
 def check_both_ways(folder, steps):
     """Each step is a few changes, which are logged singly, and then as a batch."""
     check(folder, [line for lines in steps for line in lines])
-    check(f"{folder}-batched", ["batch " + ";".join(sorted(lines, key=lambda line: line.split()[1])) for lines in steps])
+    check(f"{folder}-batched", [batch_body(lines) for lines in steps])
 
 
 links = range(SIZE - 1)
