@@ -2,17 +2,25 @@
 # Tries the built program, $PROGRAM, on a real disk. It runs in an empty folder.
 set -eu
 
-# check CODE OUTPUT WORD ARGS... runs it on the file `in`. WORD has to be on standard error.
+# check CODE OUTPUT WORDS ARGS... runs it on the file `in`. WORDS is what each line of standard error
+# has before its first colon.
 check() {
-  code=$1 output=$2 word=$3
+  code=$1 output=$2 words=$3
   shift 3
   got=0
   timeout 60 "$PROGRAM" "$@" < in > out 2> err || got=$?
-  if [ "$got" != "$code" ] || [ "$(cat out)" != "$output" ] || [ "$(cut -d: -f1 err)" != "$word" ]; then
-    echo "$*: expected $code, '$output' and '$word', but got $got, '$(cat out)' and '$(cat err)'"
+  if [ "$got" != "$code" ] || [ "$(cat out)" != "$output" ] || [ "$(cut -d: -f1 err)" != "$words" ]; then
+    echo "$*: expected $code, '$output' and '$words', but got $got, '$(cat out)' and '$(cat err)'"
     exit 1
   fi
 }
+
+# Runs a command under which no file can grow past 512 bytes.
+with_small_files() (
+  trap '' XFSZ
+  ulimit -f 1
+  "$@"
+)
 
 printf 'ingredient egg 1 2 3 4\ncheckpoint\n' > in
 stored='changed 0
@@ -47,11 +55,8 @@ check 2 '' 'damaged base' e
 for file in base log; do
   mkdir "linked-$file"
   ln -s "../d/$file" "linked-$file/$file"
-  code=0
-  "$PROGRAM" "linked-$file" < in > out 2> err || code=$?
-  test "$code" = 2
-  test ! -s out
-  grep -q '^folder' err
+  check 2 '' 'Limits
+folder' "linked-$file"
 done
 
 # Nor is a link to nothing taken for an absent file, and a named pipe isn't waited for.
@@ -87,30 +92,22 @@ for folder in real f; do
 done
 
 # Input that can't be read, here a folder, isn't taken for the end of input.
-code=0
-"$PROGRAM" d < real > out 2> err || code=$?
-test "$code" = 4
-grep -q '^stream' err
+mkdir -p unreadable/in
+(cd unreadable && check 4 '' stream ../d)
 
 # A write that the system refuses partway gets no answer, and leaves no trace after reopening.
+# The first 15 records take 507 bytes.
 for number in $(seq 100); do echo "ingredient i$number 1 2 3 4"; done > in
-code=0
-(trap '' XFSZ; ulimit -f 1; exec "$PROGRAM" small < in > out 2> err) || code=$?
-test "$code" = 3
-grep -q '^storage' err
-answered=$(wc -l < out)
-printf 'label i%d\nlabel i%d\n' "$answered" $((answered + 1)) > in
-check 0 "current i$answered 1 2 3 4
-error missing" '' small
+with_small_files check 3 "$(seq 15 | sed 's/.*/changed 0/')" storage small
+printf 'label i15\nlabel i16\n' > in
+check 0 'current i15 1 2 3 4
+error missing' '' small
 
 # With no room for a copy of the log, here because of that limit, the run is query-only.
 printf 'label i1\ningredient i1 1 2 3 4\n' > in
 seq 2 100 | sed 's/.*/ingredient i& 5 6 7 8/' | "$PROGRAM" small > out
 cp small/log before
-code=0
-(trap '' XFSZ; ulimit -f 1; exec "$PROGRAM" small < in > out 2> err) || code=$?
-test "$code" = 3
-test "$(cat out)" = 'current i1 1 2 3 4'
+with_small_files check 3 'current i1 1 2 3 4' storage small
 grep -q '^storage: .*checkpoint must succeed first.*too large' err
 cmp small/log before
 test "$(ls small)" = log
