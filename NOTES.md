@@ -34,11 +34,9 @@ None.
 - A failed flush of DIR's parent is `folder`, except on a read-only disk, where it's ignored.
 - A failure to lock the folder, such as an I/O error, is `folder`, unless the system has no lock or refuses to give one.
 - A run is also query-only if the copy of `log` would pass a limit on file size, or if there's no room or no right to rename it into place. Having no room to create an absent `log` is `storage`.
-- After a `storage` failure, even one for being in a query-only run, every call to the library fails until the folder is opened again. An open batch is lost with the run.
 
 ### The files
 - A checkpoint replaces a write-protected `base`. If `log` is write-protected and its folder isn't, the checkpoint replaces `base`, and then fails with `storage` when it can't empty `log`.
 - A copied `log` may change its owner, and a link to the old file no longer follows it.
 - If a new `base` or a copy of `log` can't be given its group or its mode, it gets narrower permissions, and the run goes on.
-- A `log` that was deleted by hand comes back with default permissions, even beside a private `base`.
 - A run that opens an empty `log` cuts and flushes it again before its first record, in case an earlier run's flush of it failed. A crash just then can leave one zero byte, which is a torn write.
