@@ -174,7 +174,6 @@ proof fn only_gained_lead_back(before: Recipes, name: Text) {
   claim every part: Text {
     if not before.has(part) or links(before, name, part) { not reaches(before, part, name) }
   } by {
-    chains.only_recipes_reach(before)
     if links(before, name, part) and reaches(before, part, name) {
       chains.link_extends(before, name, part, name)
     }
