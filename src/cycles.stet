@@ -39,8 +39,7 @@ pub fn allows_recipe(stored: Graph, name: Name, recipe: Recipe) -> Bool {
   if recipe.parts.any(part => part.name == name) { return false }
 
   // With no sub-recipe gained, there's no new link to close a cycle.
-  nothing_staged = Batch.new()
-  if not recipe.parts.any(part => is_gained_recipe(stored, nothing_staged, name, part.name)) {
+  if not recipe.parts.any(part => is_gained_recipe(stored, none, name, part.name)) {
     proof only_gained_lead_back(stored.view(), name)
     return true
   }
@@ -99,13 +98,24 @@ pub fn allows_batch(stored: Graph, batch: Batch) -> Bool {
   true
 }
 
-// Returns whether `part` would be a recipe after the batch, and isn't yet a direct part of `name`.
-fn is_gained_recipe(stored: Graph, batch: Batch, name: Text, part: Text) -> Bool {
-  claim result
-    == (recipes_after(stored.view(), batch.view()).has(part)
-      and not links(stored.view(), name, part))
+// Returns whether `part` is a recipe, after the batch if there is one, and isn't yet a direct part
+// of `name`.
+fn is_gained_recipe(stored: Graph, batch: read Batch?, name: Text, part: Text) -> Bool {
+  spec recipes = if batch is some(staged) {
+    recipes_after(stored.view(), staged.view())
+  } else {
+    stored.view()
+  }
 
-  batch.recipe_after(stored.recipes, part) is not none and not stored.has_link(name, part)
+  claim result == (recipes.has(part) and not links(stored.view(), name, part))
+
+  is_recipe = if batch is some(staged) {
+    staged.recipe_after(stored.recipes, part) is not none
+  } else {
+    stored.recipes.has(part)
+  }
+
+  is_recipe and not stored.has_link(name, part)
 }
 
 fn users_in(batch: Batch) -> Users {
@@ -153,7 +163,9 @@ fn race(
 
   up.restart(outer)
   down.restart(inner)
-  var users_met = 0, parts_met = 0
+
+  // How many users the walk up has met beyond those that the walk down's parts have allowed it.
+  var excess_users = 0
   while up.work.last() is some(visit) {
     invariant up.is_sound(after, :up) and up.follows(old up) and up.covers(outer)
     invariant down.is_sound(after, :down) and down.follows(old down) and down.covers(inner)
@@ -161,10 +173,10 @@ fn race(
     // A name may have very many users, so they're counted before the walk up queues them. The walk
     // down then catches up, and may end first.
     if visit is :enter(name) {
-      users_met += stored.direct_users(name).size + (staged_users.get(name)?.size else 0)
+      excess_users += stored.direct_users(name).size + (staged_users.get(name)?.size else 0)
     }
 
-    while parts_met * users_per_part < users_met {
+    while excess_users > 0 {
       invariant down.is_sound(after, :down) and down.follows(old down) and down.covers(inner)
 
       queued = down.work.size
@@ -172,7 +184,8 @@ fn race(
       if down.work.is_empty() { return true }
 
       // Entering a recipe adds a visit for each of its parts, and any other step adds none.
-      if down.work.size > queued { parts_met += down.work.size - queued }
+      parts_met = down.work.size - queued
+      if parts_met > 0 { excess_users -= users_per_part * parts_met }
     }
 
     if not up.step(stored, batch, staged_users) { return false }
