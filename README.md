@@ -107,14 +107,14 @@ To get out of it, make room or give the missing rights, and reopen. If you can't
 - **A folder has one opening at a time.** A second one fails with `busy`, and there's no lock file to clean up after a crash. This rests on the system's lock (`flock`). Where that's missing or refused, the folder opens anyway, and on NFS or SMB it may only keep out runs on the same machine. There you have to keep a second opening out yourself, as it can lose answered changes.
 - **Some damage can't be noticed.** A damaged folder is reported and left as it is. But opening silently cuts off an end of `log` that looks like an interrupted write, and zeroed last records look like one, even if they were answered. A deleted file can go unnoticed too.
 - **Opening replays all of `log`, so checkpoint after heavy work.** Replaying a new sub-recipe is slow with very many recipes both above and below it, at about 4 milliseconds a record with 20,000 on each side. A change to an ingredient that 100,000 recipes have as a part also takes a few milliseconds to replay.
-- **Everything is held in memory.** A checkpointed chain of a million recipes opens in about 2 seconds, and takes about 600 MB. A batch or a replacement of 100,000 small recipes takes about a second. With 200 parts each, it takes 10 to 20 seconds and up to 9 GB, and reopening can take over half a minute until the next checkpoint.
+- **Everything is held in memory.** A checkpointed chain of a million recipes opens in about 2 seconds, and takes about 600 MB. A batch or a replacement of 100,000 small recipes takes about a second. With 200 parts each, it takes 10 to 21 seconds and up to 9 GB, and reopening can take over half a minute until the next checkpoint.
 
 ## What's proved, and what's only tested
 `stet prove --thorough` checks the proofs, and `stet test --thorough --scripts` runs the tests. The tests in src/tests/ have a file for each subject, and the scripts in test/ try the built driver on a real disk.
 
 The proofs are about the library's calls on an open folder, and hold for every call that returns. They stop where the system is asked to read or write a file. These things are **proved**:
 - **Labels are right.** A recipe's label is only shown as current if it's what its parts give now, rounded as the spec says. It's impossible exactly when a part is, or a figure would pass its cap.
-- **No affected recipe is missed.** A change makes stale exactly the recipes that depend on it, and `users` lists exactly those that contain a name. `compute` does as many stale labels as it's asked for, or all that there are, in the spec's order.
+- **No affected recipe is missed.** A change makes stale exactly the recipes that it alters or that contain what it alters, and `users` lists exactly those that contain a name. `compute` does as many stale labels as it's asked for, or all that there are, in the spec's order.
 - **Recipes stay sound.** None contains itself, or a part that doesn't exist. A change, a batch or a replacement is refused exactly when the spec says so, and then alters nothing. Which name is blamed for a batch's cycle is only tested.
 - **A change is flushed before it's answered.** Whatever a change, a batch or a replacement alters goes into one record, and replaying that record has the same effect. A query-only run adds no record until a checkpoint has succeeded.
 - **A preview tells the truth.** It lists exactly the labels that committing would alter or add, with their new figures. Staging and previewing store nothing. A commit stores every staged change that it doesn't find to be stored already, but finding those is only tested.
@@ -124,7 +124,7 @@ Some things are **checked as the program runs**. The types refuse a name or a nu
 
 The rest is **only tested**:
 - **Answered changes survive, and none is stored in part.** Kills, power cuts, failed flushes, full disks and missing rights are simulated, and the built driver is killed on a real disk. No real power cut or read-only disk has been tried.
-- **A folder reopens as it was left.** The driver's answers and the bytes of both files are compared with a plain model's, across halts and checkpoints.
+- **The driver follows the spec, and a folder reopens as it was left.** The driver's answers and the bytes of both files are compared with a plain model's, across halts and checkpoints.
 - **Damage is reported, and an interrupted write is cut off.** Each byte of both files is damaged in turn, and the last record is cut at every byte.
 - **A second opening is kept out, backups stay as they were, and new files get the right permissions.** All three are simulated, and the first two are also tried on a real disk.
 - **Calls end, don't panic, and are fast enough.** The scripts use 100,000 recipes, both deep and wide. The timings above were taken by hand.
